@@ -1,0 +1,103 @@
+// Geometry on a pegboard. Columns run east and rows run south, and both count from 1.
+
+pub data Hole { column: Int, row: Int }
+
+pub type Hand = left | right
+
+pub table Heading | across: Int | down: Int {
+  east            | 1           | 0
+  south           | 0           | 1
+  west            | -1          | 0
+  north           | 0           | -1
+}
+
+// A rectangle of holes, which includes its edges.
+pub data Area { left: Int, top: Int, right: Int, bottom: Int }
+
+// A straight stretch of a beam.
+pub data Leg { start: Hole, heading: Heading, steps: Int }
+
+pub table Heading.turned(self, hand: Hand) -> Heading {
+  :east  | :right => :south
+  :south | :right => :west
+  :west  | :right => :north
+  :north | :right => :east
+  :east  | :left  => :north
+  :north | :left  => :west
+  :west  | :left  => :south
+  :south | :left  => :east
+}
+
+pub fn Heading.reversed(self) -> Heading {
+  claim result.across == -@across and result.down == -@down
+
+  @turned(:right).turned(:right)
+}
+
+pub fn Heading.is_square_to(self, other: Heading) -> Bool {
+  claim result == (@across * other.across + @down * other.down == 0)
+
+  (@across == 0) != (other.across == 0)
+}
+
+pub fn Hole.text(self) -> Text { "{@column},{@row}" }
+
+pub fn Hole.moved(self, heading: Heading, steps: Int) -> Hole {
+  Hole { column: @column + heading.across * steps, row: @row + heading.down * steps }
+}
+
+// Returns the number of steps on the shortest way to `other` along the grid.
+pub fn Hole.distance(self, other: Hole) -> Int {
+  (other.column - @column).abs() + (other.row - @row).abs()
+}
+
+// Returns how much further along `heading` the other hole is. That's negative if it's behind.
+pub fn Hole.offset(self, other: Hole, heading: Heading) -> Int {
+  (other.column - @column) * heading.across + (other.row - @row) * heading.down
+}
+
+pub fn Area.of_hole(hole: Hole) -> Area {
+  Area { left: hole.column, top: hole.row, right: hole.column, bottom: hole.row }
+}
+
+pub fn Area.including(self, hole: Hole) -> Area {
+  Area {
+    left: min(@left, hole.column),
+    top: min(@top, hole.row),
+    right: max(@right, hole.column),
+    bottom: max(@bottom, hole.row),
+  }
+}
+
+pub fn Area.columns(self) -> Int { @right - @left + 1 }
+pub fn Area.rows(self) -> Int { @bottom - @top + 1 }
+
+pub fn Area.has(self, hole: Hole) -> Bool {
+  @left <= hole.column <= @right and @top <= hole.row <= @bottom
+}
+
+// Returns the number of steps after which a ray from `start` is first in the area, or none if it
+// misses. The start itself doesn't count.
+pub fn Area.first_hit(self, start: Hole, heading: Heading) -> Int? {
+  (is_in_line, nearest, furthest) = match heading {
+    :east => (@top <= start.row <= @bottom, @left - start.column, @right - start.column)
+    :west => (@top <= start.row <= @bottom, start.column - @right, start.column - @left)
+    :south => (@left <= start.column <= @right, @top - start.row, @bottom - start.row)
+    :north => (@left <= start.column <= @right, start.row - @bottom, start.row - @top)
+  }
+
+  steps = max(nearest, 1)
+  if is_in_line and steps <= furthest { steps } else { none }
+}
+
+pub fn Leg.end(self) -> Hole { @start.moved(@heading, @steps) }
+
+// Returns the same stretch, for light that goes the other way.
+pub fn Leg.reversed(self) -> Leg {
+  Leg { start: @end(), heading: @heading.reversed(), steps: @steps }
+}
+
+// Returns true if any hole strictly between the leg's two ends is in the area.
+pub fn Leg.passes_over(self, area: Area) -> Bool {
+  area.first_hit(@start, @heading) is some(steps) and steps < @steps
+}
