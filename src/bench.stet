@@ -1,0 +1,55 @@
+// What the builder asks for: her board, her parts and the beams between them. Parts and beams are
+// referred to by their positions in the bench's lists.
+import ./grid { Area, Heading, Hole }
+
+// A reflector is a mirror that the builder lists herself. It sends a beam back the way it came.
+pub type Kind = source | lens | filter | splitter | reflector | screen
+
+// A side of a part where a beam can attach. `through` is opposite `entry`, and `side` is opposite
+// `reflect`.
+pub table Face | word: Str {
+  entry        | "in"
+  through      | "through"
+  reflect      | "reflect"
+  side         | "side"
+}
+
+// `at` and `heading` are none if the search may choose them.
+pub data Part { name: Text, kind: Kind, at: Hole? = none, heading: Heading? = none }
+
+pub data End { part: Int, face: Face }
+
+// `line` is where the plan lists the beam.
+pub data Beam { from: End, to: End, line: Int }
+
+pub data Bench {
+  title: Text,
+  board: Area,
+  mirrors_owned: Int,
+  blocked: List<Area>,
+  parts: List<Part>,
+  beams: List<Beam>,
+}
+
+pub table Kind.has_face(self, face: Face) -> Bool {
+  :source               | :through           => true
+  :lens or :filter      | :entry or :through => true
+  :splitter             | _                  => true
+  :reflector or :screen | :entry             => true
+  _                     | _                  => false
+}
+
+// Returns the beam as a plan would write it, such as "cube.reflect -> eyepiece".
+pub fn Bench.beam_text(self, beam: Beam) -> Text {
+  "{@end_text(beam.from)} -> {@end_text(beam.to)}"
+}
+
+pub fn Bench.end_text(self, end: End) -> Text {
+  part = @parts[end.part]
+  if part.kind is :splitter { "{part.name}.{end.face.word}" } else { part.name }
+}
+
+// Returns true if a mount may stand in the hole.
+pub fn Bench.is_usable(self, hole: Hole) -> Bool {
+  @board.has(hole) and not @blocked.any(area => area.has(hole))
+}

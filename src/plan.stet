@@ -1,0 +1,209 @@
+// Reads a plan, which has one statement on each line. README.md describes the format.
+import unicode
+import ./bench { Beam, Bench, End, Face, Kind, Part }
+import ./grid { Area, Heading, Hole }
+
+// This is far more than any board needs, and keeps sums of lengths from overflowing.
+const max_number = 9999
+
+// `line` is none if no one line is at fault.
+pub data PlanError { line: Int?, message: Text }
+
+type Statement { line: Int, keyword: Text, words: List<Text> }
+
+// A part in a chain such as "laser -> cube.reflect -> wall", and its face if the chain names one.
+type Stop { part: Int, face: Face? }
+
+pub fn parse(text: Str) -> Bench {
+  statements = split_statements(text)
+  var bench = Bench {
+    title: if find_single(statements, "title") is some(title) { title.words.join(" ") } else { "" },
+    board: parse_board(statements),
+    mirrors_owned: parse_mirrors(statements),
+    blocked: [],
+    parts: [],
+    beams: [],
+  }
+
+  // Each kind of statement only refers to the kinds before it, so the lines can be in any order.
+  for statement in statements {
+    if statement.keyword == "blocked" { add_blocked(edit bench, statement) }
+  }
+
+  for statement in statements {
+    if Kind.from_name(statement.keyword) is some(kind) { add_part(edit bench, statement, kind) }
+  }
+
+  for statement in statements {
+    if statement.keyword == "beam" { add_beams(edit bench, statement) }
+  }
+
+  if bench.beams.is_empty() {
+    fail PlanError { line: none, message: "the plan has no beams" }
+  }
+
+  bench
+}
+
+fn Statement.error(self, take message: Text) -> PlanError { PlanError { line: @line, message } }
+
+fn is_keyword(word: Str) -> Bool {
+  word is "title" | "board" | "mirrors" | "blocked" | "beam" or Kind.from_name(word) is not none
+}
+
+fn split_statements(text: Str) -> List<Statement> {
+  var statements = List<Statement>()
+  for index, line in text.trim_prefix("\u{feff}").lines() {
+    (code, _) = line.cut('#')
+    keyword = code.words().first() else continue
+    rest = code.trim_start().trim_prefix(keyword)
+    spaced: Text = if keyword == "title" { rest } else { rest.replace("->", " -> ") }
+    statement = Statement { line: index + 1, keyword, words: spaced.words().map(word => "{word}") }
+    if not is_keyword(keyword) { fail statement.error("a line can't begin with '{keyword}'") }
+    statements.push(statement)
+  }
+
+  statements
+}
+
+// Finds a statement that a plan may only have once.
+fn find_single(statements: [Statement], keyword: Str) -> Statement? {
+  found = statements.filter(statement => statement.keyword == keyword)
+  if found.get(1) is some(second) { fail second.error("there's already a '{keyword}' line") }
+  try found.first()
+}
+
+fn parse_board(statements: [Statement]) -> Area {
+  statement = find_single(statements, "board")
+    else fail PlanError { line: none, message: "the plan needs a line such as 'board 12 x 8'" }
+  [columns, "x", rows] = statement.words else fail statement.error("expected 'board 12 x 8'")
+  Area { left: 1, top: 1, right: statement.number(columns, 1), bottom: statement.number(rows, 1) }
+}
+
+fn parse_mirrors(statements: [Statement]) -> Int {
+  statement = find_single(statements, "mirrors")
+    else fail PlanError { line: none, message: "the plan needs a line such as 'mirrors 4'" }
+  [count] = statement.words else fail statement.error("expected 'mirrors 4'")
+  statement.number(count, 0)
+}
+
+fn Statement.number(self, word: Str, least: Int) -> Int {
+  if word.to_int() is some(number) and least <= number <= max_number { return number }
+  fail @error("expected a whole number from {least} to {max_number}, but found '{word}'")
+}
+
+fn Statement.hole(self, word: Str, board: Area) -> Hole {
+  (column, some(row)) = word.cut(',') else fail @error("expected a hole such as 3,2")
+  hole = Hole { column: @number(column, 1), row: @number(row, 1) }
+  if not board.has(hole) { fail @error("hole {hole.text()} is off the board") }
+  hole
+}
+
+fn add_blocked(edit bench: Bench, statement: Statement) {
+  area = match statement.words {
+    [hole] => Area.of_hole(statement.hole(hole, bench.board))
+    [corner, "to", other] => Area.of_hole(statement.hole(corner, bench.board))
+      .including(statement.hole(other, bench.board))
+    else => fail statement.error("expected 'blocked 3,2' or 'blocked 3,2 to 5,4'")
+  }
+
+  bench.blocked.push(area)
+}
+
+fn is_name(word: Str) -> Bool {
+  word.char_list().all(c => unicode.is_letter(c) or c.is_digit() or c is '_' | '-')
+}
+
+fn add_part(edit bench: Bench, statement: Statement, kind: Kind) {
+  name = statement.words.first() else fail statement.error("the {kind.name} needs a name")
+  if not is_name(name) {
+    fail statement.error("a name can only have letters, digits, _ and -")
+  }
+
+  if bench.parts.any(part => part.name == name) {
+    fail statement.error("there's already a part named '{name}'")
+  }
+
+  var part = Part { name, kind }
+  for option in statement.words[1..].chunks(2) {
+    match option {
+      ["at", hole] if part.at is none => part.at = parse_fixed_hole(bench, statement, hole)
+      ["heading", word] if part.heading is none => part.heading =
+        Heading.from_name(word) else fail statement.error("a heading is north, east, south or west")
+      else => fail statement.error("expected only 'at 3,2' or 'heading east' after the name")
+    }
+  }
+
+  bench.parts.push(part)
+}
+
+fn parse_fixed_hole(bench: Bench, statement: Statement, word: Str) -> Hole {
+  hole = statement.hole(word, bench.board)
+  if not bench.is_usable(hole) { fail statement.error("hole {hole.text()} is blocked") }
+  if bench.parts.first_where(part => part.at == hole) is some(other) {
+    fail statement.error("'{other.name}' is already at {hole.text()}")
+  }
+
+  hole
+}
+
+fn parse_stop(bench: Bench, statement: Statement, word: Str) -> Stop {
+  (name, suffix) = word.cut('.')
+  part = bench.parts.find_where(part => part.name == name)
+    else fail statement.error("there's no part named '{name}'")
+  face_word = suffix else return Stop { part, face: none }
+  if bench.parts[part].kind is not :splitter {
+    fail statement.error("'{name}' isn't a splitter, so it has no faces to choose from")
+  }
+
+  face = Face.all.first_where(face => face.word == face_word)
+    else fail statement.error("a splitter's faces are in, side, through and reflect")
+  Stop { part, face }
+}
+
+fn parse_chain(bench: Bench, statement: Statement, words: [Text]) -> List<Stop> {
+  var stops = List<Stop>()
+  for index, word in words {
+    if (word == "->") != (index % 2 == 1) { fail statement.error("expected parts joined by ->") }
+    if index % 2 == 0 { stops.push(parse_stop(bench, statement, word)) }
+  }
+
+  if stops.size < 2 or words.size % 2 == 0 { fail statement.error("expected parts joined by ->") }
+  stops
+}
+
+// A face that's named in the middle of a chain is the one by which the light leaves.
+fn add_beams(edit bench: Bench, statement: Statement) {
+  stops = parse_chain(bench, statement, statement.words)
+  for index in 1..stops.size {
+    from = leaving_end(bench, statement, stops[index - 1])
+    named_face = if index == stops.size - 1 { stops[index].face } else { none }
+    to = End { part: stops[index].part, face: named_face else :entry }
+    target = bench.parts[to.part]
+    if not target.kind.has_face(to.face) {
+      fail statement.error("a beam can't end at the {target.kind.name} '{target.name}'")
+    }
+
+    for end in [from, to] {
+      if from == to or bench.beams.any(beam => beam.from == end or beam.to == end) {
+        fail statement.error("'{bench.end_text(end)}' already has a beam on that side")
+      }
+    }
+
+    bench.beams.push(Beam { from, to, line: statement.line })
+  }
+}
+
+fn leaving_end(bench: Bench, statement: Statement, stop: Stop) -> End {
+  part = bench.parts[stop.part]
+  if part.kind is :splitter and stop.face is none {
+    fail statement.error("say which way the beam leaves '{part.name}', as in {part.name}.reflect")
+  }
+
+  face = stop.face else :through
+  if not part.kind.has_face(face) {
+    fail statement.error("a beam can't start at the {part.kind.name} '{part.name}'")
+  }
+
+  End { part: stop.part, face }
+}

@@ -1,0 +1,80 @@
+const heading_lines = "board 12 x 8\nmirrors 4\nsource laser\nscreen wall\n"
+
+// Returns what's wrong with a plan, after the number of the line at fault.
+fn complaint(text: Str) -> Text {
+  _ = parse(text) catch e {
+    return if e.line is some(line) { "{line}: {e.message}" } else { e.message }
+  }
+
+  "nothing"
+}
+
+// The given lines start at line 5.
+fn complaint_about(lines: Str) -> Text { complaint(heading_lines + lines) }
+
+test "reads a plan whose lines are in any order" {
+  bench = parse("""
+    beam laser->cube.reflect -> wall  # Arrows need no spaces.
+    title  Round the   corner
+    source laser at 1,2 heading east
+
+    splitter cube
+    screen wall heading north
+    blocked 5,4 to 3,2
+    board 12 x 8
+    mirrors 0
+    """)
+  expect bench.title == "Round the corner" and bench.mirrors_owned == 0
+  expect bench.board == Area { left: 1, top: 1, right: 12, bottom: 8 }
+  expect bench.blocked == [Area { left: 3, top: 2, right: 5, bottom: 4 }]
+  expect bench.parts == [
+    Part { name: "laser", kind: :source, at: Hole { column: 1, row: 2 }, heading: :east },
+    Part { name: "cube", kind: :splitter },
+    Part { name: "wall", kind: :screen, heading: :north },
+  ]
+  expect bench.beams.map(beam => bench.beam_text(beam))
+    == ["laser -> cube.in", "cube.reflect -> wall"]
+}
+
+test "the board and the mirrors are each given once" {
+  expect complaint("") == "the plan needs a line such as 'board 12 x 8'"
+  expect complaint("board 3 x 3") == "the plan needs a line such as 'mirrors 4'"
+  expect complaint("board 3 by 3") == "1: expected 'board 12 x 8'"
+  expect complaint("board 0 x 3") == "1: expected a whole number from 1 to 9999, but found '0'"
+  expect complaint("board 3 x 3\nmirrors 10000")
+    == "2: expected a whole number from 0 to 9999, but found '10000'"
+  expect complaint_about("mirrors 2") == "5: there's already a 'mirrors' line"
+  expect complaint_about("prism p") == "5: a line can't begin with 'prism'"
+}
+
+test "a part needs its own name and a free hole" {
+  expect complaint_about("lens") == "5: the lens needs a name"
+  expect complaint_about("lens a.b") == "5: a name can only have letters, digits, _ and -"
+  expect complaint_about("lens wall") == "5: there's already a part named 'wall'"
+  expect complaint_about("lens a at 13,1") == "5: hole 13,1 is off the board"
+  expect complaint_about("lens a at 3") == "5: expected a hole such as 3,2"
+  expect complaint_about("lens a at 2,2\nblocked 1,1 to 2,2") == "5: hole 2,2 is blocked"
+  expect complaint_about("lens a at 2,2\nlens b at 2,2") == "6: 'a' is already at 2,2"
+  expect complaint_about("lens a heading up") == "5: a heading is north, east, south or west"
+  expect complaint_about("lens a at 1,1 at 2,2")
+    == "5: expected only 'at 3,2' or 'heading east' after the name"
+}
+
+test "a beam joins two free faces" {
+  expect complaint_about("") == "the plan has no beams"
+  expect complaint_about(each("beam", "beam laser", "beam laser wall", "beam laser -> wall ->"))
+    == "5: expected parts joined by ->"
+  expect complaint_about("beam laser -> door") == "5: there's no part named 'door'"
+  expect complaint_about("beam wall -> laser") == "5: a beam can't start at the screen 'wall'"
+  expect complaint_about("beam laser -> laser") == "5: a beam can't end at the source 'laser'"
+  expect complaint_about("beam laser -> wall\nbeam laser -> wall")
+    == "6: 'laser' already has a beam on that side"
+  expect complaint_about("beam laser -> wall.side")
+    == "5: 'wall' isn't a splitter, so it has no faces to choose from"
+  expect complaint_about("splitter s\nbeam laser -> s -> wall")
+    == "6: say which way the beam leaves 's', as in s.reflect"
+  expect complaint_about("splitter s\nbeam laser -> s.top")
+    == "6: a splitter's faces are in, side, through and reflect"
+  expect complaint_about("splitter s\nbeam s.side -> s.side")
+    == "6: 's.side' already has a beam on that side"
+}
