@@ -49,6 +49,10 @@ pub fn Bench.end_text(self, end: End) -> Text {
   if part.kind is :splitter { "{part.name}.{end.face.word}" } else { part.name }
 }
 
+pub fn Bench.has_beam_at(self, end: End) -> Bool {
+  @beams.any(beam => beam.from == end or beam.to == end)
+}
+
 // Returns true if a mount may stand in the hole.
 pub fn Bench.is_usable(self, hole: Hole) -> Bool {
   @board.has(hole) and not @blocked.any(area => area.has(hole))

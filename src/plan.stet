@@ -2,6 +2,7 @@
 import unicode
 import ./bench { Beam, Bench, End, Face, Kind, Part }
 import ./grid { Area, Heading, Hole }
+import ./light
 
 // This is far more than any board needs, and keeps sums of lengths from overflowing.
 const max_number = 9999
@@ -42,6 +43,7 @@ pub fn parse(text: Str) -> Bench {
     fail PlanError { line: none, message: "the plan has no beams" }
   }
 
+  check_light(bench)
   bench
 }
 
@@ -185,7 +187,7 @@ fn add_beams(edit bench: Bench, statement: Statement) {
     }
 
     for end in [from, to] {
-      if from == to or bench.beams.any(beam => beam.from == end or beam.to == end) {
+      if from == to or bench.has_beam_at(end) {
         fail statement.error("'{bench.end_text(end)}' already has a beam on that side")
       }
     }
@@ -206,4 +208,27 @@ fn leaving_end(bench: Bench, statement: Statement, stop: Stop) -> End {
   }
 
   End { part: stop.part, face }
+}
+
+// Light has to run along every beam, and reach every part. Only a splitter may spill it, since a
+// splitter is drawn with a stop on each such face.
+fn check_light(bench: Bench) {
+  lit = light.lit_faces(bench)
+  if bench.beams.first_where(beam => not lit.has(beam.from)) is some(dark) {
+    message = "no light comes out of '{bench.end_text(dark.from)}'"
+    fail PlanError { line: dark.line, message }
+  }
+
+  for index, part in bench.parts {
+    if not bench.beams.any(beam => beam.from.part == index or beam.to.part == index) {
+      fail PlanError { line: none, message: "the {part.kind.name} '{part.name}' has no beam" }
+    }
+  }
+
+  for end in light.spilling_faces(bench) {
+    part = bench.parts[end.part]
+    if part.kind is not :splitter {
+      fail PlanError { line: none, message: "the light from '{part.name}' needs somewhere to end" }
+    }
+  }
 }

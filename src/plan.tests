@@ -78,3 +78,15 @@ test "a beam joins two free faces" {
   expect complaint_about("splitter s\nbeam s.side -> s.side")
     == "6: 's.side' already has a beam on that side"
 }
+
+test "light reaches every part, and ends somewhere" {
+  expect complaint_about("beam laser -> wall") == "nothing"
+  expect complaint_about("lens a\nbeam laser -> wall") == "the lens 'a' has no beam"
+  expect complaint_about("lens a\nbeam a -> wall") == "6: no light comes out of 'a'"
+  expect complaint_about("splitter s\nbeam laser -> s\nbeam s.side -> wall")
+    == "7: no light comes out of 's.side'"
+  expect complaint_about("lens a\nlens b\nbeam laser -> wall\nbeam a -> b -> a")
+    == "8: no light comes out of 'a'"
+  expect complaint_about("lens a\nsplitter s\nbeam laser -> s.through -> wall\nbeam s.reflect -> a")
+    == "the light from 'a' needs somewhere to end"
+}
