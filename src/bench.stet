@@ -22,6 +22,15 @@ pub data End { part: Int, face: Face }
 // `line` is where the plan lists the beam.
 pub data Beam { from: End, to: End, line: Int }
 
+// Beams that light runs along one after another, and how the plan wrote them.
+pub data BeamPath { beams: List<Int>, text: Text }
+
+// The number of steps that a path may have. `most` is none if there's no upper limit.
+pub data Spacing { path: BeamPath, least: Int, most: Int? }
+
+// Two paths that have to be equally long.
+pub data Match { first: BeamPath, second: BeamPath }
+
 pub data Bench {
   title: Text,
   board: Area,
@@ -29,6 +38,8 @@ pub data Bench {
   blocked: List<Area>,
   parts: List<Part>,
   beams: List<Beam>,
+  spacings: List<Spacing>,
+  matches: List<Match>,
 }
 
 pub table Kind.has_face(self, face: Face) -> Bool {

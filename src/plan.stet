@@ -1,6 +1,6 @@
 // Reads a plan, which has one statement on each line. README.md describes the format.
 import unicode
-import ./bench { Beam, Bench, End, Face, Kind, Part }
+import ./bench { Beam, BeamPath, Bench, End, Face, Kind, Match, Part, Spacing }
 import ./grid { Area, Heading, Hole }
 import ./light
 
@@ -24,6 +24,8 @@ pub fn parse(text: Str) -> Bench {
     blocked: [],
     parts: [],
     beams: [],
+    spacings: [],
+    matches: [],
   }
 
   // Each kind of statement only refers to the kinds before it, so the lines can be in any order.
@@ -44,13 +46,20 @@ pub fn parse(text: Str) -> Bench {
   }
 
   check_light(bench)
+
+  for statement in statements {
+    if statement.keyword == "spacing" { add_spacing(edit bench, statement) }
+    if statement.keyword == "match" { add_matches(edit bench, statement) }
+  }
+
   bench
 }
 
 fn Statement.error(self, take message: Text) -> PlanError { PlanError { line: @line, message } }
 
 fn is_keyword(word: Str) -> Bool {
-  word is "title" | "board" | "mirrors" | "blocked" | "beam" or Kind.from_name(word) is not none
+  word is "title" | "board" | "mirrors" | "blocked" | "beam" | "spacing" | "match"
+    or Kind.from_name(word) is not none
 }
 
 fn split_statements(text: Str) -> List<Statement> {
@@ -59,7 +68,8 @@ fn split_statements(text: Str) -> List<Statement> {
     (code, _) = line.cut('#')
     keyword = code.words().first() else continue
     rest = code.trim_start().trim_prefix(keyword)
-    spaced: Text = if keyword == "title" { rest } else { rest.replace("->", " -> ") }
+    var spaced: Text = rest
+    if keyword != "title" { spaced = rest.replace("->", " -> ").replace("=", " = ") }
     statement = Statement { line: index + 1, keyword, words: spaced.words().map(word => "{word}") }
     if not is_keyword(keyword) { fail statement.error("a line can't begin with '{keyword}'") }
     statements.push(statement)
@@ -163,7 +173,9 @@ fn parse_stop(bench: Bench, statement: Statement, word: Str) -> Stop {
   Stop { part, face }
 }
 
-fn parse_chain(bench: Bench, statement: Statement, words: [Text]) -> List<Stop> {
+// Returns the two stops that each arrow joins. A face that's named in the middle of a chain is the
+// one by which the light leaves.
+fn parse_chain(bench: Bench, statement: Statement, words: [Text]) -> List<(Stop, Stop)> {
   var stops = List<Stop>()
   for index, word in words {
     if (word == "->") != (index % 2 == 1) { fail statement.error("expected parts joined by ->") }
@@ -171,16 +183,19 @@ fn parse_chain(bench: Bench, statement: Statement, words: [Text]) -> List<Stop> 
   }
 
   if stops.size < 2 or words.size % 2 == 0 { fail statement.error("expected parts joined by ->") }
-  stops
+  var links = List<(Stop, Stop)>()
+  for index in 1..stops.size {
+    face = if index == stops.size - 1 { stops[index].face } else { none }
+    links.push((stops[index - 1], Stop { part: stops[index].part, face }))
+  }
+
+  links
 }
 
-// A face that's named in the middle of a chain is the one by which the light leaves.
 fn add_beams(edit bench: Bench, statement: Statement) {
-  stops = parse_chain(bench, statement, statement.words)
-  for index in 1..stops.size {
-    from = leaving_end(bench, statement, stops[index - 1])
-    named_face = if index == stops.size - 1 { stops[index].face } else { none }
-    to = End { part: stops[index].part, face: named_face else :entry }
+  for (start, finish) in parse_chain(bench, statement, statement.words) {
+    from = leaving_end(bench, statement, start)
+    to = End { part: finish.part, face: finish.face else :entry }
     target = bench.parts[to.part]
     if not target.kind.has_face(to.face) {
       fail statement.error("a beam can't end at the {target.kind.name} '{target.name}'")
@@ -231,4 +246,70 @@ fn check_light(bench: Bench) {
       fail PlanError { line: none, message: "the light from '{part.name}' needs somewhere to end" }
     }
   }
+}
+
+fn add_spacing(edit bench: Bench, statement: Statement) {
+  if statement.words.size < 4 or statement.words.size % 2 == 1 {
+    fail statement.error("expected a path and its steps, as in 'spacing a -> b 4'")
+  }
+
+  last = statement.words.size - 1
+  path = parse_path(bench, statement, statement.words[..last])
+  (low, high) = statement.words[last].cut_text("..")
+  least = statement.number(low, 1)
+  most: Int? = match high {
+    none => least
+    some(word) => if word.is_empty() { none } else { statement.number(word, least) }
+  }
+
+  bench.spacings.push(Spacing { path, least, most })
+}
+
+// "match a = b = c" is kept as a = b and a = c.
+fn add_matches(edit bench: Bench, statement: Statement) {
+  sides = statement.words.split_where(word => word == "=")
+  if sides.size < 2 {
+    fail statement.error("expected two paths with = between them")
+  }
+
+  first = parse_path(bench, statement, sides[0])
+  for side in sides[1..] {
+    second = parse_path(bench, statement, side)
+    if second.beams == first.beams { fail statement.error("these are the same path") }
+    bench.matches.push(Match { first, second })
+  }
+}
+
+fn parse_path(bench: Bench, statement: Statement, words: [Text]) -> BeamPath {
+  var beams = List<Int>()
+  for (from, to) in parse_chain(bench, statement, words) {
+    beam = find_beam(bench, statement, from, to)
+    part = bench.parts[from.part]
+    if beams.last() is some(previous)
+        and not light.passes(
+          part.kind,
+          bench.beams[previous].to.face,
+          bench.beams[beam].from.face,
+        ) {
+      fail statement.error("light doesn't go that way through '{part.name}'")
+    }
+
+    beams.push(beam)
+  }
+
+  BeamPath { beams, text: words.join(" ") }
+}
+
+fn Stop.allows(self, end: End) -> Bool {
+  @part == end.part and (@face is none or @face == end.face)
+}
+
+fn find_beam(bench: Bench, statement: Statement, from: Stop, to: Stop) -> Int {
+  route = "from '{bench.parts[from.part].name}' to '{bench.parts[to.part].name}'"
+  if bench.beams.count(beam => from.allows(beam.from) and to.allows(beam.to)) > 1 {
+    fail statement.error("there's more than one beam {route}, so name the splitter's face")
+  }
+
+  bench.beams.find_where(beam => from.allows(beam.from) and to.allows(beam.to))
+    else fail statement.error("there's no such beam {route}")
 }

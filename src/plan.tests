@@ -90,3 +90,66 @@ test "light reaches every part, and ends somewhere" {
   expect complaint_about("lens a\nsplitter s\nbeam laser -> s.through -> wall\nbeam s.reflect -> a")
     == "the light from 'a' needs somewhere to end"
 }
+
+// These are lines 5 to 10.
+const two_arms = """
+  splitter split
+  splitter join
+  lens glass
+  beam laser -> split.through -> join.in
+  beam split.reflect -> glass -> join.side
+  beam join.through -> wall
+  """
+
+test "a spacing is a number of steps or a range" {
+  bench = parse("""
+    {heading_lines}{two_arms}
+    spacing laser -> split 3
+    spacing split -> glass -> join 4..6
+    spacing join -> wall 2..
+    """)
+  expect bench.spacings.map(spacing => (spacing.path.beams, spacing.least, spacing.most))
+    == [([0], 3, 3), ([2, 3], 4, 6), ([4], 2, none)]
+}
+
+test "a match has two paths or more" {
+  bench = parse("{heading_lines}{two_arms}\nmatch split->join=split->glass->join = join->wall")
+  expect bench.matches.map(pair => (pair.first.beams, pair.second.beams))
+    == [([1], [2, 3]), ([1], [4])]
+  expect bench.matches[0].second.text == "split -> glass -> join"
+}
+
+test "a path follows beams that were listed" {
+  expect complaint_about("{two_arms}\nspacing laser -> split")
+    == "11: expected a path and its steps, as in 'spacing a -> b 4'"
+  expect complaint_about("{two_arms}\nspacing laser -> split 5..3")
+    == "11: expected a whole number from 5 to 9999, but found '3'"
+  expect complaint_about("{two_arms}\nspacing laser -> wall 3")
+    == "11: there's no such beam from 'laser' to 'wall'"
+  expect complaint_about("{two_arms}\nspacing split.reflect -> join 3")
+    == "11: there's no such beam from 'split' to 'join'"
+  expect complaint_about("{two_arms}\nmatch split -> join")
+    == "11: expected two paths with = between them"
+  expect complaint_about("{two_arms}\nmatch split -> join =") == "11: expected parts joined by ->"
+  expect complaint_about("{two_arms}\nmatch split -> join = split.through -> join")
+    == "11: these are the same path"
+}
+
+test "a path names a face where two beams join the same parts" {
+  beams = """
+    splitter a
+    splitter b
+    beam laser -> a.through -> b.through -> wall
+    beam a.reflect -> b.side
+    """
+  expect complaint_about("{beams}\nspacing a -> b 3")
+    == "9: there's more than one beam from 'a' to 'b', so name the splitter's face"
+  expect complaint_about("{beams}\nmatch a.through -> b = a -> b.side") == "nothing"
+}
+
+test "a path only goes where the light does" {
+  beams = "splitter a\nbeam laser -> a.through -> a.reflect\nbeam a.side -> wall"
+  expect complaint_about("{beams}\nspacing laser -> a -> a -> wall 12") == "nothing"
+  expect complaint_about("{beams}\nspacing laser -> a -> wall 3")
+    == "8: light doesn't go that way through 'a'"
+}
