@@ -1,6 +1,7 @@
 // Where everything stands on the board, and the way that each beam goes.
 import ./bench { BeamPath, Face }
 import ./grid { Hand, Heading, Hole, Leg }
+import ./promises
 
 // `heading` is the way that light travels as it comes in at the entry face, or out of the through
 // face. `hand` is the way that a splitter turns that light, and means nothing for other parts.
@@ -27,24 +28,61 @@ pub fn Pose.outward(self, face: Face) -> Heading {
 pub fn Route.steps(self) -> Int { @legs.sum(leg => leg.steps) }
 
 pub fn Layout.path_steps(self, path: BeamPath) -> Int {
+  claim result == promises.length_of(self, path)
+
   path.beams.sum(beam => @routes[beam].steps())
+}
+
+pub fn Route.mirrors(self) -> List<Mirror> {
+  claim result.size == max(@legs.size - 1, 0)
+  claim every index, mirror in result { mirror.at == @legs[index + 1].start }
+
+  List.filled_by(max(@legs.size - 1, 0), index => Mirror {
+    at: @legs[index + 1].start,
+    arriving: @legs[index].heading,
+    leaving: @legs[index + 1].heading,
+  })
 }
 
 // Returns the mirrors that fold the beams. The builder's own reflectors are parts.
 pub fn Layout.mirrors(self) -> List<Mirror> {
-  var mirrors = List<Mirror>()
-  for route in @routes {
-    for index in 1..route.legs.size {
-      leg = route.legs[index]
-      arriving = route.legs[index - 1].heading
-      mirrors.push(Mirror { at: leg.start, arriving, leaving: leg.heading })
-    }
-  }
+  claim result.size == @routes.sum(route => max(route.legs.size - 1, 0))
 
-  mirrors
+  @routes.flat_map(route => route.mirrors())
 }
 
 // Returns the hole of every part and mirror.
 pub fn Layout.mounts(self) -> List<Hole> {
-  @poses.map(pose => pose.at) + @mirrors().map(mirror => mirror.at)
+  claim every hole: Hole { result.has(hole) == promises.has_mount(self, hole) }
+  claim every hole: Hole {
+    result.count(other => other == hole) == promises.mounts_at(self, hole)
+  }
+
+  var mounts = @poses.map(pose => pose.at)
+  for done, route in @routes {
+    invariant every hole: Hole {
+      mounts.has(hole)
+        == (@poses.any(pose => pose.at == hole)
+          or any other in @routes[..done] { promises.turns_at(other, hole) })
+    }
+
+    invariant every hole: Hole {
+      mounts.count(other => other == hole)
+        == @poses.count(pose => pose.at == hole)
+          + @routes[..done].sum(other => promises.mirrors_at(other, hole))
+    }
+
+    mounts.append(route.corners())
+  }
+
+  mounts
+}
+
+fn Route.corners(self) -> List<Hole> {
+  claim every hole: Hole { result.has(hole) == promises.turns_at(self, hole) }
+  claim every hole: Hole {
+    result.count(other => other == hole) == promises.mirrors_at(self, hole)
+  }
+
+  if @legs.is_empty() { [] } else { @legs[1..].map(leg => leg.start) }
 }

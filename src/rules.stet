@@ -3,6 +3,7 @@
 import ./bench { Beam, Bench, Part, Spacing }
 import ./grid { Area, Hole, Leg }
 import ./layout { Layout, Pose, Route }
+import ./promises
 
 pub type Flaw =
   | incomplete
@@ -14,6 +15,13 @@ pub type Flaw =
   | too_many_mirrors
 
 pub type Checked { pub readonly bench: Bench, pub readonly layout: Layout }
+  claim promises.is_complete(@bench, @layout)
+  claim promises.mounts_fit(@bench, @layout)
+  claim promises.beams_arrive(@bench, @layout)
+  claim promises.beams_meet_nothing(@bench, @layout)
+  claim promises.spacings_hold(@bench, @layout)
+  claim promises.matches_hold(@bench, @layout)
+  claim promises.mirrors_suffice(@bench, @layout)
 
 pub fn check_layout(take bench: Bench, take layout: Layout) -> Checked {
   if layout.poses.size != bench.parts.size or layout.routes.size != bench.beams.size {
@@ -34,6 +42,8 @@ pub fn mirrors_used(bench: Bench, layout: Layout) -> Int {
 }
 
 fn are_mounts_in_place(bench: Bench, layout: Layout) -> Bool {
+  claim if result { promises.mounts_fit(bench, layout) }
+
   for index, part in bench.parts {
     if not is_as_asked(part, layout.poses[index]) { return false }
   }
@@ -55,6 +65,10 @@ fn are_beams_connected(bench: Bench, layout: Layout) -> Bool {
 }
 
 fn is_connected(beam: Beam, route: Route, poses: [Pose]) -> Bool {
+  claim if result {
+    promises.is_unbroken(route) and promises.joins(beam, route, poses)
+  }
+
   first = route.legs.first() else return false
   last = route.legs[route.legs.size - 1]
   for index in 1..route.legs.size {
@@ -75,16 +89,28 @@ fn is_connected(beam: Beam, route: Route, poses: [Pose]) -> Bool {
 }
 
 fn are_beams_clear(bench: Bench, layout: Layout) -> Bool {
+  claim if result { promises.beams_meet_nothing(bench, layout) }
+
   mounts = layout.mounts()
   layout.routes.all(route => route.legs.all(leg => is_clear(leg, mounts, bench.blocked)))
 }
 
 fn is_clear(leg: Leg, mounts: [Hole], blocked: [Area]) -> Bool {
+  claim if result {
+    every hole: Hole {
+      if promises.crosses(leg, hole) {
+        not mounts.has(hole) and not blocked.any(area => area.has(hole))
+      }
+    }
+  }
+
   not mounts.any(hole => leg.passes_over(Area.of_hole(hole)))
     and not blocked.any(area => leg.passes_over(area))
 }
 
 fn are_spacings_kept(bench: Bench, layout: Layout) -> Bool {
+  claim result == promises.spacings_hold(bench, layout)
+
   bench.spacings.all(spacing => is_within(spacing, layout.path_steps(spacing.path)))
 }
 
@@ -93,5 +119,7 @@ fn is_within(spacing: Spacing, steps: Int) -> Bool {
 }
 
 fn are_paths_matched(bench: Bench, layout: Layout) -> Bool {
+  claim result == promises.matches_hold(bench, layout)
+
   bench.matches.all(pair => layout.path_steps(pair.first) == layout.path_steps(pair.second))
 }

@@ -1,0 +1,126 @@
+// The builder's rules, written for claims. They're worded hole by hole, and apart from the code in
+// rules.stet that tests them, so that a slip in that code can't change them too.
+import ./bench { Beam, BeamPath, Bench }
+import ./grid { Hole, Leg }
+import ./layout { Layout, Pose, Route }
+
+pub spec fn is_complete(bench: Bench, layout: Layout) -> Bool {
+  layout.poses.size == bench.parts.size and layout.routes.size == bench.beams.size
+}
+
+// Is `hole` this many steps from the start of the leg?
+pub spec fn is_at_step(leg: Leg, step: Int, hole: Hole) -> Bool {
+  hole.column == leg.start.column + leg.heading.across * step
+    and hole.row == leg.start.row + leg.heading.down * step
+}
+
+pub spec fn turns_at(route: Route, hole: Hole) -> Bool {
+  any index in 1..route.legs.size { route.legs[index].start == hole }
+}
+
+pub spec fn has_mount(layout: Layout, hole: Hole) -> Bool {
+  (any pose in layout.poses { pose.at == hole })
+    or (any route in layout.routes { turns_at(route, hole) })
+}
+
+pub spec fn is_blocked(bench: Bench, hole: Hole) -> Bool {
+  any area in bench.blocked {
+    area.left <= hole.column <= area.right and area.top <= hole.row <= area.bottom
+  }
+}
+
+pub spec fn mirrors_at(route: Route, hole: Hole) -> Int {
+  if route.legs.size == 0 { 0 } else { route.legs[1..].count(leg => leg.start == hole) }
+}
+
+pub spec fn mounts_at(layout: Layout, hole: Hole) -> Int {
+  layout.poses.count(pose => pose.at == hole) + layout.routes.sum(route => mirrors_at(route, hole))
+}
+
+// Every mount is on the board, in a hole of its own that isn't blocked.
+pub spec fn mounts_fit(bench: Bench, layout: Layout) -> Bool {
+  every hole: Hole {
+    if has_mount(layout, hole) {
+      bench.board.left <= hole.column <= bench.board.right
+        and bench.board.top <= hole.row <= bench.board.bottom
+        and not is_blocked(bench, hole)
+        and mounts_at(layout, hole) == 1
+    }
+  }
+}
+
+// Each leg starts where the last one ended, at a right angle to it.
+pub spec fn is_unbroken(route: Route) -> Bool {
+  route.legs.size >= 1
+    and (every leg in route.legs { leg.steps >= 1 })
+    and every index in 1..route.legs.size { follows(route.legs[index - 1], route.legs[index]) }
+}
+
+pub spec fn follows(before: Leg, after: Leg) -> Bool {
+  is_at_step(before, before.steps, after.start)
+    and before.heading.across * after.heading.across + before.heading.down * after.heading.down == 0
+}
+
+pub spec fn joins(beam: Beam, route: Route, poses: [Pose]) -> Bool {
+  from = poses.get(beam.from.part) else return false
+  to = poses.get(beam.to.part) else return false
+  first = route.legs.first() else return false
+  last = route.legs[route.legs.size - 1]
+  first.start == from.at
+    and first.heading == from.outward(beam.from.face)
+    and is_at_step(last, last.steps, to.at)
+    and last.heading.across == -to.outward(beam.to.face).across
+    and last.heading.down == -to.outward(beam.to.face).down
+}
+
+// Every beam runs from the face that it was asked to leave to the face that it was asked to reach.
+pub spec fn beams_arrive(bench: Bench, layout: Layout) -> Bool {
+  layout.routes.size == bench.beams.size and every index, beam in bench.beams {
+    is_unbroken(layout.routes[index]) and joins(beam, layout.routes[index], layout.poses)
+  }
+}
+
+pub spec fn crosses(leg: Leg, hole: Hole) -> Bool {
+  any step in 1..leg.steps { is_at_step(leg, step, hole) }
+}
+
+pub spec fn meets_nothing(bench: Bench, layout: Layout, leg: Leg) -> Bool {
+  every hole: Hole {
+    if crosses(leg, hole) { not has_mount(layout, hole) and not is_blocked(bench, hole) }
+  }
+}
+
+// Between its two ends, a leg only crosses empty holes.
+pub spec fn beams_meet_nothing(bench: Bench, layout: Layout) -> Bool {
+  every route in layout.routes {
+    every leg in route.legs { meets_nothing(bench, layout, leg) }
+  }
+}
+
+pub spec fn length_of(layout: Layout, path: BeamPath) -> Int {
+  path.beams.sum(beam => if layout.routes.get(beam) is some(route) {
+    route.legs.sum(leg => leg.steps)
+  } else {
+    0
+  })
+}
+
+pub spec fn spacings_hold(bench: Bench, layout: Layout) -> Bool {
+  every spacing in bench.spacings {
+    length_of(layout, spacing.path) >= spacing.least
+      and if spacing.most is some(most) { length_of(layout, spacing.path) <= most }
+  }
+}
+
+pub spec fn matches_hold(bench: Bench, layout: Layout) -> Bool {
+  every pair in bench.matches {
+    length_of(layout, pair.first) == length_of(layout, pair.second)
+  }
+}
+
+// It takes a mirror for each turn of a beam, and one for each reflector.
+pub spec fn mirrors_suffice(bench: Bench, layout: Layout) -> Bool {
+  layout.routes.sum(route => max(route.legs.size - 1, 0))
+      + bench.parts.count(part => part.kind is :reflector)
+    <= bench.mirrors_owned
+}
