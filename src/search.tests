@@ -1,0 +1,72 @@
+import ./plan
+import ./rules
+
+const line = "source laser\nscreen wall\nbeam laser -> wall\n"
+
+const ring = """
+  source laser
+  splitter cube
+  screen wall
+  beam laser -> cube.through -> cube.reflect
+  beam cube.side -> wall
+  """
+
+const two_arms = """
+  source laser
+  splitter split
+  splitter join
+  filter glass
+  screen wall
+  beam laser -> split.through -> join.side
+  beam split.reflect -> glass -> join.through -> wall
+  match split -> join = split -> glass -> join
+  """
+
+// Returns the fewest mirrors that the plan can be laid out with, or none if 6 aren't enough.
+fn fewest_mirrors(lines: Str) -> Int? {
+  problem = Problem.of(plan.parse("mirrors 6\n{lines}"))
+  for mirrors in 0..=6 {
+    match problem.attempt(Tactics { mirrors, work: 100_000_000 }).outcome {
+      :found(layout) => {
+        _ = rules.check_layout(problem.bench, layout)
+        return layout.mirrors().size
+      }
+      :impossible => {}
+      :undecided => panic("the plan is small enough to settle")
+    }
+  }
+
+  none
+}
+
+test "a beam is folded only if the board is too short for it" {
+  expect fewest_mirrors("board 6 x 3\n{line}spacing laser -> wall 5") == 0
+  expect fewest_mirrors("board 3 x 6\n{line}spacing laser -> wall 5") == 0
+  expect fewest_mirrors("board 6 x 3\n{line}spacing laser -> wall 7") == 1
+  expect fewest_mirrors("board 6 x 3\n{line}spacing laser -> wall 12") == 2
+  expect fewest_mirrors("board 6 x 1\n{line}spacing laser -> wall 6") is none
+}
+
+test "a beam goes round a blocked hole between fixed parts" {
+  ends = "board 7 x 3\nsource laser at 1,2 heading east\nbeam laser -> wall\n"
+  expect fewest_mirrors("{ends}screen wall at 7,2") == 0
+  expect fewest_mirrors("{ends}screen wall at 7,2\nblocked 4,2") == 3
+  expect fewest_mirrors("{ends}screen wall at 7,2 heading east\nblocked 4,2") == 4
+  expect fewest_mirrors("{ends}screen wall at 7,2\nblocked 4,1 to 4,3") is none
+}
+
+test "a ring takes three mirrors, and two matched arms take two" {
+  expect fewest_mirrors("board 5 x 5\n{ring}") == 3
+  expect fewest_mirrors("board 6 x 5\n{two_arms}") == 2
+}
+
+test "two separate exhibits share a board" {
+  both = "{line}source lamp\nscreen card\nbeam lamp -> card\n"
+  expect fewest_mirrors("board 2 x 2\n{both}") == 0
+  expect fewest_mirrors("board 3 x 1\n{both}") is none
+}
+
+test "an attempt that's cut short doesn't call the plan impossible" {
+  problem = Problem.of(plan.parse("board 9 x 9\nmirrors 2\n{ring}"))
+  expect problem.attempt(Tactics { mirrors: 3, work: 10 }).outcome == :undecided
+}
