@@ -64,6 +64,8 @@ pub fn Bench.has_beam_at(self, end: End) -> Bool {
   @beams.any(beam => beam.from == end or beam.to == end)
 }
 
+pub fn Bench.reflector_count(self) -> Int { @parts.count(part => part.kind is :reflector) }
+
 // Returns true if a mount may stand in the hole.
 pub fn Bench.is_usable(self, hole: Hole) -> Bool {
   @board.has(hole) and not @blocked.any(area => area.has(hole))

@@ -38,7 +38,7 @@ pub fn check_layout(take bench: Bench, take layout: Layout) -> Checked {
 }
 
 pub fn mirrors_used(bench: Bench, layout: Layout) -> Int {
-  layout.mirrors().size + bench.parts.count(part => part.kind is :reflector)
+  layout.mirrors().size + bench.reflector_count()
 }
 
 fn are_mounts_in_place(bench: Bench, layout: Layout) -> Bool {

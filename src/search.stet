@@ -38,7 +38,7 @@ type Search {
   placed: List<Int> = [],   // These are the parts that have poses, oldest first.
   legs: List<List<Leg>>,    // These are each beam's legs so far, in the order that they were laid.
   is_backward: List<Bool>,  // This is true for each beam that's laid against the light.
-  work: Int = 0,
+  work: Int,
   has_skipped: Bool = false,
 }
 
@@ -70,6 +70,12 @@ pub fn Problem.of(take bench: Bench) -> Problem {
   Problem { bench, equations, wiring }
 }
 
+// Returns roughly the work that it takes to lay every beam once, with no backtracking.
+pub fn Problem.work_to_lay(self, mirrors: Int) -> Int {
+  legs = @bench.beams.size + mirrors
+  legs * (200 + 8 * legs + 2 * @bench.blocked.size + 12 * @equations.term_count())
+}
+
 pub fn Problem.attempt(self, tactics: Tactics) -> Attempt {
   var search = Search {
     problem: self,
@@ -79,9 +85,11 @@ pub fn Problem.attempt(self, tactics: Tactics) -> Attempt {
     poses: List.filled(@bench.parts.size, none),
     legs: List.filled(@bench.beams.size, List<Leg>()),
     is_backward: List.filled(@bench.beams.size, false),
+    work: 200 + 20 * (@bench.beams.size + @equations.term_count()),
   }
 
-  lengths = Lengths.of(@bench, @equations) else return Attempt { outcome: :impossible, work: 0 }
+  lengths = Lengths.of(@bench, @equations)
+    else return Attempt { outcome: :impossible, work: search.work }
   is_found = search.complete(lengths, tactics.mirrors) catch _ {
     // It ran out of work, or had more legs than the stack should hold.
     return Attempt { outcome: :undecided, work: search.work }

@@ -1,0 +1,45 @@
+import ./plan
+import ./rules
+
+const plenty = 400_000_000
+
+// Returns the number of mirrors in the layout that the solver settles on.
+fn mirrors_for(text: Str, seed: u64) -> Int {
+  problem = Problem.of(plan.parse(text))
+  var solver = Solver(problem, seed)
+  :found(first) = solver.find(problem.bench.mirrors_owned, plenty) else panic("it has a layout")
+  checked = rules.check_layout(problem.bench, solver.economize(first, plenty / 100))
+  checked.layout.mirrors().size
+}
+
+test "a long delay is folded to fit" {
+  delay = "board 12 x 8\nmirrors 20\nsource a\nscreen b\nbeam a -> b\nspacing a -> b 40"
+  expect mirrors_for(delay, each(0, 1, 2)) == 4
+}
+
+test "three interferometers in a row take two mirrors each" {
+  var text = "board 24 x 14\nmirrors 6\nsource laser\nscreen wall\nbeam laser -> split0\n"
+  for stage in 0..3 {
+    next: Text = if stage < 2 { "split{stage + 1}" } else { "wall" }
+    text += """
+      splitter split{stage}
+      splitter join{stage}
+      lens glass{stage}
+      beam split{stage}.through -> glass{stage} -> join{stage}.through -> {next}
+      beam split{stage}.reflect -> join{stage}.side
+      match split{stage} -> glass{stage} -> join{stage} = split{stage} -> join{stage}
+
+      """
+  }
+
+  expect mirrors_for(text, each(0, 1, 2)) == 6
+}
+
+test "running out of work isn't the same as there being no layout" {
+  ring = "board 9 x 9\nmirrors 3\nsource a\nsplitter s\nbeam a -> s.through -> s.reflect"
+  problem = Problem.of(plan.parse(ring))
+  var solver = Solver(problem, 0)
+  expect solver.find(3, 1) == :undecided
+  expect solver.find(2, plenty) == :impossible
+  expect solver.find(3, plenty) is :found(_)
+}
