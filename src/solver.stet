@@ -3,7 +3,10 @@
 // goes on exhaustive ones, since only those can show that there's no layout.
 import random
 import ./layout { Layout }
+import ./looks
 import ./search { Outcome, Problem, Tactics }
+
+const max_tidy_attempts = 2000
 
 pub type Solver {
   problem: read Problem,
@@ -41,6 +44,30 @@ pub fn Solver.economize(edit self, take first: Layout, work: Int) -> Layout {
   var best = first
   while @find(best.mirrors().size - 1, work) is :found(better) { best = better }
   best
+}
+
+// Returns the least cluttered layout that it can find with no more mirrors than the first has.
+pub fn Solver.tidy(edit self, take first: Layout, work: Int) -> Layout {
+  deadline = @work_done + work
+  var best = first, best_score = @score(best)
+  for _ in 0..max_tidy_attempts {
+    if @work_done >= deadline { break }
+    tactics = Tactics {
+      ..@random_tactics(@floor),
+      mirrors: best_score.0,
+      stride: @rng.between(2, 4),
+    }
+
+    layout = @attempt(tactics) else continue
+    score = @score(layout)
+    if score < best_score { (best, best_score) = (layout, score) }
+  }
+
+  best
+}
+
+fn Solver.score(self, layout: Layout) -> (Int, Int) {
+  (layout.mirrors().size, looks.clutter(@problem.bench, layout))
 }
 
 // Searches exhaustively with more and more mirrors, until it finds a layout or reaches the

@@ -43,3 +43,14 @@ test "running out of work isn't the same as there being no layout" {
   expect solver.find(2, plenty) == :impossible
   expect solver.find(3, plenty) is :found(_)
 }
+
+test "tidying spreads the parts out if there's room" {
+  line = "board 9 x 9\nmirrors 3\nsource a\nlens b\nscreen c\nbeam a -> b -> c"
+  problem = Problem.of(plan.parse(line))
+  :found(cramped) = problem.attempt(Tactics { mirrors: 0, work: plenty, stride: 1 }).outcome
+    else panic("it has a layout")
+  var solver = Solver(problem, 0)
+  layout = solver.tidy(cramped, plenty)
+  expect layout.routes.map(route => route.steps()) == [3, 3]
+  expect layout.poses[0].heading == :east
+}
