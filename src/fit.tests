@@ -1,0 +1,61 @@
+import ./plan
+
+const test_work = 100_000_000
+
+// These are beams 0 to 3.
+const two_arms = """
+  source laser
+  splitter split
+  splitter join
+  screen wall
+  beam laser -> split.through -> join.side
+  beam split.reflect -> join.through -> wall
+  """
+
+fn fit_text(text: Str) -> Checked { fit(plan.parse(text), 0, test_work) }
+
+test "the blame falls on the first beam that doesn't fit with those before it" {
+  expect fit_text("board 1 x 1\nmirrors 2\n{two_arms}") fails NoFit { beam: 0, is_certain: true }
+  expect fit_text("board 6 x 6\nmirrors 1\n{two_arms}") fails NoFit { beam: 2, is_certain: true }
+  expect fit_text("board 6 x 6\nmirrors 2\n{two_arms}\nspacing join -> wall 30") fails NoFit {
+    beam: 3,
+    is_certain: true,
+  }
+}
+
+test "a match that contradicts the spacings is blamed on its last beam" {
+  clash = """
+    spacing split.through -> join 4
+    spacing split.reflect -> join 6
+    match split.through -> join = split.reflect -> join
+    """
+  expect fit_text("board 40 x 40\nmirrors 9999\n{two_arms}\n{clash}") fails NoFit {
+    beam: 2,
+    is_certain: true,
+  }
+}
+
+test "reflectors come out of the mirrors that the builder owns" {
+  michelson = """
+    board 7 x 7
+    source laser
+    splitter cube
+    reflector near
+    reflector far
+    beam laser -> cube.through -> near
+    beam cube.reflect -> far
+    """
+  expect fit_text("{michelson}\nmirrors 2").layout.mirrors().is_empty()
+  expect fit_text("{michelson}\nmirrors 1") fails NoFit { beam: 2, is_certain: true }
+  expect fit_text("{michelson}\nmirrors 2\nspacing cube -> far 8") fails NoFit {
+    beam: 2,
+    is_certain: true,
+  }
+}
+
+test "a search that gives up says so" {
+  // Two routes between the same holes can't differ by an odd number, but the search can't see that.
+  odd = "spacing split.through -> join 20\nspacing split.reflect -> join 21"
+  bench = plan.parse("board 30 x 30\nmirrors 12\n{two_arms}\n{odd}")
+  expect fit(bench, 0, 10_000_000) fails NoFit { beam: 2, is_certain: false }
+}
