@@ -30,7 +30,7 @@ pub fn Solver.find(edit self, ceiling: Int, work: Int) -> Outcome {
 
     round_end = min(@work_done + 2 * round_work, deadline)
     while @floor <= ceiling and @work_done < round_end {
-      if @attempt(@random_tactics(ceiling)) is some(layout) { return :found(layout) }
+      if @attempt(@random_tactics(ceiling, deadline)) is some(layout) { return :found(layout) }
     }
 
     round_work *= 2
@@ -53,7 +53,7 @@ pub fn Solver.tidy(edit self, take first: Layout, work: Int) -> Layout {
   for _ in 0..max_tidy_attempts {
     if @work_done >= deadline { break }
     tactics = Tactics {
-      ..@random_tactics(@floor),
+      ..@random_tactics(@floor, deadline),
       mirrors: best_score.0,
       stride: @rng.between(2, 4),
     }
@@ -81,12 +81,12 @@ fn Solver.raise_floor(edit self, ceiling: Int, deadline: Int) -> Layout? {
   none
 }
 
-fn Solver.random_tactics(edit self, ceiling: Int) -> Tactics {
+fn Solver.random_tactics(edit self, ceiling: Int, deadline: Int) -> Tactics {
   // Most plans need few mirrors, but one that needs many has to get its turn too.
   extra = @rng.below(min(ceiling - @floor + 1, 2 << (@rng.below(4) * @rng.below(5))))
   Tactics {
     mirrors: @floor + extra,
-    work: @short_work() << (@rng.below(3) * @rng.below(3)),
+    work: min(@short_work() << (@rng.below(3) * @rng.below(3)), deadline - @work_done),
     seed: @rng.next(),
     stride: @rng.between(1, 3),
     breadth: @rng.between(1, 4),

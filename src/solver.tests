@@ -54,3 +54,14 @@ test "tidying spreads the parts out if there's room" {
   expect layout.routes.map(route => route.steps()) == [3, 3]
   expect layout.poses[0].heading == :east
 }
+
+test "a large plan doesn't overrun the work that it's given" {
+  var text = "board 30 x 30\nmirrors 2\nsource part0\nscreen part80\n"
+  for index in 1..80 { text += "lens part{index}\n" }
+  for index in 0..80 { text += "beam part{index} -> part{index + 1}\n" }
+  problem = Problem.of(plan.parse("{text}blocked 15,1 to 15,30"))
+  var solver = Solver(problem, 0)
+  work = solver.short_work() + 100_000
+  _ = solver.find(2, work)
+  expect solver.work_done < work + 10_000
+}
