@@ -1,4 +1,6 @@
+import ./model
 import ./plan
+import ./samples { sample_plan }
 
 const test_work = 100_000_000
 
@@ -58,4 +60,29 @@ test "a search that gives up says so" {
   odd = "spacing split.through -> join 20\nspacing split.reflect -> join 21"
   bench = plan.parse("board 30 x 30\nmirrors 12\n{two_arms}\n{odd}")
   expect fit(bench, 0, 10_000_000) fails NoFit { beam: 2, is_certain: false }
+}
+
+// Returns true if the plan has a layout.
+fn compare_with_model(text: Str) -> Bool {
+  bench = plan.parse(text)
+  fewest = model.fewest_mirrors(bench, bench.beams.size)
+  checked = fit(bench, 0, standard_work) catch no_fit {
+    expect no_fit.is_certain and fewest is none
+    expect model.fewest_mirrors(bench, no_fit.beam) is not none
+    expect model.fewest_mirrors(bench, no_fit.beam + 1) is none
+    return false
+  }
+
+  expect fewest == rules.mirrors_used(bench, checked.layout)
+  true
+}
+
+test "the verdict, the mirror count and the blame agree with trying everything" {
+  set_time_limit(120s)
+  var fitted = 0
+  for seed in 0..2000 {
+    if compare_with_model(sample_plan(u64(seed), 4 + seed % 2)) { fitted += 1 }
+  }
+
+  expect 500 <= fitted <= 1500  // Both verdicts are well tried.
 }

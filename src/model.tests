@@ -1,0 +1,163 @@
+// A slow and obvious search to compare the real one with. It walks each beam a hole at a time, in
+// the plan's order, and calls none of the program's geometry, pruning or checks.
+import ./bench { BeamPath, Bench, Face }
+import ./grid { Heading }
+
+type Pair = (Int, Int)
+
+const directions: List<Pair> = [(1, 0), (0, 1), (-1, 0), (0, -1)]
+
+// These are the directions in which a splitter passes light and reflects it.
+type Spot { at: Pair, forward: Pair, sideways: Pair }
+
+type Model {
+  bench: Bench,
+  beam_count: Int,
+  spots: Map<Int, Spot> = Map(),
+  mounts: List<Pair> = [],
+  crossed: List<Pair> = [],
+  lengths: List<Int> = [],
+}
+
+// Returns the fewest mirrors, counting reflectors, that fit the bench's first beams. Returns none
+// if the builder doesn't own that many.
+pub fn fewest_mirrors(bench: Bench, beam_count: Int) -> Int? {
+  reflectors = bench.beams[..beam_count].count(beam => bench.parts[beam.to.part].kind is :reflector)
+  for total in reflectors..=bench.mirrors_owned {
+    var model = Model { bench, beam_count }
+    if model.next_beam(total - reflectors) { return total }
+  }
+
+  none
+}
+
+fn back(way: Pair) -> Pair { (-way.0, -way.1) }
+fn sides(way: Pair) -> List<Pair> { [(way.1, way.0), (-way.1, -way.0)] }
+
+table compass(heading: Heading) -> Pair {
+  :east  => (1, 0)
+  :south => (0, 1)
+  :west  => (-1, 0)
+  :north => (0, -1)
+}
+
+fn Spot.out_of(self, face: Face) -> Pair {
+  match face {
+    :through => @forward
+    :entry => back(@forward)
+    :reflect => @sideways
+    :side => back(@sideways)
+  }
+}
+
+fn Model.is_open(self, at: Pair) -> Bool {
+  1 <= at.0 <= @bench.board.right
+    and 1 <= at.1 <= @bench.board.bottom
+    and not @mounts.has(at)
+    and not @bench.blocked.any(
+      area => area.left <= at.0 <= area.right and area.top <= at.1 <= area.bottom
+    )
+}
+
+fn Model.spots_for(self, index: Int, at: Pair) -> List<Spot> {
+  part = @bench.parts[index]
+  var spots = List<Spot>()
+  if not @is_open(at) or @crossed.has(at) { return spots }
+  if part.at is some(hole) and (hole.column, hole.row) != at { return spots }
+  for forward in directions {
+    if part.heading is some(heading) and compass(heading) != forward { continue }
+    for sideways in sides(forward).first_items(if part.kind is :splitter { 2 } else { 1 }) {
+      spots.push(Spot { at, forward, sideways })
+    }
+  }
+
+  spots
+}
+
+// Returns none until all of the path's beams are laid.
+fn Model.length(self, path: BeamPath) -> Int? {
+  var total = 0
+  for beam in path.beams { total += try @lengths.get(beam) }
+  total
+}
+
+fn Model.has_wrong_length(self) -> Bool {
+  for spacing in @bench.spacings {
+    length = @length(spacing.path) else continue
+    if length < spacing.least or length > (spacing.most else length) { return true }
+  }
+
+  @bench.matches.any(
+    pair => @length(pair.first) is some(a) and @length(pair.second) is some(b) and a != b
+  )
+}
+
+fn Model.next_beam(edit self, mirrors: Int) -> Bool {
+  if @has_wrong_length() { return false }
+  if @lengths.size == @beam_count { return true }
+  from = @bench.beams[@lengths.size].from
+  if @spots.get(from.part) is some(spot) {
+    return @walk(spot.at, spot.out_of(from.face), 1, mirrors)
+  }
+
+  for column in 1..=@bench.board.right {
+    for row in 1..=@bench.board.bottom {
+      for spot in @spots_for(from.part, (column, row)) {
+        @put(from.part, spot)
+        if @next_beam(mirrors) { return true }
+        @lift(from.part)
+      }
+    }
+  }
+
+  false
+}
+
+fn Model.put(edit self, part: Int, spot: Spot) {
+  @spots[part] = spot
+  @mounts.push(spot.at)
+}
+
+fn Model.lift(edit self, part: Int) {
+  _ = @spots.swap_remove(part)
+  _ = @mounts.pop()
+}
+
+fn Model.finish_beam(edit self, length: Int, mirrors: Int) -> Bool {
+  @lengths.push(length)
+  if @next_beam(mirrors) { return true }
+  _ = @lengths.pop()
+  false
+}
+
+// Takes one step, and then tries ending the beam, turning it and going straight on.
+fn Model.walk(edit self, from: Pair, way: Pair, length: Int, mirrors: Int) -> Bool {
+  at = (from.0 + way.0, from.1 + way.1)
+  to = @bench.beams[@lengths.size].to
+  if @spots.get(to.part) is some(spot) {
+    if spot.at == at {
+      return spot.out_of(to.face) == back(way) and @finish_beam(length, mirrors)
+    }
+  } else {
+    for spot in @spots_for(to.part, at).filter(spot => spot.out_of(to.face) == back(way)) {
+      @put(to.part, spot)
+      if @finish_beam(length, mirrors) { return true }
+      @lift(to.part)
+    }
+  }
+
+  if not @is_open(at) { return false }
+  if mirrors > 0 and not @crossed.has(at) {
+    @mounts.push(at)
+    for turned in sides(way) {
+      if @walk(at, turned, length + 1, mirrors - 1) { return true }
+    }
+
+    _ = @mounts.pop()
+  }
+
+  @crossed.push(at)
+  if @walk(at, way, length + 1, mirrors) { return true }
+  _ = @crossed.pop()
+  false
+}

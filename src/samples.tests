@@ -1,0 +1,72 @@
+// Makes small, varied plans for tests. Many of them have no layout.
+import random
+import ./grid { Heading }
+
+// `parts` has a kind and a name for each part. `paths` are those that a spacing or a match may
+// name.
+type Shape { parts: Str, beams: Str, paths: Str }
+
+const shapes: List<Shape> = [
+  Shape { parts: "source a,screen b", beams: "a->b", paths: "a->b" },
+  Shape {
+    parts: "source a,lens b,filter c,screen d",
+    beams: "a->b->c->d",
+    paths: "a->b,b->c,c->d,a->b->c,b->c->d,a->b->c->d",
+  },
+  Shape { parts: "source a,screen b,source c,screen d", beams: "a->b,c->d", paths: "a->b,c->d" },
+  Shape {
+    parts: "source a,splitter s,lens b,screen c,screen d",
+    beams: "a->s.through->b->c,s.reflect->d",
+    paths: "a->s,s->b,s->b->c,s->d,a->s->d,a->s->b->c",
+  },
+  Shape {
+    parts: "source a,splitter s,reflector b,reflector c,screen d",
+    beams: "s.side->d,a->s.through->b,s.reflect->c",
+    paths: "a->s,s->b,s->c,s->d",
+  },
+  Shape { parts: "source a,splitter s", beams: "a->s.through->s.reflect", paths: "a->s,s->s" },
+  Shape {
+    parts: "source a,splitter s,lens b",
+    beams: "a->s.through->b->s.side",
+    paths: "a->s,s->b,b->s,s->b->s,s->b->s->b",
+  },
+  Shape {
+    parts: "source a,splitter s,splitter t,lens b",
+    beams: "a->s.through->t.in,s.reflect->b->t.side",
+    paths: "s->t,s->b->t,s->b,a->s->t,a->s->b->t",
+  },
+  Shape {
+    parts: "source a,source b,splitter s,screen c",
+    beams: "a->s.in,b->s.side,s.through->c",
+    paths: "a->s,b->s,a->s->c,b->s->c",
+  },
+]
+
+// The board has from 2 to `max_side` holes each way.
+pub fn sample_plan(seed: u64, max_side: Int) -> Text {
+  var rng = random.new(seed)
+  shape = shapes[rng.below(shapes.size)]
+  columns = max(rng.between(2, max_side), rng.between(2, max_side))
+  rows = max(rng.between(2, max_side), rng.between(2, max_side))
+  var holes = List.filled_by(columns * rows, at => "{at % columns + 1},{at / columns + 1}")
+  rng.shuffle(edit holes)
+
+  var text = "board {columns} x {rows}\nmirrors {rng.between(0, 4)}\n"
+  if rng.chance(0.25) and holes.pop() is some(hole) { text += "blocked {hole}\n" }
+  for part in shape.parts.split(',') {
+    text += part
+    if rng.chance(0.15) and holes.pop() is some(hole) { text += " at {hole}" }
+    if rng.chance(0.15) { text += " heading {Heading.all[rng.below(4)].name}" }
+    text += "\n"
+  }
+
+  for chain in shape.beams.split(',') { text += "beam {chain}\n" }
+  paths = shape.paths.split(',').list()
+  for path in rng.sample(paths, min(rng.below(3), paths.size)) {
+    least = rng.between(1, 2 * max_side)
+    text += "spacing {path} {least}{["", "..", "..{least + 2}"][rng.below(3)]}\n"
+  }
+
+  if paths.size >= 2 and rng.chance(0.5) { text += "match {rng.sample(paths, 2).join(" = ")}\n" }
+  text
+}
