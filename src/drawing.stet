@@ -1,0 +1,115 @@
+// Draws a checked layout as an SVG picture.
+import markup
+import ./bench { Bench }
+import ./grid { Area, Leg }
+import ./light
+import ./rules { Checked }
+import ./symbols { center, mount_radius, pitch }
+
+// These are in pixels. The rim is the part of the board that's outside its outer holes.
+const rim = 44
+const margin = 40
+
+const plain_color = "#d92d20"
+const match_colors: List<Text> = ["#1467d2", "#0c8a4b", "#8a3ccf", "#c2570c", "#087f8c", "#c01d84"]
+
+pub fn svg(checked: Checked) -> Text {
+  bench = checked.bench
+  colors = beam_colors(bench)
+  left = pitch - rim - margin
+  top = pitch - rim - margin
+  width = bench.board.right * pitch + rim + margin - left
+  height = bench.board.bottom * pitch + rim + margin - top
+  picture: Html = """
+    <svg xmlns='http://www.w3.org/2000/svg' width='{width}' height='{height}' viewBox='{left} {top} {width} {height}' font-family='Helvetica, Arial, sans-serif'>
+    <rect x='{left}' y='{top}' width='{width}' height='{height}' fill='#fff'/>
+    {pegboard(bench)}
+    {rulers(bench.board)}
+    {beams(checked, colors)}
+    {mounts(checked)}</svg>
+
+    """
+  picture.xml()
+}
+
+// Each path in a match gets its own color, apart from any beams that it shares with the other.
+fn beam_colors(bench: Bench) -> List<Text> {
+  var colors = List.filled(bench.beams.size, Text(plain_color)), used = 0
+  for pair in bench.matches {
+    for (path, other) in [(pair.first, pair.second), (pair.second, pair.first)] {
+      own = path.beams.filter(beam => colors[beam] == plain_color and not other.beams.has(beam))
+      for beam in own { colors[beam] = match_colors[used % match_colors.size] }
+      if not own.is_empty() { used += 1 }
+    }
+  }
+
+  colors
+}
+
+// Returns a rectangle that reaches `border` pixels beyond the area's outer holes.
+fn area_rect(area: Area, border: Int, fill: Str) -> Html {
+  width = (area.columns() - 1) * pitch + 2 * border
+  height = (area.rows() - 1) * pitch + 2 * border
+  "<rect x='{area.left * pitch - border}' y='{area.top * pitch - border}' width='{width}' height='{height}' rx='8' fill='{fill}'/>\n"
+}
+
+fn pegboard(bench: Bench) -> Html {
+  half = pitch / 2
+  blocked = bench.blocked.map(area => area_rect(area, half - 6, "url(#hatching)"))
+  """
+    <defs>
+    <pattern id='holes' x='{half}' y='{half}' width='{pitch}' height='{pitch}' patternUnits='userSpaceOnUse'><circle cx='{half}' cy='{half}' r='3' fill='#a8946f'/></pattern>
+    <pattern id='hatching' width='10' height='10' patternUnits='userSpaceOnUse' patternTransform='rotate(45)'><rect width='10' height='10' fill='#cbbb9b'/><rect width='3' height='10' fill='#a8946f'/></pattern>
+    </defs>
+    {area_rect(bench.board, rim + 2, "#a8946f")}{area_rect(bench.board, rim, "#f1e6cf")}{area_rect(bench.board, half, "url(#holes)")}{blocked}
+    """
+}
+
+// Numbers the columns and rows, so that the builder can find each hole.
+fn rulers(board: Area) -> Html {
+  edge = pitch - rim - 14
+  var numbers = List<Html>()
+  for column in 1..=board.right {
+    numbers.push("<text x='{column * pitch}' y='{edge + 4}'>{column}</text>")
+  }
+
+  for row in 1..=board.bottom {
+    numbers.push("<text x='{edge - 2}' y='{row * pitch + 4}'>{row}</text>")
+  }
+
+  "<g font-size='12' fill='#6b7280' text-anchor='middle'>{numbers}</g>"
+}
+
+fn beams(checked: Checked, colors: [Text]) -> Html {
+  var legs = List<Html>()
+  for beam, route in checked.layout.routes {
+    for leg in route.legs { legs.push(leg_line(leg, colors[beam])) }
+  }
+
+  "<g stroke-linecap='round'>\n{legs}</g>"
+}
+
+fn leg_line(leg: Leg, color: Str) -> Html {
+  start = center(leg.start)
+  end = center(leg.end())
+
+  // A single step only has room for its label.
+  tip = end.moved(leg.heading, -mount_radius - 11)
+  arrow: Html = if leg.steps > 1 { symbols.arrow(tip, leg.heading, color) } else { "" }
+  """
+    <path d='M{start.x} {start.y}L{end.x} {end.y}' stroke='{color}' stroke-width='9' opacity='.16'/>
+    <path class='leg' d='M{start.x} {start.y}L{end.x} {end.y}' stroke='{color}' stroke-width='2.5'/>
+    {arrow}
+    """
+}
+
+fn mounts(checked: Checked) -> List<Html> {
+  poses = checked.layout.poses
+  var pictures = checked.layout.mirrors().map(mirror => symbols.mirror(mirror))
+  for index, part in checked.bench.parts { pictures.push(symbols.part(part.kind, poses[index])) }
+  for end in light.spilling_faces(checked.bench) {
+    pictures.push(symbols.stop(poses[end.part].at, poses[end.part].outward(end.face)))
+  }
+
+  pictures
+}
