@@ -1,44 +1,79 @@
-// program [FILE]
+// beambench [PLAN] [--out FILE]
 //
-// Reads the named file, or standard input if there's none, passes the bytes to the rules module,
-// and writes the result to standard output.
+// Reads a plan, lays it out, and writes the picture.
 import cli
 import io
 import system
+import ./bench { Bench }
+import ./drawing
+import ./fit { NoFit }
+import ./plan { PlanError }
 
-// Reads a file, and writes the result.
-data Options { file: cli.File? }
+type Effort = Int where 1 <= it <= 1_000_000
 
-Options is cli.Cli { file as "FILE" }
-
-// The ways that a run can fail. Each one holds the message for the user.
-type Failure = read_failed(Text) | write_failed(Text)
-
-// This keeps the whole input in memory. If it may be large, use the reader's `each_line` instead.
-fn read_input(file: cli.File?) -> List<u8> {
-  reader = if file is some(named) { io.reader(named.path()) } else { io.stdin() }
-  reader.read_all()
+// Lays out lenses, splitters and screens on a pegboard, and draws the result as SVG.
+data Options {
+  plan: cli.FileOrDash?,  // the bench to lay out, or else standard input
+  out: cli.File?,         // save the picture here, and don't print it
+  seed: u64 = 0,          // try another number for another layout
+  effort: Effort = 1,     // search N times as long
 }
 
-// If you add commands that change saved data, have them all save through one function, and check
-// your rules about that data there (`stet doc PROVE-MORE.change`).
+Options is cli.Cli { plan as "PLAN", out as "-o --out" }
+
+// The ways that a run can fail. Each one holds the message for the user.
+type Failure = no_fit(Text) | bad_input(Text) | write_failed(Text)
+
+fn read_bench(path: Path?) -> Bench {
+  bytes = io.reader_or_stdin(path).read_all() catch e { fail Failure.bad_input("{e}") }
+  text = bytes.utf8() else fail Failure.bad_input("the plan isn't UTF-8 text")
+  plan.parse(text) catch e { fail Failure.bad_input(explain_mistake(e)) }
+}
+
+fn explain_mistake(error: PlanError) -> Text {
+  if error.line is some(line) { "line {line}: {error.message}" } else { error.message }
+}
+
+fn explain_no_fit(bench: Bench, no_fit: NoFit) -> Text {
+  beam = bench.beams[no_fit.beam]
+  company = if no_fit.beam > 0 { " along with the beams before it," } else { "" }
+  size = "{bench.board.columns()} x {bench.board.rows()}"
+  mirrors = bench.mirrors_owned.with_noun("mirror", "mirrors")
+  subject = "the beam {bench.beam_text(beam)}{company} on a {size} board with {mirrors}"
+  if no_fit.is_certain { return "line {beam.line}: there's no way to fit {subject}" }
+  "line {beam.line}: gave up trying to fit {subject}. A higher --effort may find a way"
+}
+
 fn run(options: Options) {
-  input = read_input(options.file) catch e { fail Failure.read_failed("{e}") }
-  io.with_stdout(printer => printer(input)) catch e {
-    fail Failure.write_failed("the output is incomplete: {e.text()}")
+  input = if options.plan is some(named) { named.path() } else { none }
+  output = options.out?.path()
+  bench = read_bench(input)
+  if input is some(from) and output is some(to) {
+    is_same = io.is_same_file(from, to) catch e { fail Failure.write_failed("{e}") }
+    if is_same { fail Failure.bad_input("--out would overwrite the plan") }
+  }
+
+  checked = fit.fit(bench, options.seed, options.effort * fit.standard_work) catch no_fit {
+    fail Failure.no_fit(explain_no_fit(bench, no_fit))
+  }
+
+  picture = drawing.svg(checked)
+  io.save_or_print(output, add => add(picture)) catch e {
+    fail Failure.write_failed("couldn't write the picture: {e}")
   }
 }
 
 // Prints the message on standard error, with any control characters escaped, and returns the code.
 fn report_error(exit_code: u8, message: Str) -> u8 {
-  io.report(exit_code, "program: {system.unquoted_line(message)}")
+  io.report(exit_code, "beambench: {system.unquoted_line(message)}")
 }
 
 fn main() -> u8 {
-  options = cli.read<Options>("program") catch e { return cli.report(e) }
+  options = cli.read<Options>("beambench") catch e { return cli.report(e) }
   run(options) catch failure {
     return match failure {
-      :read_failed(message) => report_error(2, message)
+      :no_fit(message) => report_error(1, message)
+      :bad_input(message) => report_error(2, message)
       :write_failed(message) => report_error(3, message)
     }
   }

@@ -1,67 +1,79 @@
-// These tests run the real main on a simulated machine. Add your spec's examples here.
-import server/scenarios { CommandResult, check_concurrent, run_command, start_command }
+// These tests run the real main on a simulated machine.
+import server/scenarios { CommandResult, read_file, run_command, start_command }
 
-// Runs a test's commands on a machine that starts with these files.
+const telescope = """
+  board 6 x 4
+  mirrors 1
+  source laser
+  lens objective
+  screen card
+  beam laser -> objective
+  beam objective -> card
+  spacing objective -> card 7
+  """
+
+const michelson: [u8] = embed "../examples/michelson.txt"
+
 fn with_tool(scene: fn()) {
-  scenarios.run(main, autostart: false, files: [("in", "a\nb\n")], scene)
+  scenarios.run(main, autostart: false, files: [("plan", telescope), ("old.svg", "old")], scene)
 }
 
-// Commands that may run at the same time on the same files. List every command that writes, and one
-// that reads. The test pauses one command at each of its file operations in turn, and runs the
-// other meanwhile. If two runs never share a file, delete this table and its test.
-table Concurrent | arguments: Str {
-  read           | "in"
+fn refusal(exit_code: u8, message: Str) -> CommandResult {
+  CommandResult { exit_code, stderr: "beambench: {message}\n" }
 }
 
-test "two commands at once act as if one ran after the other" (
-  first: Concurrent,
-  second: Concurrent,
-) with scenarios {
-  // `busy` lists the messages with which a command refuses to run beside another on purpose.
-  with_tool(() => check_concurrent(first.arguments, second.arguments, busy: ["it's busy"]))
-}
-
-// A test like this one suits a command that writes files. It tries a kill, a power loss and a
-// failing disk at each of the command's file operations, and then runs the command again. `reads`
-// are commands that print the state. Without them, it compares the files.
-//
-//   test "whatever fails, the state is the old one or the new one" with scenarios {
-//     with_tool(() => check_all_or_nothing("append in c", reads: ["show c"]))
-//   }
-
-// The generated input uses only a few words, so that the same word often appears more than once.
-table Word | text: Str {
-  a        | "a"
-  b        | "b"
-  blank    | ""
-}
-
-// Replace this with a model of your spec: work out the answer in a slow and obvious way, and
-// compare the whole output.
-test "matches a simple model" (words: List<Word>, ends_with_newline: Bool) with scenarios {
-  var input = words.map(word => word.text).join("\n")
-  if ends_with_newline { input += "\n" }
-  expected = input  // Compute this from `words`, as the spec describes.
+test "the same picture is printed or saved, from a file or standard input" with scenarios {
   with_tool(() => {
-    expect run_command("", input: input) == CommandResult { stdout: expected }
+    printed = run_command("plan")
+    expect printed.exit_code == 0 and printed.stderr == ""
+    expect printed.stdout.starts_with("<svg ") and printed.stdout.ends_with("</svg>\n")
+    expect run_command(each("", "-"), input: telescope) == printed
+    expect run_command("plan --out old.svg") == CommandResult {}
+    expect read_file("old.svg") == printed.stdout
   })
 }
 
-// Write one line for each case. Keep long output in a file:
-// `const expected: [u8] = embed "../test/a.out"`.
-test "the spec's examples, and each exit code" with scenarios {
+test "a plan that doesn't fit names its beam, and leaves the old picture alone" with scenarios {
   with_tool(() => {
-    expect run_command("in") == CommandResult { stdout: "a\nb\n" }
-    expect run_command("x")
-      == CommandResult { exit_code: 2, stderr: "program: \"x\": no such file or folder\n" }
+    expect run_command("--out old.svg", input: telescope.replace("mirrors 1", "mirrors 0"))
+      == refusal(
+        1,
+        "line 7: there's no way to fit the beam objective -> card along with the beams before it, on a 6 x 4 board with 0 mirrors",
+      )
+    expect read_file("old.svg") == "old"
+  })
+}
+
+test "a search that gave up doesn't say that there's no way" {
+  expect explain_no_fit(plan.parse(telescope), NoFit { beam: 0, is_certain: false })
+    == "line 6: gave up trying to fit the beam laser -> objective on a 6 x 4 board with 1 mirror. A higher --effort may find a way"
+}
+
+test "bad input and lost output have their own exit codes" with scenarios {
+  with_tool(() => {
+    expect run_command("x") == refusal(2, "\"x\": no such file or folder")
+    expect run_command("", input: "\nprism p")
+      == refusal(2, "line 2: a line can't begin with 'prism'")
+    expect run_command("plan --out plan") == refusal(2, "--out would overwrite the plan")
+    expect run_command("plan --effort 0").exit_code == 2
+    expect run_command("plan --out missing/new.svg").exit_code == 3
     expect run_command("--help").stdout.contains("usage")
   })
 }
 
-// To choose another code, print with `io.write_stdout`.
+// Changes one byte of a plan that has every kind of line, or cuts it off there.
+test "a damaged plan is refused or laid out, and never crashes" (position: u16, new_byte: u8?) {
+  var input = concat([michelson, "blocked 1,1 to 2,1\nsource lamp at 3,1\nscreen s\nbeam lamp->s"])
+  index = Int(position) % input.size
+  if new_byte is some(byte) { input[index] = byte } else { input.truncate(index) }
+  bench = plan.parse(input.utf8_lossy()) catch _ { return }
+  checked = fit.fit(bench, 0, 20_000_000) catch _ { return }
+  expect drawing.svg(checked).ends_with("</svg>\n")
+}
+
 test "a reader that goes away ends the tool with 141" with scenarios {
   with_tool(() => {
-    process = start_command("in")
+    process = start_command("plan")
     process.close_output()
     expect process.wait_for_exit(1m) == 141
   })
