@@ -2,6 +2,7 @@
 import markup
 import ./bench { Bench }
 import ./grid { Area, Leg }
+import ./labels { Label }
 import ./light
 import ./rules { Checked }
 import ./symbols { center, mount_radius, pitch }
@@ -10,6 +11,7 @@ import ./symbols { center, mount_radius, pitch }
 const rim = 44
 const margin = 40
 
+const board_color = "#f1e6cf"
 const plain_color = "#d92d20"
 const match_colors: List<Text> = ["#1467d2", "#0c8a4b", "#8a3ccf", "#c2570c", "#087f8c", "#c01d84"]
 
@@ -26,7 +28,9 @@ pub fn svg(checked: Checked) -> Text {
     {pegboard(bench)}
     {rulers(bench.board)}
     {beams(checked, colors)}
-    {mounts(checked)}</svg>
+    {mounts(checked)}
+    {captions(checked, colors)}
+    </svg>
 
     """
   picture.xml()
@@ -61,7 +65,7 @@ fn pegboard(bench: Bench) -> Html {
     <pattern id='holes' x='{half}' y='{half}' width='{pitch}' height='{pitch}' patternUnits='userSpaceOnUse'><circle cx='{half}' cy='{half}' r='3' fill='#a8946f'/></pattern>
     <pattern id='hatching' width='10' height='10' patternUnits='userSpaceOnUse' patternTransform='rotate(45)'><rect width='10' height='10' fill='#cbbb9b'/><rect width='3' height='10' fill='#a8946f'/></pattern>
     </defs>
-    {area_rect(bench.board, rim + 2, "#a8946f")}{area_rect(bench.board, rim, "#f1e6cf")}{area_rect(bench.board, half, "url(#holes)")}{blocked}
+    {area_rect(bench.board, rim + 2, "#a8946f")}{area_rect(bench.board, rim, board_color)}{area_rect(bench.board, half, "url(#holes)")}{blocked}
     """
 }
 
@@ -112,4 +116,25 @@ fn mounts(checked: Checked) -> List<Html> {
   }
 
   pictures
+}
+
+fn captions(checked: Checked, colors: [Text]) -> Html {
+  pictures = labels.place_labels(checked, rim).map(label => caption(label, colors))
+  "<g font-size='{labels.font_size}' font-weight='bold' text-anchor='middle'>\n{pictures}</g>"
+}
+
+// A length is on a tag of its beam's color, and a name on one that just hides the holes.
+fn caption(label: Label, colors: [Text]) -> Html {
+  (class, paper, ink) = if label.beam is some(beam) {
+    ("length", colors[beam][..], "#fff")
+  } else {
+    ("name", board_color, "#2b303b")
+  }
+
+  height = labels.label_height
+  """
+    <rect x='{label.at.x - label.width / 2}' y='{label.at.y - height / 2}' width='{label.width}' height='{height}' rx='{height / 2}' fill='{paper}'/>
+    <text class='{class}' x='{label.at.x}' y='{label.at.y + 4}' fill='{ink}'>{label.text}</text>
+
+    """
 }

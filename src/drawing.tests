@@ -48,6 +48,20 @@ fn drawn_legs(picture: Str) -> List<(Pair, Pair)> {
   legs
 }
 
+// The lengths are written in the same order as the legs.
+fn expect_true_lengths(picture: Str) {
+  tags = picture.lines().filter(line => line.starts_with("<text class='length'"))
+  legs = drawn_legs(picture)
+  expect tags.size == legs.size
+  for index, (from, to) in legs {
+    [x, y, steps, ..] = numbers_in(tags[index].replace(">", " ").replace("<", " "))
+      else panic("a tag has a place and a number")
+    expect steps == (to.0 - from.0) + (to.1 - from.1)
+    expect (from.0 - 1) * pitch < x < (to.0 + 1) * pitch
+      and (from.1 - 1) * pitch < y < (to.1 + 1) * pitch
+  }
+}
+
 fn in_order(a: Pair, b: Pair) -> (Pair, Pair) {
   if a < b { (a, b) } else { (b, a) }
 }
@@ -114,6 +128,7 @@ test "light that's shone through the drawn mounts runs along just the drawn beam
     expect shine(symbols).keys().sorted() == drawn_legs(picture).sorted()
     expect symbols.count(symbol => symbol.kind is "mirror" | "reflector")
       <= checked.bench.mirrors_owned
+    expect_true_lengths(picture)
     drawn_count += 1
   }
 

@@ -1,0 +1,159 @@
+// Chooses where each part's name and each leg's length are written, so that they cover as little as
+// they can.
+import unicode
+import ./grid { Leg }
+import ./layout { Route }
+import ./rules { Checked }
+import ./symbols { Point, center, mount_radius, pitch }
+
+// All of these are in pixels.
+pub const font_size = 12
+pub const label_height = 16
+const gap = 3
+
+// `beam` is none for a part's name.
+pub data Label { text: Text, at: Point, width: Int, beam: Int? }
+
+type Patch { left: Int, top: Int, right: Int, bottom: Int }
+
+// `taken` is what a label shouldn't cover, and `limits` is what it shouldn't leave.
+type Sheet { limits: Patch, taken: List<Patch> = [], labels: List<Label> = [] }
+
+// SVG can't say how wide text will be, so this errs on the wide side of an average letter.
+pub fn text_width(text: Str, size: Int) -> Int {
+  (unicode.display_width(text) * size * 6).ceil_div(10)
+}
+
+// `border` is how far the labels may go beyond the board's outer holes.
+pub fn place_labels(checked: Checked, border: Int) -> List<Label> {
+  board = checked.bench.board
+  limits = Patch {
+    left: pitch,
+    top: pitch,
+    right: board.right * pitch,
+    bottom: board.bottom * pitch,
+  }
+
+  var sheet = Sheet { limits: limits.grown(border) }
+  for hole in checked.layout.mounts() {
+    sheet.taken.push(between(center(hole), center(hole)).grown(mount_radius))
+  }
+
+  // A length sits on its own beam, so the beams are only in the way of the names.
+  for beam, route in checked.layout.routes { sheet.add_lengths(beam, route, checked.layout.routes) }
+  for route in checked.layout.routes {
+    for leg in route.legs { sheet.taken.push(leg_patch(leg)) }
+  }
+
+  for index, part in checked.bench.parts {
+    sheet.add_name(part.name, center(checked.layout.poses[index].at))
+  }
+
+  sheet.labels
+}
+
+// Each leg shows its own steps. The longest leg of a folded beam shows the beam's total too.
+fn Sheet.add_lengths(edit self, beam: Int, route: Route, routes: [Route]) {
+  longest = route.legs.find_max_by(leg => leg.steps)
+  legs = routes.flat_map(other => other.legs)
+  for index, leg in route.legs {
+    has_total = route.legs.size > 1 and index == longest
+    text: Text = if has_total { "{leg.steps} of {route.steps()}" } else { "{leg.steps}" }
+    width = max(text_width(text, font_size) + 6, label_height)
+    others = legs.filter(other => other != leg).map(other => leg_patch(other))
+    at = @best_spot(spots_along(leg, width), width, others)
+    @add(Label { text, at, width, beam })
+  }
+}
+
+fn Sheet.add_name(edit self, name: Str, mount: Point) {
+  width = text_width(name, font_size)
+  @add(Label {
+    text: name,
+    at: @best_spot(spots_around(mount, width), width, []),
+    width,
+    beam: none,
+  })
+}
+
+fn Sheet.add(edit self, take label: Label) {
+  @taken.push(patch_at(label.at, label.width))
+  @labels.push(label)
+}
+
+// Of equally good spots, this returns the first.
+fn Sheet.best_spot(self, spots: [Point], width: Int, also_taken: [Patch]) -> Point {
+  spots.min_by(spot => {
+    patch = patch_at(spot, width)
+    outside = patch.overlap(patch) - patch.overlap(@limits)
+    outside
+      + @taken.sum(other => patch.overlap(other))
+      + also_taken.sum(other => patch.overlap(other))
+  }) else panic("a label has some spots to choose from")
+}
+
+// Returns spots on the leg near its middle, and then spots beside it.
+fn spots_along(leg: Leg, width: Int) -> List<Point> {
+  middle = center(leg.start).moved(leg.heading, leg.steps * pitch / 2)
+  var spots: List<Point> = [middle]
+  if leg.steps > 1 { spots.push(middle.moved(leg.heading, -pitch / 2)) }
+  if leg.steps > 2 { spots.push(middle.moved(leg.heading, pitch / 2)) }
+  half = if leg.heading.down == 0 { label_height / 2 } else { width / 2 }
+  for distance in [half + 2 * gap, half + mount_radius] {
+    for side in [1, -1] {
+      spots.push(middle.moved(leg.heading.turned(:left), side * distance))
+    }
+  }
+
+  spots
+}
+
+// Returns spots below, above and beside the mount, and then at its corners.
+fn spots_around(mount: Point, width: Int) -> List<Point> {
+  across = mount_radius + gap + width / 2
+  down = mount_radius + gap + label_height / 2
+  corner = 3 * gap + width / 2
+  offsets = [
+    (0, down),
+    (0, -down),
+    (across, 0),
+    (-across, 0),
+    (corner, down),
+    (-corner, down),
+    (corner, -down),
+    (-corner, -down),
+    (0, down + label_height),
+    (0, -down - label_height),
+  ]
+  offsets.map(((x, y)) => Point { x: mount.x + x, y: mount.y + y })
+}
+
+fn leg_patch(leg: Leg) -> Patch { between(center(leg.start), center(leg.end())).grown(2 * gap) }
+
+fn between(a: Point, b: Point) -> Patch {
+  Patch { left: min(a.x, b.x), top: min(a.y, b.y), right: max(a.x, b.x), bottom: max(a.y, b.y) }
+}
+
+fn patch_at(at: Point, width: Int) -> Patch {
+  Patch {
+    left: at.x - width / 2,
+    top: at.y - label_height / 2,
+    right: at.x + width / 2,
+    bottom: at.y + label_height / 2,
+  }
+}
+
+fn Patch.grown(self, pixels: Int) -> Patch {
+  Patch {
+    left: @left - pixels,
+    top: @top - pixels,
+    right: @right + pixels,
+    bottom: @bottom + pixels,
+  }
+}
+
+// Returns the area that the two have in common.
+fn Patch.overlap(self, other: Patch) -> Int {
+  max(min(@right, other.right) - max(@left, other.left), 0)
+    * max(min(@bottom, other.bottom) - max(@top, other.top), 0)
+}

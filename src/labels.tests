@@ -1,0 +1,27 @@
+import ./fit
+import ./plan
+
+const examples = embed "../examples/"
+
+test "in the examples, no label covers a mount or another label" {
+  (_, text) = examples[each(0..examples.size)]
+  checked = fit.fit(plan.parse(text.utf8_lossy()), each(0, 1), 200_000_000)
+  patches = place_labels(checked, 44).map(label => patch_at(label.at, label.width))
+  mounts =
+    checked.layout.mounts().map(hole => between(center(hole), center(hole)).grown(mount_radius))
+  for index, patch in patches {
+    expect (mounts + patches[..index]).all(other => patch.overlap(other) == 0)
+  }
+}
+
+test "a folded beam shows each leg, and its total on the longest" {
+  bench = plan.parse("""
+    board 6 x 4
+    mirrors 1
+    source laser at 1,1 heading east
+    screen card at 6,3
+    beam laser -> card
+    """)
+  labels = place_labels(fit.fit(bench, 0, 1_000_000), 44)
+  expect labels.map(label => label.text) == ["5 of 7", "2", "laser", "card"]
+}
