@@ -3,6 +3,7 @@ import markup
 import ./bench { Bench }
 import ./grid { Area, Leg }
 import ./labels { Label }
+import ./legend
 import ./light
 import ./rules { Checked }
 import ./symbols { center, mount_radius, pitch }
@@ -10,30 +11,51 @@ import ./symbols { center, mount_radius, pitch }
 // These are in pixels. The rim is the part of the board that's outside its outer holes.
 const rim = 44
 const margin = 40
+const least_width = 480
+const title_height = 88
+const title_size = 22
 
 const board_color = "#f1e6cf"
 const plain_color = "#d92d20"
 const match_colors: List<Text> = ["#1467d2", "#0c8a4b", "#8a3ccf", "#c2570c", "#087f8c", "#c01d84"]
 
+// The board is drawn where its holes put it, and the title goes above the origin.
 pub fn svg(checked: Checked) -> Text {
   bench = checked.bench
   colors = beam_colors(bench)
-  left = pitch - rim - margin
-  top = pitch - rim - margin
-  width = bench.board.right * pitch + rim + margin - left
-  height = bench.board.bottom * pitch + rim + margin - top
+  board_left = pitch - rim
+  board_width = (bench.board.columns() - 1) * pitch + 2 * rim
+  legend_top = bench.board.bottom * pitch + rim + margin / 2
+  lists = legend.draw(checked, colors, max(board_width, least_width))
+  title: Text = if bench.title.is_empty() { "Light beam bench" } else { bench.title }
+  left = board_left - margin
+  top = -title_height
+  width = max(max(board_width, least_width), max(lists.width, labels.text_width(title, title_size)))
+    + 2 * margin
+  height = legend_top + lists.height + margin / 2 - top
   picture: Html = """
     <svg xmlns='http://www.w3.org/2000/svg' width='{width}' height='{height}' viewBox='{left} {top} {width} {height}' font-family='Helvetica, Arial, sans-serif'>
+    <title>{title}</title>
     <rect x='{left}' y='{top}' width='{width}' height='{height}' fill='#fff'/>
+    <text x='{board_left}' y='{top + 40}' font-size='{title_size}' font-weight='bold' fill='#2b303b'>{title}</text>
+    <text x='{board_left}' y='{top + 62}' font-size='13' fill='#6b7280'>{summary(checked)}</text>
     {pegboard(bench)}
     {rulers(bench.board)}
     {beams(checked, colors)}
     {mounts(checked)}
     {captions(checked, colors)}
+    <g transform='translate({board_left} {legend_top})'>{lists.picture}</g>
     </svg>
 
     """
   picture.xml()
+}
+
+fn summary(checked: Checked) -> Text {
+  bench = checked.bench
+  size = "{bench.board.columns()} × {bench.board.rows()} holes"
+  owned = bench.mirrors_owned.with_noun("mirror", "mirrors")
+  "{size} · uses {rules.mirrors_used(bench, checked.layout)} of {owned} · lengths are in grid steps"
 }
 
 // Each path in a match gets its own color, apart from any beams that it shares with the other.

@@ -149,3 +149,30 @@ test "matched paths are colored from where they part" {
     """)
   expect beam_colors(bench) == [plain_color, match_colors[0], match_colors[1]]
 }
+
+test "the title is escaped, and the lists say where things go and how long they are" {
+  bench = plan.parse("""
+    title <Smoke> & mirrors
+    board 6 x 4
+    mirrors 3
+    source laser at 1,1 heading east
+    splitter cube at 2,1
+    reflector end at 2,4
+    screen card at 4,2
+    beam laser -> cube.through -> card
+    beam cube.reflect -> end
+    spacing laser -> cube -> card 2..
+    match cube -> card = cube -> end
+    """)
+  picture = svg(fit.fit(bench, 0, 10_000_000))
+  words = each(
+    "&lt;Smoke&gt; &amp; mirrors",
+    "6 × 4 holes · uses 2 of 3 mirrors · lengths are in grid steps",
+    "cube (splitter) at 2,1",
+    "mirror at 4,1",
+    "cube.through → card: 3 = 2 + 1",
+    "= cube → end: 3",
+    "laser → cube → card: 4",
+  )
+  expect picture.contains(">{words}</text>")
+}
