@@ -12,7 +12,7 @@ pub const standard_work = 4_000_000_000
 pub data NoFit { beam: Int, is_certain: Bool }
 
 pub fn fit(bench: Bench, seed: u64, work: Int) -> Checked fails NoFit {
-  claim if succeeds { result.bench == bench }
+  claim if succeeds { identical(result.bench, bench) }
 
   problem = Problem.of(bench)
   var solver = Solver(problem, seed)

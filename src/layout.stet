@@ -86,3 +86,12 @@ fn Route.corners(self) -> List<Hole> {
 
   if @legs.is_empty() { [] } else { @legs[1..].map(leg => leg.start) }
 }
+
+// The claims about beams rely on `outward`, so this says what it means: light goes straight through
+// a part between opposite faces, and only a splitter's other two faces are round a corner.
+pub proof fn faces_are_opposite_or_square(pose: Pose) {
+  claim pose.outward(:through) == pose.heading
+  claim pose.outward(:entry) == pose.outward(:through).reversed()
+  claim pose.outward(:side) == pose.outward(:reflect).reversed()
+  claim pose.outward(:reflect).is_square_to(pose.outward(:through))
+}

@@ -49,6 +49,13 @@ pub spec fn mounts_fit(bench: Bench, layout: Layout) -> Bool {
   }
 }
 
+pub spec fn fixed_parts_stay(bench: Bench, layout: Layout) -> Bool {
+  layout.poses.size == bench.parts.size and every index, part in bench.parts {
+    (if part.at is some(at) { layout.poses[index].at == at })
+      and (if part.heading is some(heading) { layout.poses[index].heading == heading })
+  }
+}
+
 // Each leg starts where the last one ended, at a right angle to it.
 pub spec fn is_unbroken(route: Route) -> Bool {
   route.legs.size >= 1

@@ -17,6 +17,7 @@ pub type Flaw =
 pub type Checked { pub readonly bench: Bench, pub readonly layout: Layout }
   claim promises.is_complete(@bench, @layout)
   claim promises.mounts_fit(@bench, @layout)
+  claim promises.fixed_parts_stay(@bench, @layout)
   claim promises.beams_arrive(@bench, @layout)
   claim promises.beams_meet_nothing(@bench, @layout)
   claim promises.spacings_hold(@bench, @layout)
