@@ -88,9 +88,20 @@ fn Solver.random_tactics(edit self, ceiling: Int, deadline: Int) -> Tactics {
     mirrors: @floor + extra,
     work: min(@short_work() << (@rng.below(3) * @rng.below(3)), deadline - @work_done),
     seed: @rng.next(),
-    stride: @rng.between(1, 3),
+    stride: @random_stride(),
     breadth: @rng.between(1, 4),
     is_frugal: @rng.below(2) == 0,
+  }
+}
+
+// Short legs suit most plans, but it takes long ones to get round a large blocked area.
+fn Solver.random_stride(edit self) -> Int {
+  board = @problem.bench.board
+  longest = max(board.columns(), board.rows())
+  match @rng.below(8) {
+    0 => longest
+    1 => @rng.between(1, longest)
+    else => @rng.between(1, 3)
   }
 }
 

@@ -65,3 +65,18 @@ test "a large plan doesn't overrun the work that it's given" {
   _ = solver.find(2, work)
   expect solver.work_done < work + 10_000
 }
+
+test "a beam finds its way round one wall after another" {
+  maze = """
+    board 30 x 20
+    mirrors 12
+    blocked 4,1 to 4,16
+    blocked 9,4 to 9,20
+    blocked 15,1 to 15,17
+    blocked 22,3 to 22,20
+    source a at 1,2 heading east
+    screen b at 30,18 heading east
+    beam a -> b
+    """
+  expect mirrors_for(maze, each(0, 1, 2)) <= 12
+}
