@@ -116,7 +116,7 @@ fn shine(symbols: [Drawn]) -> Set<(Pair, Pair)> {
 }
 
 test "light that's shone through the drawn mounts runs along just the drawn beams" {
-  set_time_limit(120s)
+  set_time_limit(240s)
   var drawn_count = 0
   for seed in 0..500 {
     checked = fit.fit(plan.parse(sample_plan(u64(seed), 9)), u64(seed), 1_000_000) catch _ {

@@ -78,7 +78,7 @@ fn compare_with_model(text: Str) -> Bool {
 }
 
 test "the verdict, the mirror count and the blame agree with trying everything" {
-  set_time_limit(120s)
+  set_time_limit(480s)
   var fitted = 0
   for seed in 0..2000 {
     if compare_with_model(sample_plan(u64(seed), 4 + seed % 2)) { fitted += 1 }

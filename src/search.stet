@@ -239,7 +239,6 @@ fn Search.lay_leg(edit self, run: Run, tip: Tip, lengths: Lengths) -> Bool
   @spend(16 + @space.item_count())
   board = @problem.bench.board
   room = @space.room(tip.at, tip.heading)
-  left = lengths.of_beam(run.link.beam).minus(tip.steps)
   if tip.turns_left == 0 and run.beam_count == 1 and run.goal is some(goal) {
     leg = Leg { start: tip.at, heading: tip.heading, steps: room + 1 }
     return leg.end() == goal.at and @end_beam(run, tip, leg, lengths)
@@ -248,11 +247,10 @@ fn Search.lay_leg(edit self, run: Run, tip: Tip, lengths: Lengths) -> Bool
   run_left = run.span.minus(tip.steps)
   run_turns = tip.turns_left + tip.turns_later
   if run_left.least > room + 1 + turns.steps_after(board, tip.heading, run_turns) { return false }
-  least = max(left.least - turns.steps_after(board, tip.heading, tip.turns_left), 1)
-  most = min(left.most - tip.turns_left, room)
+  span = @leg_span(run, tip, lengths).overlap(Span { least: 1, most: room })
   preferred = max(@tactics.stride, run_left.least / (tip.turns_left + run.beam_count))
   var followed = 0
-  for steps in outward(preferred + @rng.below(5) / 4, least, most) {
+  for steps in outward(preferred + @rng.below(5) / 4, span.least, span.most) {
     if followed == @tactics.breadth {
       @has_skipped = true
       break
@@ -273,6 +271,23 @@ fn Search.lay_leg(edit self, run: Run, tip: Tip, lengths: Lengths) -> Bool
   }
 
   false
+}
+
+// Returns the lengths of the next leg that let the beam come out at a length that it may have.
+fn Search.leg_span(self, run: Run, tip: Tip, lengths: Lengths) -> Span {
+  left = lengths.of_beam(run.link.beam).minus(tip.steps)
+  span = Span {
+    least: left.least - turns.steps_after(@problem.bench.board, tip.heading, tip.turns_left),
+    most: left.most - tip.turns_left,
+  }
+
+  // The run's last corner has to be in line with its goal.
+  if tip.turns_left == 1 and tip.turns_later == 0 and run.goal is some(goal) {
+    steps = tip.at.offset(goal.at, tip.heading)
+    return span.overlap(Span { least: steps, most: steps })
+  }
+
+  span
 }
 
 fn Search.some_hands(edit self) -> [Hand; 2] {
