@@ -86,3 +86,9 @@ test "the verdict, the mirror count and the blame agree with trying everything" 
 
   expect 500 <= fitted <= 1500  // Both verdicts are well tried.
 }
+
+test "a screen that faces off the board is certain not to fit" {
+  ends = "source laser at 1,1 heading east\nscreen wall at 30,20 heading west"
+  bench = plan.parse("board 30 x 20\nmirrors 9999\n{ends}\nbeam laser -> wall")
+  expect fit(bench, each(0, 1, 2, 3), test_work) fails NoFit { beam: 0, is_certain: true }
+}

@@ -90,6 +90,7 @@ pub fn Problem.attempt(self, tactics: Tactics) -> Attempt {
 
   lengths = Lengths.of(@bench, @equations)
     else return Attempt { outcome: :impossible, work: search.work }
+  if search.has_walled_in_part() { return Attempt { outcome: :impossible, work: search.work } }
   is_found = search.complete(lengths, tactics.mirrors) catch _ {
     // It ran out of work, or had more legs than the stack should hold.
     return Attempt { outcome: :undecided, work: search.work }
@@ -100,6 +101,21 @@ pub fn Problem.attempt(self, tactics: Tactics) -> Attempt {
   }
 
   Attempt { outcome: if search.has_skipped { :undecided } else { :impossible }, work: search.work }
+}
+
+// Returns true if a fixed part can't be turned so that all its beams get out. The search would only
+// find that out if it began at that part.
+fn Search.has_walled_in_part(edit self) -> Bool {
+  bench = @problem.bench
+  for index, part in bench.parts {
+    at = part.at else continue
+    links = @problem.wiring.links[index]
+    can_get_out = @poses_at(index, at)
+      .any(pose => links.all(link => bench.is_usable(at.moved(pose.outward(link.near.face), 1))))
+    if not can_get_out { return true }
+  }
+
+  false
 }
 
 fn Search.spend(edit self, work: Int) {
@@ -190,7 +206,14 @@ fn Search.goal_at(self, end: End) -> Goal? {
     return Goal { at: pose.at, heading: pose.outward(end.face).reversed() }
   }
 
-  Goal { at: try @part(end.part).at, heading: none }
+  part = @part(end.part)
+  heading: Heading? = match end.face {
+    :entry => part.heading
+    :through => part.heading.map(asked => asked.reversed())
+    :reflect | :side => none  // These depend on which way the splitter turns the light.
+  }
+
+  Goal { at: try part.at, heading }
 }
 
 fn Search.size_up(self, links: [Link], lengths: Lengths) -> Run? {
