@@ -13,3 +13,14 @@
 5. Everything fits on my board, with one mount to a hole.
 6. If I turn each component as it's drawn, the light goes where the picture shows, and the lengths on the picture are true.
 7. If there's no layout, I'm told which connection didn't fit. I'm never told that it's impossible when it isn't.
+
+## Other rules
+- Mounts stand only in holes, beams run only along rows and columns, and each mirror serves one beam.
+- Every part must be lit, and a beam can't end at a lens or a filter. A splitter's unused output is drawn with a black stop on its mount, so that no stray beam crosses the board.
+- A path to a reflector is measured one way.
+- Fewer mirrors come first, and then an uncluttered look. A layout with no fixed or blocked holes is centered on the board.
+- The same plan, seed and effort always give the same picture, since the search counts its work and not the time.
+- The beam that's named is the first, in the plan's order, that doesn't fit with those before it. A spacing or a match counts from its last beam. If the search couldn't settle an earlier beam, a later one that's certain not to fit is named.
+- A name has only letters, digits, `_` and `-`. A `#` starts a comment, even in the title.
+- A number in a plan is at most 9,999. The search gives up on a layout of more than 4,000 straight stretches, whatever the effort.
+- `--out` is never the plan itself, and is left alone if there's no layout.
