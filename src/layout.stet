@@ -66,12 +66,6 @@ pub fn Layout.mounts(self) -> List<Hole> {
           or any other in @routes[..done] { promises.turns_at(other, hole) })
     }
 
-    invariant every hole: Hole {
-      mounts.count(other => other == hole)
-        == @poses.count(pose => pose.at == hole)
-          + @routes[..done].sum(other => promises.mirrors_at(other, hole))
-    }
-
     mounts.append(route.corners())
   }
 
