@@ -1,0 +1,174 @@
+// Reads a picture as a builder would. Holes are found from the drawn dots and their numbers, and
+// nothing here uses the program's own measurements.
+import vectors { vec2 }
+import ./marks { Mark, Spot, read_marks }
+import ./optics { Optic, Pair, back, is_near, pointing, read_optic, way_of }
+
+pub data Ray { from: Pair, way: Pair }
+
+// A straight piece of a beam between two mounts. `low` is the end that's further left or up.
+pub data Stretch { low: Pair, high: Pair }
+
+// `first` is where hole 1,1 is drawn.
+pub data Board { first: Spot, pitch: F64, columns: Int, rows: Int }
+
+pub data Picture {
+  marks: List<Mark>,
+  board: Board,
+  blocked: Set<Pair> = Set(),
+  mounts: Map<Pair, Optic> = Map(),
+  stops: Set<Ray> = Set(),
+  colors: Map<Stretch, Text> = Map(),  // There's one for each stretch that's drawn.
+  arrows: Map<Stretch, Pair> = Map(),
+}
+
+pub fn Stretch.between(a: Pair, b: Pair) -> Stretch { Stretch { low: min(a, b), high: max(a, b) } }
+
+pub fn Stretch.steps(self) -> Int { (@high.0 - @low.0) + (@high.1 - @low.1) }
+
+pub fn Board.has(self, hole: Pair) -> Bool { 1 <= hole.0 <= @columns and 1 <= hole.1 <= @rows }
+
+pub fn Board.spot(self, hole: Pair) -> Spot {
+  @first + vec2(F64(hole.0 - 1), F64(hole.1 - 1)) * @pitch
+}
+
+// Returns how many pixels the spot is from the nearest point of the stretch.
+pub fn Board.distance(self, spot: Spot, stretch: Stretch) -> F64 {
+  (spot.max(@spot(stretch.low)).min(@spot(stretch.high)) - spot).length()
+}
+
+fn Board.hole_at(self, spot: Spot) -> Pair {
+  offset = (spot - @first) / @pitch
+  hole = (whole(offset.x.round()) + 1, whole(offset.y.round()) + 1)
+  expect @has(hole) and is_near(@spot(hole), spot)
+  hole
+}
+
+fn whole(number: F64) -> Int { number.to_int() else panic("{number} is too large") }
+
+fn only(found: [Mark]) -> Mark {
+  [mark] = found else panic("expected one mark, but found {found}")
+  mark
+}
+
+pub fn read_picture(svg: Str) -> Picture {
+  drawn = read_marks(svg)
+  page = only(drawn.filter(mark => mark.tag == "svg"))
+  for mark in drawn { expect page.covers(mark.low()) and page.covers(mark.high()) }
+  var picture = Picture { marks: drawn, board: read_board(drawn) }
+  picture.read_blocked()
+  picture.read_beams()
+  picture.read_mounts()
+  picture
+}
+
+// The dots are a pattern that fills a rectangle. Each column and row of them has to be numbered.
+fn read_board(drawn: [Mark]) -> Board {
+  [tile, dot] = drawn.filter(mark => mark.get("id") == "holes") else panic("the holes are dots")
+  field = only(drawn.filter(mark => mark.get("fill") == "url(#holes)"))
+  pitch = tile.number("width")
+  expect tile.number("height") == pitch and tile.get("patternUnits") == "userSpaceOnUse"
+  any_dot = tile.low() + dot.middle()
+  first = any_dot + ((field.low() - any_dot) / pitch).map(n => n.ceil()) * pitch
+  last = ((field.high() - first) / pitch).map(n => n.floor())
+  board = Board { first, pitch, columns: whole(last.x) + 1, rows: whole(last.y) + 1 }
+
+  numbers = drawn.filter(mark => mark.get("class") == "" and mark.text.to_int() is not none)
+  above = numbers.filter(number => number.middle().y < field.low().y)
+  beside = numbers.filter(number => number.middle().x < field.low().x)
+  expect above.size == board.columns and beside.size == board.rows
+  for index, number in above {
+    expect number.text == "{index + 1}" and text_center(number).x == board.spot((index + 1, 1)).x
+  }
+
+  for index, number in beside {
+    expect number.text == "{index + 1}" and text_center(number).y == board.spot((1, index + 1)).y
+  }
+
+  board
+}
+
+// A text's anchor is on its baseline, which is about a third of its size below its middle.
+pub fn text_center(text: Mark) -> Spot {
+  expect text.get("text-anchor") == "middle"
+  text.middle() - vec2(0.0, text.number("font-size") / 3)
+}
+
+// Each hole shows whichever background was painted over it last.
+fn Picture.read_blocked(edit self) {
+  expect @marks.any(mark => mark.tag == "pattern" and mark.get("id") == "hatching")
+  backgrounds = @marks.filter(mark => mark.tag == "rect" and mark.group == @marks[1].group)
+  for column in 1..=@board.columns {
+    for row in 1..=@board.rows {
+      spot = @board.spot((column, row))
+      fill = backgrounds.last_where(rect => rect.covers(spot))?.get("fill")
+      if fill == "url(#hatching)" { @blocked.add((column, row)) } else { expect fill == "url(#holes)" }
+    }
+  }
+}
+
+fn Picture.read_beams(edit self) {
+  for line in @marks.filter(mark => mark.get("class") == "leg") {
+    [from, to] = line.points else panic("a stretch has two ends")
+    stretch = Stretch.between(@board.hole_at(from), @board.hole_at(to))
+    expect not @colors.has(stretch) and line.number("stroke-width") >= 1
+    @colors[stretch] = line.get("stroke")
+  }
+
+  for arrow in @marks.filter(mark => mark.get("class") == "arrow") {
+    [stretch] = @colors.keys().filter(other => @board.distance(arrow.middle(), other) < 0.01)
+      else panic("an arrow is on one stretch")
+    expect not @arrows.has(stretch) and arrow.get("fill") == @colors.get(stretch)
+    @arrows[stretch] = pointing(arrow)
+  }
+}
+
+// A mount is a group that begins with its round base.
+fn Picture.read_mounts(edit self) {
+  for base in @marks.filter(mark => mark.tag == "circle" and mark.get("id") == "") {
+    hole = @board.hole_at(base.middle())
+    expect not @mounts.has(hole) and not @blocked.has(hole)
+    @mounts[hole] = read_optic(base.middle(), @marks.filter(mark => mark.group == base.group)[1..])
+  }
+
+  for stop in @marks.filter(mark => mark.get("class") == "stop") {
+    [hole] = @mounts.keys().filter(at => (stop.middle() - @board.spot(at)).length() < @board.pitch / 2)
+      else panic("a stop is on one mount")
+    @stops.add(Ray { from: hole, way: way_of(stop.middle() - @board.spot(hole)) })
+  }
+}
+
+pub fn Picture.optic_at(self, hole: Pair) -> Optic {
+  @mounts.get(hole) else panic("there's no mount at {hole}")
+}
+
+// Returns the first mount that the ray meets. Fails the test if it meets anything else first.
+pub fn Picture.hit_by(self, ray: Ray) -> Pair {
+  var at = ray.from
+  loop {
+    at = (at.0 + ray.way.0, at.1 + ray.way.1)
+    expect @board.has(at) and not @blocked.has(at)
+    if @mounts.has(at) {
+      expect not @stops.has(ray) and not @stops.has(Ray { from: at, way: back(ray.way) })
+      return at
+    }
+  }
+}
+
+// Switches on the sources, and returns every ray that comes out of a mount.
+pub fn Picture.shine(self) -> Set<Ray> {
+  var rays = Set<Ray>(), pending = List<Ray>()
+  for hole, optic in @mounts {
+    if optic.look is :source { pending.push(Ray { from: hole, way: optic.axis }) }
+  }
+
+  while pending.pop() is some(ray) {
+    if rays.has(ray) { continue }
+    rays.add(ray)
+    if @stops.has(ray) { continue }
+    at = @hit_by(ray)
+    for way in @optic_at(at).ways_out(ray.way) { pending.push(Ray { from: at, way }) }
+  }
+
+  rays
+}
