@@ -1,3 +1,6 @@
+import ./exhibits { Fit, real_exhibit }
+import ./spelling { face_word, spell }
+
 const heading_lines = "board 12 x 8\nmirrors 4\nsource laser\nscreen wall\n"
 
 // Returns what's wrong with a plan, after the number of the line at fault.
@@ -152,4 +155,32 @@ test "a path only goes where the light does" {
   expect complaint_about("{beams}\nspacing laser -> a -> a -> wall 12") == "nothing"
   expect complaint_about("{beams}\nspacing laser -> a -> wall 3")
     == "8: light doesn't go that way through 'a'"
+}
+
+test "a bench reads back as it was, however its plan is spelled" {
+  set_time_limit(120s)
+  for seed in 0..600 {
+    spelled = spell(real_exhibit(u64(seed), Fit.all[seed % 3]).bench, u64(seed))
+    expect parse(spelled.text) == spelled.bench
+  }
+}
+
+// The lamp and the torch light the cube's other faces, so that only the path can be at fault.
+test "a path goes through a splitter from .in or .side to .through or .reflect, or back" {
+  enters = each(Face.all)
+  leaves = each(Face.all.filter(face => face != enters))
+  others = Face.all.filter(face => face != enters and face != leaves)
+  lines = """
+    spacing laser -> cube -> wall 9
+    splitter cube
+    beam laser -> cube.{face_word(enters)}
+    beam cube.{face_word(leaves)} -> wall
+    source lamp
+    source torch
+    beam lamp -> cube.{face_word(others[0])}
+    beam torch -> cube.{face_word(others[1])}
+    """
+  is_across = (enters is :entry | :side) != (leaves is :entry | :side)
+  expect complaint_about(lines)
+    == if is_across { "nothing" } else { "5: light doesn't go that way through 'cube'" }
 }
