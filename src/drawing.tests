@@ -1,65 +1,32 @@
-// These tests read the picture back, build the bench that it shows, and shine light through it.
+// These tests read the picture back, shine light through it, and compare it with the plan.
+import ./audit { expect_shows }
+import ./exhibits { Fit, real_exhibit }
 import ./fit
-import ./optics { Pair }
-import ./picture { Picture, Stretch, read_picture, text_center }
 import ./plan
 import ./samples { sample_plan }
+import ./spelling { spell }
 
-fn expect_board(shown: Picture, bench: Bench) {
-  expect (shown.board.columns, shown.board.rows) == (bench.board.right, bench.board.bottom)
-  var blocked = Set<Pair>()
-  for area in bench.blocked {
-    for column in area.left..=area.right {
-      for row in area.top..=area.bottom { blocked.add((column, row)) }
-    }
-  }
-
-  expect shown.blocked == blocked
-}
-
-// The light runs along just the drawn stretches, with their arrows, and reaches every stop.
-fn expect_lit_as_drawn(shown: Picture) {
-  rays = shown.shine()
-  expect rays.has_all(shown.stops)
-  var lit = Map<Stretch, List<Pair>>()
-  for ray in rays.difference(shown.stops) {
-    lit.get_or_insert(Stretch.between(ray.from, shown.hit_by(ray)), []).push(ray.way)
-  }
-
-  expect Set.of(lit.keys()) == Set.of(shown.colors.keys())
-  for stretch, ways in lit {
-    if shown.arrows.get(stretch) is some(way) {
-      expect ways.has(way)
-    } else {
-      expect stretch.steps() == 1
-    }
-  }
-}
-
-// The lengths are written in the same order as the legs.
-fn expect_true_lengths(shown: Picture) {
-  tags = shown.marks.filter(mark => mark.get("class") == "length")
-  expect tags.size == shown.colors.size
-  for index, stretch in shown.colors.keys() {
-    expect tags[index].text.words().first() == "{stretch.steps()}"
-    expect shown.board.distance(text_center(tags[index]), stretch) < shown.board.pitch
-  }
-}
-
-test "light that's shone through the drawn mounts runs along just the drawn beams" {
+test "the picture of a small plan shows what the plan asks for" {
   set_time_limit(240s)
   var drawn_count = 0
   for seed in 0..500 {
     bench = plan.parse(sample_plan(u64(seed), 9))
-    shown = read_picture(svg(fit.fit(bench, u64(seed), 1_000_000) catch _ { continue }))
-    expect_board(shown, bench)
-    expect_lit_as_drawn(shown)
-    expect shown.mounts.count((_, optic) => optic.look is :mirror) <= bench.mirrors_owned
-    expect_true_lengths(shown)
+    checked = fit.fit(bench, u64(seed), 1_000_000) catch _ { continue }
+    expect_shows(svg(checked), bench)
     drawn_count += 1
   }
 
   expect drawn_count >= 150
+}
+
+// An exhibit's own layout is far more crowded than one that the search would choose.
+test "the picture of a large and crowded layout shows what the plan asks for" {
+  set_time_limit(240s)
+  for seed in 0..300 {
+    made = real_exhibit(u64(seed), Fit.all[seed % 3])
+    bench = spell(made.bench, u64(seed)).bench
+    expect_shows(svg(rules.check_layout(bench, made.layout)), bench)
+  }
 }
 
 test "matched paths are colored from where they part" {

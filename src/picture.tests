@@ -172,3 +172,26 @@ pub fn Picture.shine(self) -> Set<Ray> {
 
   rays
 }
+
+// Returns the rows under one of the headings below the board, each with the color of its dash.
+pub fn Picture.list(self, heading: Str) -> List<(Text, Text?)> {
+  var rows = List<(Text, Text?)>()
+  start = @marks.find_last_where(mark => mark.text == heading) else return rows
+  var above = @marks[start].middle(), dash: Mark? = none
+  expect above.y > @board.spot((1, @board.rows + 1)).y
+  for mark in @marks[start + 1..] {
+    if mark.get("font-weight") == "bold" { break }
+    if mark.tag == "path" {
+      dash = mark
+      continue
+    }
+
+    size = mark.number("font-size")
+    expect size <= mark.middle().y - above.y <= 2 * size
+    if dash is some(line) { expect 0 < mark.middle().y - line.middle().y < size }
+    rows.push((mark.text, dash.take()?.get("stroke")))
+    above = mark.middle()
+  }
+
+  rows
+}
