@@ -44,7 +44,7 @@ Lines can be in any order. Lengths are in grid steps, and hole `1,1` is at the t
 
 A splitter has four faces. Light that enters at `.in` leaves by `.through`, straight ahead, and by `.reflect`, to whichever side suits the layout. `.side` is opposite `.reflect`: a second beam can join there, and light that comes back leaves there. A beam arrives at `.in` unless you name another face, and in the middle of a chain the face you name is the one it leaves by.
 
-In the picture, each straight stretch is labeled with its steps. `7 of 9` is a 7-step stretch of a folded beam that's 9 steps in all.
+In the picture, each straight stretch is labeled with its steps. `7 of 9` is a 7-step stretch of a folded beam that's 9 steps in all. Where a name or a length could be taken for a neighbor's, a thin line joins it to its own mount or stretch.
 
 ## When it doesn't fit
 

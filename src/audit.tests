@@ -2,7 +2,7 @@
 // finds each part from the picture's list of mounts, and follows each beam through the drawn mirrors.
 import ./bench { BeamPath, Bench, End, Face, Kind }
 import ./optics { Look, Pair, back }
-import ./picture { Picture, Ray, Stretch, read_picture, text_center }
+import ./picture { Picture, Ray, Stretch, read_picture }
 import ./spelling { face_word, kind_word }
 
 // One stretch of a beam, and the way that the light runs along it.
@@ -23,6 +23,7 @@ pub fn expect_shows(svg: Str, bench: Bench) {
   audit.find_parts()
   audit.follow_beams()
   audit.expect_limits_kept()
+  audit.expect_names()
   audit.expect_length_tags()
   audit.expect_lists()
 }
@@ -159,17 +160,13 @@ fn Audit.expect_limits_kept(self) {
   for pair in @bench.matches { expect @path_steps(pair.first) == @path_steps(pair.second) }
 }
 
-// Each stretch has a tag, and one of a folded beam's longest gives the beam's total too. The tags
-// are written in the same order as the stretches.
-fn Audit.expect_length_tags(self) {
-  written = @shown.marks.filter(mark => mark.get("class") == "length")
-  expect written.size == @shown.colors.size
-  var tags = Map<Stretch, Text>()
-  for index, stretch in @shown.colors.keys() {
-    expect @shown.board.distance(text_center(written[index]), stretch) < @shown.board.pitch
-    tags[stretch] = written[index].text
-  }
+fn Audit.expect_names(self) {
+  expect @shown.names() == Map.of_pairs(List.filled_by(@holes.size, part => (@holes[part], @bench.parts[part].name)))
+}
 
+// Each stretch has a tag, and one of a folded beam's longest gives the beam's total too.
+fn Audit.expect_length_tags(self) {
+  tags = @shown.length_tags()
   for beam in 0..@bench.beams.size {
     stretches = @stretches(beam)
     with_total = stretches.filter(stretch => tags.get(stretch) != "{stretch.steps()}")

@@ -145,6 +145,15 @@ fn captions(checked: Checked, colors: [Text]) -> Html {
   "<g font-size='{labels.font_size}' font-weight='bold' text-anchor='middle'>\n{pictures}</g>"
 }
 
+fn pointer_line(label: Label) -> Html {
+  end = label.pointer else return ""
+  """
+    <path class='pointer' d='M{label.at.x} {label.at.y}L{end.x} {end.y}' stroke='#2b303b' stroke-width='1.5'/>
+    <rect x='{end.x - 3}' y='{end.y - 3}' width='6' height='6' rx='3' fill='#2b303b'/>
+
+    """
+}
+
 // A length is on a tag of its beam's color, and a name on one that just hides the holes.
 fn caption(label: Label, colors: [Text]) -> Html {
   (class, paper, ink) = if label.beam is some(beam) {
@@ -155,7 +164,7 @@ fn caption(label: Label, colors: [Text]) -> Html {
 
   height = labels.label_height
   """
-    <rect x='{label.at.x - label.width / 2}' y='{label.at.y - height / 2}' width='{label.width}' height='{height}' rx='{height / 2}' fill='{paper}'/>
+    {pointer_line(label)}<rect x='{label.at.x - label.width / 2}' y='{label.at.y - height / 2}' width='{label.width}' height='{height}' rx='{height / 2}' fill='{paper}'/>
     <text class='{class}' x='{label.at.x}' y='{label.at.y + 4}' fill='{ink}'>{label.text}</text>
 
     """

@@ -6,6 +6,8 @@ import ./plan
 import ./samples { sample_plan }
 import ./spelling { spell }
 
+const mach_zehnder: [u8] = embed "../examples/mach-zehnder.txt"
+
 test "the picture of a small plan shows what the plan asks for" {
   set_time_limit(240s)
   var drawn_count = 0
@@ -27,6 +29,14 @@ test "the picture of a large and crowded layout shows what the plan asks for" {
     bench = spell(made.bench, u64(seed)).bench
     expect_shows(svg(rules.check_layout(bench, made.layout)), bench)
   }
+}
+
+// "join" once stood beside the wedge's mount, with nothing to say that it wasn't the wedge's name.
+test "a name that's crowded away from its mount is joined to it by a line" {
+  bench = plan.parse(mach_zehnder.utf8_lossy().replace("12 x 8", each("6 x 4", "4 x 4", "5 x 3")))
+  picture = svg(fit.fit(bench, 0, 200_000_000))
+  expect picture.contains("class='pointer'")
+  expect_shows(picture, bench)
 }
 
 test "matched paths are colored from where they part" {

@@ -11,8 +11,9 @@ pub const font_size = 12
 pub const label_height = 16
 const gap = 3
 
-// `beam` is none for a part's name.
-pub data Label { text: Text, at: Point, width: Int, beam: Int? }
+// `beam` is none for a part's name. If a label could be taken for a neighbor's, a line joins it to
+// `pointer`, which is on its own mount or leg.
+pub data Label { text: Text, at: Point, width: Int, beam: Int?, pointer: Point? }
 
 type Patch { left: Int, top: Int, right: Int, bottom: Int }
 
@@ -35,9 +36,8 @@ pub fn place_labels(checked: Checked, border: Int) -> List<Label> {
   }
 
   var sheet = Sheet { limits: limits.grown(border) }
-  for hole in checked.layout.mounts() {
-    sheet.taken.push(between(center(hole), center(hole)).grown(mount_radius))
-  }
+  mounts = checked.layout.mounts().map(hole => between(center(hole), center(hole)))
+  for mount in mounts { sheet.taken.push(mount.grown(mount_radius)) }
 
   // A length sits on its own beam, so the beams are only in the way of the names.
   for beam, route in checked.layout.routes { sheet.add_lengths(beam, route, checked.layout.routes) }
@@ -46,7 +46,7 @@ pub fn place_labels(checked: Checked, border: Int) -> List<Label> {
   }
 
   for index, part in checked.bench.parts {
-    sheet.add_name(part.name, center(checked.layout.poses[index].at))
+    sheet.add_name(part.name, center(checked.layout.poses[index].at), mounts)
   }
 
   sheet.labels
@@ -60,20 +60,45 @@ fn Sheet.add_lengths(edit self, beam: Int, route: Route, routes: [Route]) {
     has_total = route.legs.size > 1 and index == longest
     text: Text = if has_total { "{leg.steps} of {route.steps()}" } else { "{leg.steps}" }
     width = max(text_width(text, font_size) + 6, label_height)
-    others = legs.filter(other => other != leg).map(other => leg_patch(other))
-    at = @best_spot(spots_along(leg, width), width, others)
-    @add(Label { text, at, width, beam })
+    others = legs.filter(other => other != leg)
+    lines = others.map(other => line_of(other))
+
+    // A tag on a crossing would belong to both beams.
+    spots =
+      spots_along(leg, width).filter(spot => lines.all(line => line.squared_distance(spot) > 0))
+    at = @best_spot(spots, width, others.map(other => leg_patch(other)))
+    pointer = if is_plainly_nearest(at, line_of(leg), lines) { none } else { between_holes(leg) }
+    @add(Label { text, at, width, beam, pointer })
   }
 }
 
-fn Sheet.add_name(edit self, name: Str, mount: Point) {
+fn Sheet.add_name(edit self, name: Str, mount: Point, mounts: [Patch]) {
   width = text_width(name, font_size)
-  @add(Label {
-    text: name,
-    at: @best_spot(spots_around(mount, width), width, []),
-    width,
-    beam: none,
-  })
+  at = @best_spot(spots_around(mount, width), width, [])
+  own = between(mount, mount)
+  is_plain = is_plainly_nearest(at, own, mounts.filter(other => other != own))
+  pointer = if is_plain { none } else { inside_rim(mount, at) }
+  @add(Label { text: name, at, width, beam: none, pointer })
+}
+
+// Returns true if all the others are over a fifth further from the spot.
+fn is_plainly_nearest(spot: Point, own: Patch, others: [Patch]) -> Bool {
+  others.all(other => 2 * other.squared_distance(spot) > 3 * own.squared_distance(spot))
+}
+
+// Returns a point on the mount's base, on the side that faces the label.
+fn inside_rim(mount: Point, label: Point) -> Point {
+  distance = between(mount, mount).squared_distance(label).isqrt()
+  reach = mount_radius - gap
+  Point {
+    x: mount.x + (label.x - mount.x) * reach / distance,
+    y: mount.y + (label.y - mount.y) * reach / distance,
+  }
+}
+
+// Returns a point near the leg's middle. Beams only cross at holes, so it's on no other leg.
+fn between_holes(leg: Leg) -> Point {
+  center(leg.start).moved(leg.heading, (leg.steps - 1) / 2 * pitch + pitch / 2)
 }
 
 fn Sheet.add(edit self, take label: Label) {
@@ -128,7 +153,9 @@ fn spots_around(mount: Point, width: Int) -> List<Point> {
   offsets.map(((x, y)) => Point { x: mount.x + x, y: mount.y + y })
 }
 
-fn leg_patch(leg: Leg) -> Patch { between(center(leg.start), center(leg.end())).grown(2 * gap) }
+fn line_of(leg: Leg) -> Patch { between(center(leg.start), center(leg.end())) }
+
+fn leg_patch(leg: Leg) -> Patch { line_of(leg).grown(2 * gap) }
 
 fn between(a: Point, b: Point) -> Patch {
   Patch { left: min(a.x, b.x), top: min(a.y, b.y), right: max(a.x, b.x), bottom: max(a.y, b.y) }
@@ -150,6 +177,12 @@ fn Patch.grown(self, pixels: Int) -> Patch {
     right: @right + pixels,
     bottom: @bottom + pixels,
   }
+}
+
+fn Patch.squared_distance(self, point: Point) -> Int {
+  across = point.x - point.x.clamp(@left, @right)
+  down = point.y - point.y.clamp(@top, @bottom)
+  across * across + down * down
 }
 
 // Returns the area that the two have in common.

@@ -89,7 +89,7 @@ fn read_board(drawn: [Mark]) -> Board {
 }
 
 // A text's anchor is on its baseline, which is about a third of its size below its middle.
-pub fn text_center(text: Mark) -> Spot {
+fn text_center(text: Mark) -> Spot {
   expect text.get("text-anchor") == "middle"
   text.middle() - vec2(0.0, text.number("font-size") / 3)
 }
@@ -171,6 +171,45 @@ pub fn Picture.shine(self) -> Set<Ray> {
   }
 
   rays
+}
+
+// Returns the name that a reader would give to each mount that has one.
+pub fn Picture.names(self) -> Map<Pair, Text> {
+  holes = @mounts.keys()
+  var names = Map<Pair, Text>()
+  for label in @marks.filter(mark => mark.get("class") == "name") {
+    hole = holes[@subject(label, holes.map(at => Stretch.between(at, at)))]
+    expect not names.has(hole)
+    names[hole] = label.text
+  }
+
+  names
+}
+
+// Returns the length that a reader would give to each stretch that has one.
+pub fn Picture.length_tags(self) -> Map<Stretch, Text> {
+  stretches = @colors.keys()
+  var tags = Map<Stretch, Text>()
+  for label in @marks.filter(mark => mark.get("class") == "length") {
+    stretch = stretches[@subject(label, stretches)]
+    expect not tags.has(stretch)
+    tags[stretch] = label.text
+  }
+
+  tags
+}
+
+// Returns the place that the label is about. That's the one that its line leads to, or else the one
+// that it's beside. Fails the test if another is nearly as close.
+fn Picture.subject(self, label: Mark, places: [Stretch]) -> Int {
+  center = text_center(label)
+  line = @marks.first_where(mark => mark.get("class") == "pointer" and is_near(mark.points[0], center))
+  spot = line?.points[1] else center
+  distances = places.map(place => @board.distance(spot, place))
+  nearest = distances.find_min_by(distance => distance) else panic("there's something to label")
+  expect distances.count(distance => distance <= 1.2 * distances[nearest]) == 1
+  expect distances[nearest] < if line is none { 1.5 * @board.pitch } else { @board.pitch / 3 }
+  nearest
 }
 
 // Returns the rows under one of the headings below the board, each with the color of its dash.
