@@ -22,13 +22,19 @@ test "the picture of a small plan shows what the plan asks for" {
 }
 
 // An exhibit's own layout is far more crowded than one that the search would choose.
+fn expect_exhibit_shown(seed: Int) {
+  made = real_exhibit(u64(seed), Fit.all[seed % 3])
+  bench = spell(made.bench, u64(seed)).bench
+  expect_shows(svg(rules.check_layout(bench, made.layout)), bench)
+}
+
 test "the picture of a large and crowded layout shows what the plan asks for" {
   set_time_limit(240s)
-  for seed in 0..300 {
-    made = real_exhibit(u64(seed), Fit.all[seed % 3])
-    bench = spell(made.bench, u64(seed)).bench
-    expect_shows(svg(rules.check_layout(bench, made.layout)), bench)
-  }
+  for seed in 0..1000 { expect_exhibit_shown(seed) }
+}
+
+test "a long name that has no room near its mount goes further off" {
+  expect_exhibit_shown(each(14029, 14814, 19019))
 }
 
 // "join" once stood beside the wedge's mount, with nothing to say that it wasn't the wedge's name.

@@ -3,6 +3,7 @@
 import unicode
 import ./grid { Leg }
 import ./layout { Route }
+import ./outward { outward }
 import ./rules { Checked }
 import ./symbols { Point, center, mount_radius, pitch }
 
@@ -10,6 +11,10 @@ import ./symbols { Point, center, mount_radius, pitch }
 pub const font_size = 12
 pub const label_height = 16
 const gap = 3
+const leg_margin = 2 * gap
+
+// A crowded label may move up or down by this many times its height.
+const max_shift = 8
 
 // `beam` is none for a part's name. If a label could be taken for a neighbor's, a line joins it to
 // `pointer`, which is on its own mount or leg.
@@ -17,7 +22,7 @@ pub data Label { text: Text, at: Point, width: Int, beam: Int?, pointer: Point? 
 
 type Patch { left: Int, top: Int, right: Int, bottom: Int }
 
-// `taken` is what a label shouldn't cover, and `limits` is what it shouldn't leave.
+// A label shouldn't cover what's `taken` or the other labels, or leave the `limits`.
 type Sheet { limits: Patch, taken: List<Patch> = [], labels: List<Label> = [] }
 
 // SVG can't say how wide text will be, so this errs on the wide side of an average letter.
@@ -42,7 +47,7 @@ pub fn place_labels(checked: Checked, border: Int) -> List<Label> {
   // A length sits on its own beam, so the beams are only in the way of the names.
   for beam, route in checked.layout.routes { sheet.add_lengths(beam, route, checked.layout.routes) }
   for route in checked.layout.routes {
-    for leg in route.legs { sheet.taken.push(leg_patch(leg)) }
+    for leg in route.legs { sheet.taken.push(line_of(leg).grown(leg_margin)) }
   }
 
   for index, part in checked.bench.parts {
@@ -60,15 +65,10 @@ fn Sheet.add_lengths(edit self, beam: Int, route: Route, routes: [Route]) {
     has_total = route.legs.size > 1 and index == longest
     text: Text = if has_total { "{leg.steps} of {route.steps()}" } else { "{leg.steps}" }
     width = max(text_width(text, font_size) + 6, label_height)
-    others = legs.filter(other => other != leg)
-    lines = others.map(other => line_of(other))
-
-    // A tag on a crossing would belong to both beams.
-    spots =
-      spots_along(leg, width).filter(spot => lines.all(line => line.squared_distance(spot) > 0))
-    at = @best_spot(spots, width, others.map(other => leg_patch(other)))
+    lines = legs.filter(other => other != leg).map(other => line_of(other))
+    at = @best_spot(spots_along(leg, width), width, lines)
     pointer = if is_plainly_nearest(at, line_of(leg), lines) { none } else { between_holes(leg) }
-    @add(Label { text, at, width, beam, pointer })
+    @labels.push(Label { text, at, width, beam, pointer })
   }
 }
 
@@ -78,12 +78,14 @@ fn Sheet.add_name(edit self, name: Str, mount: Point, mounts: [Patch]) {
   own = between(mount, mount)
   is_plain = is_plainly_nearest(at, own, mounts.filter(other => other != own))
   pointer = if is_plain { none } else { inside_rim(mount, at) }
-  @add(Label { text: name, at, width, beam: none, pointer })
+  @labels.push(Label { text: name, at, width, beam: none, pointer })
 }
 
-// Returns true if all the others are over a fifth further from the spot.
+// Returns true if the spot is within a step of its own place, and over a fifth further from the
+// rest.
 fn is_plainly_nearest(spot: Point, own: Patch, others: [Patch]) -> Bool {
-  others.all(other => 2 * other.squared_distance(spot) > 3 * own.squared_distance(spot))
+  squared = own.squared_distance(spot)
+  squared <= pitch * pitch and others.all(other => 2 * other.squared_distance(spot) > 3 * squared)
 }
 
 // Returns a point on the mount's base, on the side that faces the label.
@@ -101,20 +103,38 @@ fn between_holes(leg: Leg) -> Point {
   center(leg.start).moved(leg.heading, (leg.steps - 1) / 2 * pitch + pitch / 2)
 }
 
-fn Sheet.add(edit self, take label: Label) {
-  @taken.push(patch_at(label.at, label.width))
-  @labels.push(label)
-}
-
-// Of equally good spots, this returns the first.
-fn Sheet.best_spot(self, spots: [Point], width: Int, also_taken: [Patch]) -> Point {
-  spots.min_by(spot => {
+// `lines` are the legs that the label would be taken to measure, if it were centered on one. Of
+// equally good spots, this returns the first.
+fn Sheet.best_spot(self, spots: [Point], width: Int, lines: [Patch]) -> Point {
+  @legible_spots(spots, width, lines).min_by(spot => {
     patch = patch_at(spot, width)
     outside = patch.overlap(patch) - patch.overlap(@limits)
     outside
       + @taken.sum(other => patch.overlap(other))
-      + also_taken.sum(other => patch.overlap(other))
+      + lines.sum(line => patch.overlap(line.grown(leg_margin)))
   }) else panic("a label has some spots to choose from")
+}
+
+// If none of the spots is legible, this looks a little above and below them before it gives up.
+fn Sheet.legible_spots(self, spots: [Point], width: Int, lines: [Patch]) -> List<Point> {
+  for rows in outward(0, -max_shift, max_shift) {
+    shifted = off_lines(spots.map(spot => spot.moved(:south, rows * label_height)), lines)
+    legible = shifted.filter(spot => @is_legible(patch_at(spot, width)))
+    if not legible.is_empty() { return legible }
+  }
+
+  off_lines(spots, lines)
+}
+
+// A label mustn't cover another, since what's left of a number is another number. It may overhang
+// the board a little, but not as far as the numbers of the rows and columns.
+fn Sheet.is_legible(self, patch: Patch) -> Bool {
+  patch.overlap(@limits.grown(label_height / 2)) == patch.overlap(patch)
+    and @labels.all(label => patch.overlap(patch_at(label.at, label.width)) == 0)
+}
+
+fn off_lines(spots: [Point], lines: [Patch]) -> List<Point> {
+  spots.filter(spot => lines.all(line => line.squared_distance(spot) > 0))
 }
 
 // Returns spots on the leg near its middle, and then spots beside it.
@@ -155,8 +175,6 @@ fn spots_around(mount: Point, width: Int) -> List<Point> {
 
 fn line_of(leg: Leg) -> Patch { between(center(leg.start), center(leg.end())) }
 
-fn leg_patch(leg: Leg) -> Patch { line_of(leg).grown(2 * gap) }
-
 fn between(a: Point, b: Point) -> Patch {
   Patch { left: min(a.x, b.x), top: min(a.y, b.y), right: max(a.x, b.x), bottom: max(a.y, b.y) }
 }
@@ -165,7 +183,7 @@ fn patch_at(at: Point, width: Int) -> Patch {
   Patch {
     left: at.x - width / 2,
     top: at.y - label_height / 2,
-    right: at.x + width / 2,
+    right: at.x + width.ceil_div(2),
     bottom: at.y + label_height / 2,
   }
 }

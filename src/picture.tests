@@ -59,6 +59,7 @@ pub fn read_picture(svg: Str) -> Picture {
   picture.read_blocked()
   picture.read_beams()
   picture.read_mounts()
+  picture.expect_legible_labels()
   picture
 }
 
@@ -173,6 +174,23 @@ pub fn Picture.shine(self) -> Set<Ray> {
   rays
 }
 
+// A label is its text and the paper just before it. No two may overlap, or 12 could read as 1.
+fn Picture.expect_legible_labels(self) {
+  var papers = List<Mark>()
+  for index, label in @marks {
+    if label.get("class")[..] is not "name" | "length" { continue }
+    paper = @marks[index - 1]
+    expect paper.covers(text_center(label))
+    expect paper.get("fill") != label.get("fill")
+    for other in papers {
+      shared = paper.high().min(other.high()) - paper.low().max(other.low())
+      expect shared.x <= 0 or shared.y <= 0
+    }
+
+    papers.push(paper)
+  }
+}
+
 // Returns the name that a reader would give to each mount that has one.
 pub fn Picture.names(self) -> Map<Pair, Text> {
   holes = @mounts.keys()
@@ -208,7 +226,7 @@ fn Picture.subject(self, label: Mark, places: [Stretch]) -> Int {
   distances = places.map(place => @board.distance(spot, place))
   nearest = distances.find_min_by(distance => distance) else panic("there's something to label")
   expect distances.count(distance => distance <= 1.2 * distances[nearest]) == 1
-  expect distances[nearest] < if line is none { 1.5 * @board.pitch } else { @board.pitch / 3 }
+  expect distances[nearest] <= if line is none { @board.pitch } else { @board.pitch / 3 }
   nearest
 }
 
