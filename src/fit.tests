@@ -1,6 +1,11 @@
+import ./audit
+import ./bench { BeamPath, Spacing }
+import ./drawing
+import ./exhibits { Fit, real_exhibit }
 import ./model
 import ./plan
 import ./samples { sample_plan }
+import ./spelling { spell }
 
 const test_work = 100_000_000
 
@@ -91,4 +96,40 @@ test "a screen that faces off the board is certain not to fit" {
   ends = "source laser at 1,1 heading east\nscreen wall at 30,20 heading west"
   bench = plan.parse("board 30 x 20\nmirrors 9999\n{ends}\nbeam laser -> wall")
   expect fit(bench, each(0, 1, 2, 3), test_work) fails NoFit { beam: 0, is_certain: true }
+}
+
+// The picture is compared with the bench that the plan was written from, and not with the one that
+// was read from it.
+test "a large plan that's known to fit is drawn, or else the search admits that it gave up" {
+  set_time_limit(240s)
+  var drawn_count = 0
+  for seed in 0..150 {
+    spelled = spell(real_exhibit(u64(seed), Fit.all[seed % 3]).bench, u64(seed))
+    bench = plan.parse(spelled.text)
+    checked = fit(bench, u64(seed), 20_000_000) catch no_fit {
+      expect not no_fit.is_certain
+      continue
+    }
+
+    audit.expect_shows(drawing.svg(checked), spelled.bench)
+    drawn_count += 1
+  }
+
+  expect drawn_count >= 105  // That takes only a two-hundredth of the standard work.
+}
+
+test "one impossible spacing in a large plan is blamed on its own beam" {
+  set_time_limit(240s)
+  for seed in 0..100 {
+    var bench = real_exhibit(u64(seed), Fit.all[seed % 3]).bench
+    beam = seed * 7 % bench.beams.size
+    path = BeamPath { beams: [beam], text: "" }
+    bench.spacings.push(Spacing { path, least: 9999, most: none })
+    _ = fit(bench, u64(seed), 4_000_000) catch no_fit {
+      expect no_fit == NoFit { beam, is_certain: true }
+      continue
+    }
+
+    panic("a beam can't be 9,999 steps long on this board")
+  }
 }

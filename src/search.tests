@@ -1,3 +1,4 @@
+import ./exhibits { Fit, real_exhibit }
 import ./plan
 import ./rules
 
@@ -69,4 +70,26 @@ test "two separate exhibits share a board" {
 test "an attempt that's cut short doesn't call the plan impossible" {
   problem = Problem.of(plan.parse("board 9 x 9\nmirrors 2\n{ring}"))
   expect problem.attempt(Tactics { mirrors: 3, work: 10 }).outcome == :undecided
+}
+
+// The solver's other attempts could hide a slip by finding another layout, so this makes just one,
+// with no mirror to spare.
+test "an exhaustive attempt never rules out a large bench that's known to fit" {
+  set_time_limit(240s)
+  fit = each(Fit.all)
+  var found = 0
+  for seed in 0..400 {
+    made = real_exhibit(u64(seed), fit)
+    tactics = Tactics { mirrors: made.layout.mirrors().size, work: 3_000_000, seed: u64(seed) }
+    match Problem.of(made.bench).attempt(tactics).outcome {
+      :found(layout) => {
+        expect rules.check_layout(made.bench, layout) succeeds
+        found += 1
+      }
+      :undecided => {}
+      :impossible => panic("the {fit} exhibit from seed {seed} was ruled out")
+    }
+  }
+
+  expect found >= 240  // Most attempts get all the way to a layout.
 }
