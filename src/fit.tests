@@ -4,7 +4,7 @@ import ./drawing
 import ./exhibits { Fit, real_exhibit }
 import ./model
 import ./plan
-import ./samples { sample_plan }
+import ./samples { near_miss_plan, sample_plan }
 import ./spelling { spell }
 
 const test_work = 100_000_000
@@ -90,6 +90,18 @@ test "the verdict, the mirror count and the blame agree with trying everything" 
   }
 
   expect 500 <= fitted <= 1500  // Both verdicts are well tried.
+}
+
+test "they agree on plans of any shape too, with several matches and blocked areas" {
+  set_time_limit(480s)
+  var fitted = 0, refused = 0
+  for seed in 0..1000 {
+    text = near_miss_plan(u64(seed))
+    if not model.is_quick(plan.parse(text), 100_000) { continue }
+    if compare_with_model(text) { fitted += 1 } else { refused += 1 }
+  }
+
+  expect fitted >= 400 and refused >= 400  // Both verdicts are well tried, and few are left out.
 }
 
 test "a screen that faces off the board is certain not to fit" {

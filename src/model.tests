@@ -13,6 +13,7 @@ type Spot { at: Pair, forward: Pair, sideways: Pair }
 type Model {
   bench: Bench,
   beam_count: Int,
+  steps_left: Int = Int.max_value(),
   spots: Map<Int, Spot> = Map(),
   mounts: List<Pair> = [],
   crossed: List<Pair> = [],
@@ -29,6 +30,16 @@ pub fn fewest_mirrors(bench: Bench, beam_count: Int) -> Int? {
   }
 
   none
+}
+
+// Returns true if the model can try everything for this bench in so many steps.
+pub fn is_quick(bench: Bench, steps: Int) -> Bool {
+  var model = Model { bench, beam_count: bench.beams.size, steps_left: steps }
+  for mirrors in 0..=bench.mirrors_owned - bench.reflector_count() {
+    if model.next_beam(mirrors) { break }
+  }
+
+  model.steps_left > 0
 }
 
 fn back(way: Pair) -> Pair { (-way.0, -way.1) }
@@ -132,6 +143,8 @@ fn Model.finish_beam(edit self, length: Int, mirrors: Int) -> Bool {
 
 // Takes one step, and then tries ending the beam, turning it and going straight on.
 fn Model.walk(edit self, from: Pair, way: Pair, length: Int, mirrors: Int) -> Bool {
+  if @steps_left == 0 { return false }
+  @steps_left -= 1
   at = (from.0 + way.0, from.1 + way.1)
   to = @bench.beams[@lengths.size].to
   if @spots.get(to.part) is some(spot) {

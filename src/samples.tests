@@ -1,6 +1,9 @@
 // Makes small, varied plans for tests. Many of them have no layout.
 import random
-import ./grid { Heading }
+import ./bench { Bench, Match }
+import ./exhibits { Fit, exhibit }
+import ./grid { Area, Heading, Hole }
+import ./spelling { spell }
 
 // `parts` has a kind and a name for each part. `paths` are those that a spacing or a match may
 // name.
@@ -69,4 +72,38 @@ pub fn sample_plan(seed: u64, max_side: Int) -> Text {
 
   if paths.size >= 2 and rng.chance(0.5) { text += "match {rng.sample(paths, 2).join(" = ")}\n" }
   text
+}
+
+// Takes a small exhibit of any shape, and makes a change or two that may or may not spoil it.
+pub fn near_miss_plan(seed: u64) -> Text {
+  var rng = random.stream(seed, 2)
+  (columns, rows) = [(8, 3), (3, 8), (7, 4), (6, 6), (5, 5)][rng.below(5)]
+  loop {
+    var bench = exhibit(rng.next(), Fit.all[rng.below(3)], rng.between(4, 7), columns, rows).bench
+    if bench.mirrors_owned > 4 { continue }  // The model could seldom finish.
+    for _ in 0..rng.between(1, 2) { tamper(edit bench, edit rng) }
+    return spell(bench, seed).text
+  }
+}
+
+fn tamper(edit bench: Bench, edit rng: random.Rng) {
+  hole = Hole { column: rng.between(1, bench.board.right), row: rng.between(1, bench.board.bottom) }
+  is_free = bench.is_usable(hole) and bench.parts.all(part => part.at != hole)
+  part = rng.below(bench.parts.size)
+  match rng.below(6) {
+    0 if bench.mirrors_owned > 0 => bench.mirrors_owned -= 1
+    1 if is_free => bench.blocked.push(Area.of_hole(hole))
+    2 if is_free => bench.parts[part].at = hole
+    3 | 4 if bench.spacings.size >= 2 => {
+      paths = rng.sample(bench.spacings, 2).map(spacing => spacing.path)
+      if paths[0] != paths[1] { bench.matches.push(Match { first: paths[0], second: paths[1] }) }
+      bench.spacings.retain(spacing => spacing.path != paths[0])
+    }
+    5 if not bench.spacings.is_empty() => {
+      edit spacing = bench.spacings[rng.below(bench.spacings.size)]
+      spacing.least += rng.between(1, 4)
+      spacing.most = spacing.least
+    }
+    else => bench.parts[part].heading = Heading.all[rng.below(4)]
+  }
 }
