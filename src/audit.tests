@@ -1,5 +1,6 @@
 // Compares a picture with the plan that it was drawn for. It never sees the program's layout: it
-// finds each part from the picture's list of mounts, and follows each beam through the drawn mirrors.
+// finds each part from the picture's list of mounts, and follows each beam through the drawn
+// mirrors.
 import ./bench { BeamPath, Bench, End, Face, Kind }
 import ./optics { Look, Pair, back }
 import ./picture { Picture, Ray, Stretch, read_picture }
@@ -86,8 +87,9 @@ fn Audit.follow_beams(edit self) {
   }
 
   while @hops.size < @bench.beams.size {
-    beam = List.filled_by(@bench.beams.size, beam => beam)
-      .find_where(beam => not @hops.has(beam) and @faces.has(@bench.beams[beam].from))
+    beam = List
+        .filled_by(@bench.beams.size, beam => beam)
+        .find_where(beam => not @hops.has(beam) and @faces.has(@bench.beams[beam].from))
       else panic("a beam gets no light")
     @follow_beam(beam)
   }
@@ -117,7 +119,12 @@ fn Audit.follow_beam(edit self, beam: Int) {
 
   (ahead, aside, behind) = other_faces(to.face)
   turned = @shown.optic_at(at).bounce(way)
-  for (face, looks) in [(to.face, back(way)), (ahead, way), (aside, turned), (behind, back(turned))] {
+  for (face, looks) in [
+    (to.face, back(way)),
+    (ahead, way),
+    (aside, turned),
+    (behind, back(turned)),
+  ] {
     if @bench.parts[to.part].kind is :splitter or face is :entry | :through {
       expect @faces.get_or_insert(End { ..to, face }, looks) == looks
     }
@@ -161,7 +168,8 @@ fn Audit.expect_limits_kept(self) {
 }
 
 fn Audit.expect_names(self) {
-  expect @shown.names() == Map.of_pairs(List.filled_by(@holes.size, part => (@holes[part], @bench.parts[part].name)))
+  expect @shown.names()
+    == Map.of_pairs(List.filled_by(@holes.size, part => (@holes[part], @bench.parts[part].name)))
 }
 
 // Each stretch has a tag, and one of a folded beam's longest gives the beam's total too.
@@ -189,7 +197,10 @@ fn Audit.beam_row(self, index: Int) -> (Text, Text?) {
   color = @shown.colors.get(stretches[0])
   expect stretches.all(stretch => @shown.colors.get(stretch) == color)
   var row = "{@end_words(beam.from)} → {@end_words(beam.to)}: {@beam_steps(index)}"
-  if stretches.size > 1 { row += " = " + stretches.map(stretch => "{stretch.steps()}").join(" + ") }
+  if stretches.size > 1 {
+    row += " = " + stretches.map(stretch => "{stretch.steps()}").join(" + ")
+  }
+
   (row, color)
 }
 
@@ -203,8 +214,11 @@ fn Audit.expect_lists(self) {
   expect @shown.list("Matched paths")
     == @bench.matches.flat_map(pair => [@path_row("", pair.first), @path_row("= ", pair.second)])
 
-  [title, summary, ..] = @shown.marks.filter(mark => mark.tag == "text") else panic("it has a title")
+  [title, summary, ..] =
+    @shown.marks.filter(mark => mark.tag == "text") else panic("it has a title")
   expect title.text == if @bench.title.is_empty() { "Light beam bench" } else { @bench.title[..] }
   size = "{@bench.board.right} × {@bench.board.bottom} holes"
-  expect summary.text.starts_with("{size} · uses {@mirror_count()} of {@bench.mirrors_owned} mirror")
+  expect summary.text.starts_with(
+    "{size} · uses {@mirror_count()} of {@bench.mirrors_owned} mirror"
+  )
 }

@@ -52,7 +52,10 @@ pub fn read_optic(center: Spot, shapes: [Mark]) -> Optic {
     "rect 4" => Optic { look: :filter, axis: across(center, shapes[0]) }
     "rect 4, path 2" => Optic { look: :splitter, axis: across(center, shapes[1]) }
     "rect 4, rect 4" => Optic { look: :mirror, axis: backward(center, shapes[1], shapes[0]) }
-    "path 8, rect 4, path 2" => Optic { look: :screen, axis: backward(center, shapes[1], shapes[0]) }
+    "path 8, rect 4, path 2" => Optic {
+      look: :screen,
+      axis: backward(center, shapes[1], shapes[0]),
+    }
     else => panic("no builder would know this symbol: {shapes}")
   }
 }

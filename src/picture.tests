@@ -103,7 +103,11 @@ fn Picture.read_blocked(edit self) {
     for row in 1..=@board.rows {
       spot = @board.spot((column, row))
       fill = backgrounds.last_where(rect => rect.covers(spot))?.get("fill")
-      if fill == "url(#hatching)" { @blocked.add((column, row)) } else { expect fill == "url(#holes)" }
+      if fill == "url(#hatching)" {
+        @blocked.add((column, row))
+      } else {
+        expect fill == "url(#holes)"
+      }
     }
   }
 }
@@ -133,7 +137,8 @@ fn Picture.read_mounts(edit self) {
   }
 
   for stop in @marks.filter(mark => mark.get("class") == "stop") {
-    [hole] = @mounts.keys().filter(at => (stop.middle() - @board.spot(at)).length() < @board.pitch / 2)
+    [hole] = @mounts.keys()
+        .filter(at => (stop.middle() - @board.spot(at)).length() < @board.pitch / 2)
       else panic("a stop is on one mount")
     @stops.add(Ray { from: hole, way: way_of(stop.middle() - @board.spot(hole)) })
   }
@@ -221,7 +226,8 @@ pub fn Picture.length_tags(self) -> Map<Stretch, Text> {
 // that it's beside. Fails the test if another is nearly as close.
 fn Picture.subject(self, label: Mark, places: [Stretch]) -> Int {
   center = text_center(label)
-  line = @marks.first_where(mark => mark.get("class") == "pointer" and is_near(mark.points[0], center))
+  line =
+    @marks.first_where(mark => mark.get("class") == "pointer" and is_near(mark.points[0], center))
   spot = line?.points[1] else center
   distances = places.map(place => @board.distance(spot, place))
   nearest = distances.find_min_by(distance => distance) else panic("there's something to label")

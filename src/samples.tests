@@ -96,7 +96,10 @@ fn tamper(edit bench: Bench, edit rng: random.Rng) {
     2 if is_free => bench.parts[part].at = hole
     3 | 4 if bench.spacings.size >= 2 => {
       paths = rng.sample(bench.spacings, 2).map(spacing => spacing.path)
-      if paths[0] != paths[1] { bench.matches.push(Match { first: paths[0], second: paths[1] }) }
+      if paths[0] != paths[1] {
+        bench.matches.push(Match { first: paths[0], second: paths[1] })
+      }
+
       bench.spacings.retain(spacing => spacing.path != paths[0])
     }
     5 if not bench.spacings.is_empty() => {

@@ -70,10 +70,12 @@ fn Writer.one_of(edit self, choices: [Str]) -> Text { choices[@rng.below(choices
 fn Writer.decorated(edit self, line: Str) -> Text {
   var text: Text = line
   if not line.starts_with("title") {
-    text = text.replace(" -> ", @one_of([" -> ", "->", " ->"])).replace(" = ", @one_of([" = ", "="]))
+    text =
+      text.replace(" -> ", @one_of([" -> ", "->", " ->"])).replace(" = ", @one_of([" = ", "="]))
   }
 
-  @one_of(["", "", "  ", "\t"]) + text.replace(" ", @one_of([" ", " ", "  ", "\t"]))
+  @one_of(["", "", "  ", "\t"])
+    + text.replace(" ", @one_of([" ", " ", "  ", "\t"]))
     + @one_of(["", "", " ", "#", " # heading west 3..4"])
 }
 
@@ -115,7 +117,10 @@ fn Writer.beam_lines(edit self) -> List<Line> {
     line.text += " {@stop(beam.from, false)} ->"
     line.beams.push(index)
     is_entry = beam.to.face is :entry
-    if is_entry and beams.get(index + 1)?.from.part == beam.to.part and @rng.chance(0.7) { continue }
+    if is_entry and beams.get(index + 1)?.from.part == beam.to.part and @rng.chance(0.7) {
+      continue
+    }
+
     line.text += " {@stop(beam.to, is_entry)}"
     lines.push(replace(edit line, Line { text: "beam" }))
   }
@@ -138,7 +143,8 @@ fn Writer.with_words(edit self, path: BeamPath) -> BeamPath {
 }
 
 fn Writer.is_alone(self, beam: Beam) -> Bool {
-  @bench.beams.count(other => (other.from.part, other.to.part) == (beam.from.part, beam.to.part)) == 1
+  @bench.beams.count(other => (other.from.part, other.to.part) == (beam.from.part, beam.to.part))
+    == 1
 }
 
 fn Writer.spacing_lines(edit self) -> List<Line> {
@@ -161,7 +167,9 @@ fn Writer.range(edit self, spacing: Spacing) -> Text {
 fn Writer.match_lines(edit self) -> List<Line> {
   var lines = List<Line>()
   for index, pair in copy @bench.matches {
-    if index > 0 and @bench.matches[index - 1].first.beams == pair.first.beams and @rng.chance(0.7) {
+    if index > 0
+        and @bench.matches[index - 1].first.beams == pair.first.beams
+        and @rng.chance(0.7) {
       @bench.matches[index].first = @bench.matches[index - 1].first
     } else {
       @bench.matches[index].first = @with_words(pair.first)
