@@ -1,4 +1,5 @@
 // Geometry on a pegboard. Columns run east and rows run south, and both count from 1.
+import ./promises
 
 pub data Hole { column: Int, row: Int }
 
@@ -99,5 +100,12 @@ pub fn Leg.reversed(self) -> Leg {
 
 // Returns true if any hole strictly between the leg's two ends is in the area.
 pub fn Leg.passes_over(self, area: Area) -> Bool {
+  claim result == any hole: Hole { promises.crosses(self, hole) and area.has(hole) }
+
+  prove if area.first_hit(@start, @heading) is some(steps) {
+    promises.is_at_step(self, steps, @start.moved(@heading, steps))
+      and area.has(@start.moved(@heading, steps))
+  }
+
   area.first_hit(@start, @heading) is some(steps) and steps < @steps
 }

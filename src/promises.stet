@@ -1,7 +1,7 @@
 // The builder's rules, written for claims. They're worded hole by hole, and apart from the code in
 // rules.stet that tests them, so that a slip in that code can't change them too.
 import ./bench { Beam, BeamPath, Bench }
-import ./grid { Hole, Leg }
+import ./grid { Area, Hole, Leg }
 import ./layout { Layout, Pose, Route }
 
 pub spec fn is_complete(bench: Bench, layout: Layout) -> Bool {
@@ -41,8 +41,7 @@ pub spec fn mounts_at(layout: Layout, hole: Hole) -> Int {
 pub spec fn mounts_fit(bench: Bench, layout: Layout) -> Bool {
   every hole: Hole {
     if has_mount(layout, hole) {
-      bench.board.left <= hole.column <= bench.board.right
-        and bench.board.top <= hole.row <= bench.board.bottom
+      is_on_board(bench.board, hole)
         and not is_blocked(bench, hole)
         and mounts_at(layout, hole) == 1
     }
@@ -104,6 +103,21 @@ pub spec fn beams_meet_nothing(bench: Bench, layout: Layout) -> Bool {
   }
 }
 
+pub spec fn is_on_board(board: Area, hole: Hole) -> Bool {
+  board.left <= hole.column <= board.right and board.top <= hole.row <= board.bottom
+}
+
+// No light leaves the case. The check doesn't test this, since it follows from the other rules.
+pub spec fn beams_stay_on_board(bench: Bench, layout: Layout) -> Bool {
+  every route in layout.routes {
+    every leg in route.legs {
+      every hole: Hole {
+        if crosses(leg, hole) { is_on_board(bench.board, hole) }
+      }
+    }
+  }
+}
+
 pub spec fn length_of(layout: Layout, path: BeamPath) -> Int {
   path.beams.sum(beam => if layout.routes.get(beam) is some(route) {
     route.legs.sum(leg => leg.steps)
@@ -130,4 +144,52 @@ pub spec fn mirrors_suffice(bench: Bench, layout: Layout) -> Bool {
   layout.routes.sum(route => max(route.legs.size - 1, 0))
       + bench.parts.count(part => part.kind is :reflector)
     <= bench.mirrors_owned
+}
+
+pub spec fn all_hold(bench: Bench, layout: Layout) -> Bool {
+  is_complete(bench, layout)
+    and mounts_fit(bench, layout)
+    and fixed_parts_stay(bench, layout)
+    and beams_arrive(bench, layout)
+    and beams_meet_nothing(bench, layout)
+    and spacings_hold(bench, layout)
+    and matches_hold(bench, layout)
+    and mirrors_suffice(bench, layout)
+}
+
+// A leg runs straight from one mount to another, and both are on the board.
+pub proof fn mounts_keep_beams_on_board(bench: Bench, layout: Layout) {
+  require mounts_fit(bench, layout), beams_arrive(bench, layout)
+  claim beams_stay_on_board(bench, layout)
+
+  prove every beam, route in layout.routes {
+    every index, leg in route.legs {
+      every hole: Hole {
+        if crosses(leg, hole) { is_on_board(bench.board, hole) }
+      }
+    }
+  } by {
+    leg_stays_on_board(bench, layout, beam, index)
+  }
+}
+
+proof fn leg_stays_on_board(bench: Bench, layout: Layout, beam: Int, index: Int) {
+  require mounts_fit(bench, layout), beams_arrive(bench, layout)
+  require 0 <= beam < layout.routes.size, 0 <= index < layout.routes[beam].legs.size
+  claim every hole: Hole {
+    if crosses(layout.routes[beam].legs[index], hole) { is_on_board(bench.board, hole) }
+  }
+
+  route = layout.routes[beam]
+  leg = route.legs[index]
+  prove is_unbroken(route) and joins(bench.beams[beam], route, layout.poses)
+  end = if index + 1 < route.legs.size {
+    route.legs[index + 1].start
+  } else {
+    layout.poses[bench.beams[beam].to.part].at
+  }
+
+  prove is_at_step(leg, leg.steps, end)
+  prove has_mount(layout, leg.start) and has_mount(layout, end)
+  prove is_on_board(bench.board, leg.start) and is_on_board(bench.board, end)
 }

@@ -20,11 +20,18 @@ pub type Checked { pub readonly bench: Bench, pub readonly layout: Layout }
   claim promises.fixed_parts_stay(@bench, @layout)
   claim promises.beams_arrive(@bench, @layout)
   claim promises.beams_meet_nothing(@bench, @layout)
+  claim promises.beams_stay_on_board(@bench, @layout)
   claim promises.spacings_hold(@bench, @layout)
   claim promises.matches_hold(@bench, @layout)
   claim promises.mirrors_suffice(@bench, @layout)
 
 pub fn check_layout(take bench: Bench, take layout: Layout) -> Checked {
+  // A layout that keeps the rules is never refused.
+  claim if promises.all_hold(bench, layout) { succeeds }
+  claim if succeeds {
+    identical(result.bench, bench) and identical(result.layout, layout)
+  }
+
   if layout.poses.size != bench.parts.size or layout.routes.size != bench.beams.size {
     fail Flaw.incomplete
   }
@@ -35,6 +42,7 @@ pub fn check_layout(take bench: Bench, take layout: Layout) -> Checked {
   if not are_spacings_kept(bench, layout) { fail Flaw.wrong_spacing }
   if not are_paths_matched(bench, layout) { fail Flaw.unequal_paths }
   if mirrors_used(bench, layout) > bench.mirrors_owned { fail Flaw.too_many_mirrors }
+  proof promises.mounts_keep_beams_on_board(bench, layout)
   Checked { bench, layout }
 }
 
@@ -43,7 +51,8 @@ pub fn mirrors_used(bench: Bench, layout: Layout) -> Int {
 }
 
 fn are_mounts_in_place(bench: Bench, layout: Layout) -> Bool {
-  claim if result { promises.mounts_fit(bench, layout) }
+  require layout.poses.size == bench.parts.size
+  claim result == (promises.mounts_fit(bench, layout) and promises.fixed_parts_stay(bench, layout))
 
   for index, part in bench.parts {
     if not is_as_asked(part, layout.poses[index]) { return false }
@@ -66,9 +75,7 @@ fn are_beams_connected(bench: Bench, layout: Layout) -> Bool {
 }
 
 fn is_connected(beam: Beam, route: Route, poses: [Pose]) -> Bool {
-  claim if result {
-    promises.is_unbroken(route) and promises.joins(beam, route, poses)
-  }
+  claim result == (promises.is_unbroken(route) and promises.joins(beam, route, poses))
 
   first = route.legs.first() else return false
   last = route.legs[route.legs.size - 1]
@@ -90,18 +97,16 @@ fn is_connected(beam: Beam, route: Route, poses: [Pose]) -> Bool {
 }
 
 fn are_beams_clear(bench: Bench, layout: Layout) -> Bool {
-  claim if result { promises.beams_meet_nothing(bench, layout) }
+  claim result == promises.beams_meet_nothing(bench, layout)
 
   mounts = layout.mounts()
   layout.routes.all(route => route.legs.all(leg => is_clear(leg, mounts, bench.blocked)))
 }
 
 fn is_clear(leg: Leg, mounts: [Hole], blocked: [Area]) -> Bool {
-  claim if result {
-    every hole: Hole {
-      if promises.crosses(leg, hole) {
-        not mounts.has(hole) and not blocked.any(area => area.has(hole))
-      }
+  claim result == every hole: Hole {
+    if promises.crosses(leg, hole) {
+      not mounts.has(hole) and not blocked.any(area => area.has(hole))
     }
   }
 
