@@ -2,6 +2,7 @@
 // that are down, a leg at a time, placing each mirror and part where a leg ends.
 import random
 import ./bench { Bench, End, Part }
+import ./bounds
 import ./grid { Hand, Heading, Hole, Leg }
 import ./layout { Layout, Pose, Route }
 import ./lengths { Equations, Lengths, Span }
@@ -241,8 +242,25 @@ fn Search.size_up(self, links: [Link], lengths: Lengths) -> Run? {
   }
 }
 
+// Does the route take the run from the tip to its goal, with the steps and turns that are left?
+spec fn finishes(route: Route, run: Run, tip: Tip) -> Bool {
+  goal = run.goal else return false
+  turn_count = route.legs.size - 1
+  bounds.leads(route, tip.at, tip.heading, goal)
+    and run.span.least <= tip.steps + bounds.steps_of(route.legs) <= run.span.most
+    and turn_count <= tip.turns_left + tip.turns_later
+    and (run.beam_count > 1 or turn_count == tip.turns_left)
+}
+
 // Returns false if the run plainly can't get from the tip to its goal.
 fn can_arrive(run: Run, tip: Tip) -> Bool {
+  claim every route: Route {
+    if finishes(route, run, tip) { result }
+  } by {
+    if run.goal is some(goal) { bounds.detours_are_even(route, route.legs.size, goal.at) }
+    bounds.legs_alternate(route, route.legs.size - 1)
+  }
+
   goal = run.goal else return true
   left = run.span.minus(tip.steps)
   distance = tip.at.distance(goal.at)
