@@ -24,8 +24,23 @@ Options is cli.Cli { plan as "PLAN", out as "-o --out" }
 // The ways that a run can fail. Each one holds the message for the user.
 type Failure = no_fit(Text) | bad_input(Text) | write_failed(Text)
 
-fn read_bench(path: Path?) -> Bench {
-  bytes = io.reader_or_stdin(path).read_all() catch e { fail Failure.bad_input("{e}") }
+// The plan's bytes, and its file if that came as standard input, as with `beambench < plan`.
+type Input { bytes: List<u8>, redirected: io.Stat? = none }
+
+fn read_input(path: Path?) -> Input {
+  if path is none and io.open_stdin() is some(file) {
+    return Input { bytes: file.read_all(), redirected: file.stat() }
+  }
+
+  Input { bytes: io.reader_or_stdin(path).read_all() }
+}
+
+fn is_the_plan(output: Path, path: Path?, input: Input) -> Bool {
+  if path is some(named) { return io.is_same_file(named, output) }
+  input.redirected is some(file) and io.stat(output) is some(other) and file.is_same_file(other)
+}
+
+fn parse_bench(bytes: [u8]) -> Bench {
   text = bytes.utf8() else fail Failure.bad_input("the plan isn't UTF-8 text")
   plan.parse(text) catch e { fail Failure.bad_input(explain_mistake(e)) }
 }
@@ -45,11 +60,12 @@ fn explain_no_fit(bench: Bench, no_fit: NoFit) -> Text {
 }
 
 fn run(options: Options) {
-  input = if options.plan is some(named) { named.path() } else { none }
+  path = if options.plan is some(named) { named.path() } else { none }
   output = options.out?.path()
-  bench = read_bench(input)
-  if input is some(from) and output is some(to) {
-    is_same = io.is_same_file(from, to) catch e { fail Failure.write_failed("{e}") }
+  input = read_input(path) catch e { fail Failure.bad_input("{e}") }
+  bench = parse_bench(input.bytes)
+  if output is some(to) {
+    is_same = is_the_plan(to, path, input) catch e { fail Failure.write_failed("{e}") }
     if is_same { fail Failure.bad_input("--out would overwrite the plan") }
   }
 

@@ -24,6 +24,18 @@ expect_exit 0 "$PROGRAM" plan
 cmp saved.svg out
 expect_text out "class='mirror'"
 
+# The plan is safe from --out under any name, and when it comes as standard input.
+cp plan original
+ln -s plan link
+expect_exit 2 "$PROGRAM" plan -o link
+expect_exit 2 "$PROGRAM" -o plan < plan
+expect_exit 2 "$PROGRAM" - -o link < plan
+expect_text err 'would overwrite the plan'
+cmp plan original
+expect_exit 0 "$PROGRAM" -o redirected.svg < plan
+expect_exit 0 "$PROGRAM" -o redirected.svg < plan
+cmp saved.svg redirected.svg
+
 sed 's/mirrors 1/mirrors 0/' plan > short
 expect_exit 1 "$PROGRAM" short
 expect_text err 'no way to fit the beam a -> b'
