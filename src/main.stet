@@ -24,6 +24,13 @@ Options is cli.Cli { plan as "PLAN", out as "-o --out" }
 // The ways that a run can fail. Each one holds the message for the user.
 type Failure = no_fit(Text) | bad_input(Text) | write_failed(Text)
 
+// Nothing is written unless there's a layout, and never to a file that was found to be the plan.
+claim before io.save_or_print(out, _) {
+  fit.fit returned _ and if out is some(to) { is_the_plan(output: to) returned false }
+}
+
+claim never uses files except [files.read, io.save_or_print]
+
 // The plan's bytes, and its file if that came as standard input, as with `beambench < plan`.
 type Input { bytes: List<u8>, redirected: io.Stat? = none }
 
