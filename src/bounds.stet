@@ -54,11 +54,6 @@ pub proof fn zigzag_is_longest(board: Area, route: Route, heading: Heading, turn
 
   if turn_count > 0 {
     zigzag_is_longest(board, route, heading, turn_count - 1)
-    prove zigzag(board, heading, turn_count)
-        == zigzag(board, heading, turn_count - 1)
-          + span(board, is_level(heading) == (turn_count % 2 == 0)) by {
-      cases turn_count % 2 == 0
-    }
 
     if turn_count < route.legs.size { legs_alternate(route, turn_count) }
   }

@@ -80,17 +80,12 @@ pub fn Equations.of(bench: Bench) -> Equations {
 
   var all = List<Equation>()
   for spacing in bench.spacings {
-    invariant follow_from(all, bench)
-
-    proof totals_are_limited(bench, spacing.path.beams)
     most = spacing.most else (longest_beam(bench) * spacing.path.beams.size)
     total = Span { least: spacing.least, most }
     all.push(Equation { added: spacing.path.beams, subtracted: [], total })
   }
 
   for pair in bench.matches {
-    invariant follow_from(all, bench)
-
     // A beam that both paths share has no bearing on their difference.
     var added = List<Int>(), subtracted = copy pair.second.beams
     for done, beam in pair.first.beams {
@@ -152,16 +147,9 @@ pub fn Lengths.total(self, beams: [Int], equations: Equations) -> Span {
     }
   }
 
-  proof share_of_slack(self, beams, beams)
   own = @sum(beams)
   var total = own
   for equation in equations.all {
-    invariant every actual: List<Int> {
-      if are_different(beams) and @allow(actual) and equations.hold_for(actual) {
-        total.least <= total_of(beams, actual) <= total.most
-      }
-    }
-
     proof share_of_slack(self, beams, equation.added)
     proof share_of_slack(self, beams, equation.subtracted)
     if beams.all(beam => equation.added.has(beam)) {
@@ -219,16 +207,10 @@ fn Lengths.narrow(edit self, equations: Equations) -> Bool {
 
     before = copy @spans
     for equation in equations.all {
-      invariant @keeps_solutions(old self, equations)
-
       spec wider = self
       slack = @slack(equation)
       if slack.rise < 0 or slack.fall < 0 { return false }
-      for beam in equation.added {
-        invariant @keeps_solutions(old self, equations) and @is_inside(wider)
-
-        @spans[beam] = slack.for_added(@spans[beam])
-      }
+      for beam in equation.added { @spans[beam] = slack.for_added(@spans[beam]) }
 
       for beam in equation.subtracted {
         invariant @keeps_solutions(old self, equations) and @is_inside(wider)

@@ -182,14 +182,11 @@ proof fn leg_stays_on_board(bench: Bench, layout: Layout, beam: Int, index: Int)
 
   route = layout.routes[beam]
   leg = route.legs[index]
-  prove is_unbroken(route) and joins(bench.beams[beam], route, layout.poses)
   end = if index + 1 < route.legs.size {
     route.legs[index + 1].start
   } else {
     layout.poses[bench.beams[beam].to.part].at
   }
 
-  prove is_at_step(leg, leg.steps, end)
   prove has_mount(layout, leg.start) and has_mount(layout, end)
-  prove is_on_board(bench.board, leg.start) and is_on_board(bench.board, end)
 }

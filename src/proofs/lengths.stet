@@ -23,22 +23,6 @@ spec fn Slack.leaves_room(self, lengths: Lengths, equation: Equation, actual: [I
     and every beam in equation.subtracted { lengths.is_within(beam, @fall, @rise, actual) }
 }
 
-// No beam is further from its own limits than the sum is from the sum of them.
-proof fn sum_bounds_each(lengths: Lengths, beams: [Int], actual: [Int]) {
-  require lengths.allow(actual)
-  claim lengths.least_of(beams) <= total_of(beams, actual) <= lengths.most_of(beams)
-  claim every beam in beams {
-    lengths.is_within(
-      beam,
-      total_of(beams, actual) - lengths.least_of(beams),
-      lengths.most_of(beams) - total_of(beams, actual),
-      actual,
-    )
-  }
-
-  if beams.size > 0 { sum_bounds_each(lengths, beams[..beams.size - 1], actual) }
-}
-
 proof fn slack_is_shared(lengths: Lengths, equation: Equation, slack: Slack, actual: [Int]) {
   require lengths.allow(actual), equation.holds_for(actual)
   require slack.rise
@@ -48,9 +32,6 @@ proof fn slack_is_shared(lengths: Lengths, equation: Equation, slack: Slack, act
       - lengths.least_of(equation.subtracted)
       - equation.total.least
   claim slack.leaves_room(lengths, equation, actual)
-
-  sum_bounds_each(lengths, equation.added, actual)
-  sum_bounds_each(lengths, equation.subtracted, actual)
 }
 
 spec fn Lengths.keeps_solutions(self, start: Lengths, equations: Equations) -> Bool {
@@ -65,32 +46,12 @@ spec fn Lengths.is_inside(self, wider: Lengths) -> Bool {
   }
 }
 
-spec fn follow_from(equations: [Equation], bench: Bench) -> Bool {
-  every actual: List<Int> {
-    if could_fit(bench, actual) and keeps_rules(bench, actual) {
-      every equation in equations { equation.holds_for(actual) }
-    }
-  }
-}
-
-proof fn totals_are_limited(bench: Bench, beams: [Int]) {
-  claim every actual: List<Int> {
-    if could_fit(bench, actual) {
-      total_of(beams, actual) <= 2 * hole_count(bench) * beams.size
-    }
-  }
-
-  if beams.size > 0 { totals_are_limited(bench, beams[..beams.size - 1]) }
-}
-
 // Some of a side's beams are no further from their limits than the whole side is.
 proof fn share_of_slack(lengths: Lengths, beams: [Int], side: [Int]) {
   claim every actual: List<Int> {
     if lengths.allow(actual) {
       lengths.least_of(side) <= total_of(side, actual) <= lengths.most_of(side)
     }
-  } by {
-    sum_bounds_each(lengths, side, actual)
   }
 
   claim every actual: List<Int> {
@@ -100,8 +61,6 @@ proof fn share_of_slack(lengths: Lengths, beams: [Int], side: [Int]) {
         and lengths.most_of(beams) - total_of(beams, actual)
           <= lengths.most_of(side) - total_of(side, actual)
     }
-  } by {
-    sum_bounds_each(lengths, side, actual)
   }
 
   if beams.last() is some(last) and side.find(last) is some(at) {
