@@ -26,6 +26,7 @@ pub fn expect_shows(svg: Str, bench: Bench) {
   audit.expect_limits_kept()
   audit.expect_names()
   audit.expect_length_tags()
+  audit.expect_colors()
   audit.expect_lists()
 }
 
@@ -184,6 +185,19 @@ fn Audit.expect_length_tags(self) {
       expect stretches.all(other => other.steps() <= stretch.steps())
     }
   }
+}
+
+// A beam stands out from the plain ones if it's on just one side of a match.
+fn Audit.expect_colors(self) {
+  var plain = Set<Text>(), matched = Set<Text>()
+  for beam in 0..@bench.beams.size {
+    is_matched =
+      @bench.matches.any(pair => pair.first.beams.has(beam) != pair.second.beams.has(beam))
+    colors = @stretches(beam).filter_map(stretch => @shown.colors.get(stretch))
+    if is_matched { matched.extend(colors) } else { plain.extend(colors) }
+  }
+
+  expect plain.size <= 1 and not plain.has_any(matched)
 }
 
 fn Audit.end_words(self, end: End) -> Text {

@@ -59,6 +59,7 @@ pub fn read_picture(svg: Str) -> Picture {
   picture.read_blocked()
   picture.read_beams()
   picture.read_mounts()
+  picture.expect_board_beneath()
   picture.expect_legible_labels()
   picture
 }
@@ -98,7 +99,7 @@ fn text_center(text: Mark) -> Spot {
 // Each hole shows whichever background was painted over it last.
 fn Picture.read_blocked(edit self) {
   expect @marks.any(mark => mark.tag == "pattern" and mark.get("id") == "hatching")
-  backgrounds = @marks.filter(mark => mark.tag == "rect" and mark.group == @marks[1].group)
+  backgrounds = @marks.filter(mark => @is_background(mark))
   for column in 1..=@board.columns {
     for row in 1..=@board.rows {
       spot = @board.spot((column, row))
@@ -110,6 +111,16 @@ fn Picture.read_blocked(edit self) {
       }
     }
   }
+}
+
+// The page and the board are painted before anything that's on them.
+fn Picture.expect_board_beneath(self) {
+  first = @marks.find_where(mark => mark.get("class") != "") else panic("the board is bare")
+  expect not @marks[first..].any(mark => @is_background(mark))
+}
+
+fn Picture.is_background(self, mark: Mark) -> Bool {
+  mark.tag == "rect" and mark.group == @marks[1].group
 }
 
 fn Picture.read_beams(edit self) {
@@ -213,9 +224,11 @@ pub fn Picture.names(self) -> Map<Pair, Text> {
 pub fn Picture.length_tags(self) -> Map<Stretch, Text> {
   stretches = @colors.keys()
   var tags = Map<Stretch, Text>()
-  for label in @marks.filter(mark => mark.get("class") == "length") {
+  for index, label in @marks {
+    if label.get("class") != "length" { continue }
     stretch = stretches[@subject(label, stretches)]
-    expect not tags.has(stretch)
+    paper = @marks[index - 1]
+    expect not tags.has(stretch) and paper.get("fill") == @colors.get(stretch)
     tags[stretch] = label.text
   }
 
