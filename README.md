@@ -55,14 +55,27 @@ In the picture, each straight stretch is labeled with its steps. `7 of 9` is a 7
 
 ## What's proved, checked and tested
 
-**Checked on every run.** The search isn't proved, so its layout is checked before it's drawn, and the program stops if the check fails. It's proved that a layout which passes the check keeps these rules (src/promises.stet):
+**Checked on every run.** The search isn't proved, so its layout is checked before it's drawn, and the program stops if the check fails. It's proved that the check passes exactly the layouts that keep these rules (src/promises.stet):
 - Each beam runs from the face you asked it to leave to the face you asked it to reach, and turns on the way only at right angles, each with a mirror.
-- No beam passes through a mount or a blocked hole.
+- No beam passes through a mount or a blocked hole, or leaves the board.
 - Matched paths have the same number of steps, and spacings are kept.
 - The mirrors, counting reflectors, are no more than you own.
 - Each mount is on the board, in an unblocked hole of its own, and fixed parts are where and how you fixed them.
 
-**Only tested:**
-- Reading the plan.
-- That a layout is found, that "no way" is true, and that the right beam is named. These are compared with a search that tries everything, on 2,000 small plans. On those it also uses the fewest mirrors possible, but on a large plan it may not.
-- That the picture shows the layout. A test reads the mounts back from the SVG, shines light through them, and compares that with the drawn beams and their labels.
+That proof starts at the plan as it was read, and stops at the layout. It says nothing about the plan's text or the picture.
+
+**Proved about "no way".** These shortcuts in the search are proved never to rule out something that could work, on a board of any size:
+- The turns that a beam needs to reach a hole or to gain some length, and the test of whether it can still arrive with the steps and turns that it has left (src/turns.stet, and `can_arrive` in src/search.stet).
+- The range of lengths that the spacings and matches leave for each beam (src/lengths.stet). That proof takes it as given that no beam has more than two steps for each hole on the board.
+
+How the search uses them, its other shortcuts, and that it tries everything else are only tested. So "no way" as a whole isn't proved.
+
+**Proved about files.** The picture is the only thing that's saved, only once a layout has passed the check, and never to a file that was found to be the plan. Finding that is only tested, and a plan that comes through a pipe can't be recognized.
+
+**Only tested.** The large benches here have up to 30 parts on up to 30 x 20 holes. Each is grown from a layout, so it's known to fit.
+- Reading the plan. 600 large benches are written out in varied spellings, and each has to read back the same. Mistakes in a plan are tested by examples.
+- That "no way" is true, and that the right beam is named. These are compared with a search that tries everything, on about 2,900 plans of up to seven parts. None of 1,200 large benches may be ruled out, and 100 that are given one impossible spacing have to name its beam.
+- That a layout is found, with the fewest mirrors possible. That holds on those small plans. On a large one the search may give up, or use more mirrors than it needs.
+- That the picture shows what you asked for, on 1,000 large layouts and some hundreds that the search found. A test reads each mount from its drawn shape and each hole from the numbered dots, shines light through them, and follows every beam to the part and face that the plan names. It also checks the arrows, stops, blocked holes, colors and lists, that each name and length is plainly on its own mount or stretch, and that no label covers another.
+
+**Not tested.** How a viewer draws the text, whose width is only estimated, and whether a label hides a mount or an arrow on a crowded board. The lists below the board give every hole and length too.
