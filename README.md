@@ -72,9 +72,9 @@ How the search uses them, its other shortcuts, and that it tries everything else
 
 **Proved about files.** The picture is the only thing that's saved, only once a layout has passed the check, and never to a file that was found to be the plan. Finding that is only tested, and a plan that comes through a pipe can't be recognized.
 
-**Only tested.** The large benches here have up to 30 parts on up to 30 x 20 holes. Each is grown from a layout, so it's known to fit.
+**Only tested.** The large benches here have up to about 30 parts, on up to 30 x 20 holes. Each is grown from a layout, so it's known to fit.
 - Reading the plan. 600 large benches are written out in varied spellings, and each has to read back the same. Mistakes in a plan are tested by examples.
-- That "no way" is true, and that the right beam is named. These are compared with a search that tries everything, on about 2,900 plans of up to seven parts. None of 1,200 large benches may be ruled out, and 100 that are given one impossible spacing have to name its beam.
+- That "no way" is true, and that the right beam is named. These are compared with a search that tries everything, on about 2,900 plans of up to eight parts. None of 1,200 large benches may be ruled out, and 100 that are given one impossible spacing have to name its beam.
 - That a layout is found, with the fewest mirrors possible. That holds on those small plans. On a large one the search may give up, or use more mirrors than it needs.
 - That the picture shows what you asked for, on 1,000 large layouts and some hundreds that the search found. A test reads each mount from its drawn shape and each hole from the numbered dots, shines light through them, and follows every beam to the part and face that the plan names. It also checks the arrows, stops, blocked holes, colors and lists, that each name and length is plainly on its own mount or stretch, and that no label covers another.
 

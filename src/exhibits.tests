@@ -26,7 +26,7 @@ type Grower {
 // Some of these could be mistaken for a keyword, a face, a number or another name.
 const names: Str = "a A laser objective in side at x 7 m-1 m_1 Spiegel_groß lens eyepiece wall cube"
 
-// The bench has at most `most_parts` parts, on a board that's no larger than `columns` by `rows`.
+// The bench has up to about `most_parts` parts, on a board no larger than `columns` by `rows`.
 pub fn exhibit(seed: u64, fit: Fit, most_parts: Int, columns: Int, rows: Int) -> Exhibit {
   var rng = random.new(seed)
   loop {
