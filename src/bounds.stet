@@ -22,7 +22,9 @@ pub spec fn is_level(heading: Heading) -> Bool { heading.down == 0 }
 
 // Does the route set off with this heading, and is each leg short enough to lie on the board?
 pub spec fn folds_on(board: Area, route: Route, heading: Heading) -> Bool {
-  is_unbroken(route)
+  board.left <= board.right
+    and board.top <= board.bottom
+    and is_unbroken(route)
     and route.legs[0].heading == heading
     and every leg in route.legs { leg.steps <= span(board, is_level(leg.heading)) }
 }
@@ -47,7 +49,6 @@ pub proof fn legs_alternate(route: Route, index: Int) {
 
 // No route is longer than the zigzag with as many turns, or more.
 pub proof fn zigzag_is_longest(board: Area, route: Route, heading: Heading, turn_count: Int) {
-  require board.left <= board.right, board.top <= board.bottom
   require folds_on(board, route, heading), turn_count >= 0
   claim steps_of(route.legs[1..min(turn_count + 1, route.legs.size)])
     <= zigzag(board, heading, turn_count)

@@ -38,7 +38,6 @@ pub fn to_reach(start: Hole, heading: Heading, goal: Goal) -> Int {
 
 // Returns the most steps that a beam can add after its first leg, with this many turns.
 pub fn steps_after(board: Area, heading: Heading, turn_count: Int) -> Int {
-  require board.left <= board.right and board.top <= board.bottom and turn_count >= 0
   claim every route: Route {
     if bounds.folds_on(board, route, heading) and route.legs.size - 1 <= turn_count {
       bounds.steps_of(route.legs[1..]) <= result
@@ -53,7 +52,6 @@ pub fn steps_after(board: Area, heading: Heading, turn_count: Int) -> Int {
 
 // Returns the fewest turns that add this many steps after the first leg, or none if no number can.
 pub fn to_add(board: Area, heading: Heading, steps: Int) -> Int? {
-  require board.left <= board.right and board.top <= board.bottom
   claim every route: Route {
     if bounds.folds_on(board, route, heading) and bounds.steps_of(route.legs[1..]) >= steps {
       result is some(turn_count) and turn_count <= route.legs.size - 1
