@@ -44,6 +44,13 @@ test "a plan that doesn't fit names its beam, and leaves the old picture alone" 
   })
 }
 
+test "a plan that comes through a pipe isn't overwritten by its picture" with scenarios {
+  with_tool(() => {
+    expect run_command("--out plan", input: telescope).exit_code == 2
+    expect read_file("plan") == telescope
+  })
+}
+
 test "a search that gave up doesn't say that there's no way" {
   expect explain_no_fit(plan.parse(telescope), NoFit { beam: 0, is_certain: false })
     == "line 6: gave up trying to fit the beam laser -> objective on a 6 x 4 board with 1 mirror. A higher --effort may find a way"
