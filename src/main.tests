@@ -1,5 +1,7 @@
 // These tests run the real main on a simulated machine.
-import server/scenarios { CommandResult, read_file, run_command, start_command }
+import server/scenarios { CommandResult, read_file, run_command, start_command, write_file }
+import ./exhibits { Fit, real_exhibit }
+import ./spelling { spell }
 
 const telescope = """
   board 6 x 4
@@ -48,6 +50,32 @@ test "a plan that comes through a pipe isn't overwritten by its picture" with sc
   with_tool(() => {
     expect run_command("--out plan", input: telescope).exit_code == 2
     expect read_file("plan") == telescope
+  })
+}
+
+// The plan that's read may have been edited on its way in, or put together from several files.
+test "no plan or part of one is ever overwritten, wherever the input comes from" with scenarios {
+  with_tool(() => {
+    for seed in 0..20 {
+      whole = spell(real_exhibit(u64(seed), Fit.all[seed % 3]).bench, u64(seed)).text
+      beams = whole.lines().filter(line => line.trim().starts_with("beam")).join("\n")
+      for text in [whole, beams, "a mistake\n{whole}"] {
+        write_file("kept", text)
+        for source in ["", "-", "plan", "kept"] {
+          expect run_command("{source} --out kept", input: telescope).exit_code == 2
+          expect read_file("kept") == text
+        }
+      }
+    }
+  })
+}
+
+test "a picture can be saved over an earlier one, even if its words are a plan's" with scenarios {
+  with_tool(() => {
+    wordy = "title beam a -> b\n{telescope.replace("card", "beam")}"
+    for _ in 0..2 {
+      expect run_command("--out new.svg", input: wordy) == CommandResult {}
+    }
   })
 }
 
