@@ -23,5 +23,5 @@
 - The beam that's named is the first, in the plan's order, that doesn't fit with those before it. A spacing or a match counts from its last beam. If the search couldn't settle an earlier beam, a later one that's certain not to fit is named.
 - A name has only letters, digits, `_` and `-`. A `#` starts a comment, even in the title.
 - A number in a plan is at most 9,999. The search gives up on a layout of more than 4,000 straight stretches, whatever the effort.
-- `--out` is never the plan itself, even if that comes as `< plan`, and is left alone if there's no layout.
+- `--out` never overwrites a plan, which is any file with a line that begins as a plan's does, or a file that it can't read. It's left alone if there's no layout.
 - A label moves away from its mount or stretch sooner than cover another label. It covers one only if there's no room on the board within about two holes.

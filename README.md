@@ -70,7 +70,7 @@ That proof starts at the plan as it was read, and stops at the layout. It says n
 
 How the search uses them, its other shortcuts, and that it tries everything else are only tested. So "no way" as a whole isn't proved.
 
-**Proved about files.** The picture is the only thing that's saved, only once a layout has passed the check, and never to a file that was found to be the plan. Finding that is only tested, and a plan that comes through a pipe can't be recognized.
+**Proved about files.** The picture is the only thing that's saved, only once a layout has passed the check, and never over a file that was found to hold a plan. Finding that is only tested.
 
 **Only tested.** The large benches here have up to about 30 parts, on up to 30 x 20 holes. Each is grown from a layout, so it's known to fit.
 - Reading the plan. 600 large benches are written out in varied spellings, and each has to read back the same. Mistakes in a plan are tested by examples.

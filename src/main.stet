@@ -24,27 +24,18 @@ Options is cli.Cli { plan as "PLAN", out as "-o --out" }
 // The ways that a run can fail. Each one holds the message for the user.
 type Failure = no_fit(Text) | bad_input(Text) | write_failed(Text)
 
-// Nothing is written unless there's a layout, and never to a file that was found to be the plan.
+// Nothing is written unless there's a layout, and never to a file that was found to hold a plan.
 claim before io.save_or_print(out, _) {
-  fit.fit returned _ and if out is some(to) { is_the_plan(output: to) returned false }
+  fit.fit returned _ and if out is some(to) { holds_a_plan(to) returned false }
 }
 
 claim never uses files except [files.read, io.save_or_print]
 
-// The plan's bytes, and its file if that came as standard input, as with `beambench < plan`.
-type Input { bytes: List<u8>, redirected: io.Stat? = none }
-
-fn read_input(path: Path?) -> Input {
-  if path is none and io.open_stdin() is some(file) {
-    return Input { bytes: file.read_all(), redirected: file.stat() }
-  }
-
-  Input { bytes: io.reader_or_stdin(path).read_all() }
-}
-
-fn is_the_plan(output: Path, path: Path?, input: Input) -> Bool {
-  if path is some(named) { return io.is_same_file(named, output) }
-  input.redirected is some(file) and io.stat(output) is some(other) and file.is_same_file(other)
+// This goes by what's in the file, since there's no telling which file a pipe's text came from.
+fn holds_a_plan(output: Path) -> Bool {
+  io.stat(output) is some(found)
+    and found.kind is :file
+    and plan.has_statement(io.read(output).utf8_lossy())
 }
 
 fn parse_bench(bytes: [u8]) -> Bench {
@@ -69,11 +60,11 @@ fn explain_no_fit(bench: Bench, no_fit: NoFit) -> Text {
 fn run(options: Options) {
   path = if options.plan is some(named) { named.path() } else { none }
   output = options.out?.path()
-  input = read_input(path) catch e { fail Failure.bad_input("{e}") }
-  bench = parse_bench(input.bytes)
+  input = io.reader_or_stdin(path).read_all() catch e { fail Failure.bad_input("{e}") }
+  bench = parse_bench(input)
   if output is some(to) {
-    is_same = is_the_plan(to, path, input) catch e { fail Failure.write_failed("{e}") }
-    if is_same { fail Failure.bad_input("--out would overwrite the plan") }
+    is_plan = holds_a_plan(to) catch e { fail Failure.write_failed("{e}") }
+    if is_plan { fail Failure.bad_input("--out would overwrite a plan") }
   }
 
   checked = fit.fit(bench, options.seed, options.effort * fit.standard_work) catch no_fit {

@@ -89,7 +89,7 @@ test "bad input and lost output have their own exit codes" with scenarios {
     expect run_command("x") == refusal(2, "\"x\": no such file or folder")
     expect run_command("", input: "\nprism p")
       == refusal(2, "line 2: a line can't begin with 'prism'")
-    expect run_command("plan --out plan") == refusal(2, "--out would overwrite the plan")
+    expect run_command("plan --out plan") == refusal(2, "--out would overwrite a plan")
     expect run_command("plan --effort 0").exit_code == 2
     expect run_command("plan --out missing/new.svg").exit_code == 3
     expect run_command("--help").stdout.contains("usage")

@@ -62,10 +62,19 @@ fn is_keyword(word: Str) -> Bool {
     or Kind.from_name(word) is not none
 }
 
+// Returns true if any line looks like a plan's, even if the text is only part of one or has
+// mistakes.
+pub fn has_statement(text: Str) -> Bool {
+  lines_without_comments(text).any(code => code.words().first() is some(word) and is_keyword(word))
+}
+
+fn lines_without_comments(text: Str) -> List<Str> {
+  text.trim_prefix("\u{feff}").lines().map(line => line.cut('#').0)
+}
+
 fn split_statements(text: Str) -> List<Statement> {
   var statements = List<Statement>()
-  for index, line in text.trim_prefix("\u{feff}").lines() {
-    (code, _) = line.cut('#')
+  for index, code in lines_without_comments(text) {
     keyword = code.words().first() else continue
     rest = code.trim_start().trim_prefix(keyword)
     var spaced: Text = rest

@@ -30,11 +30,21 @@ ln -s plan link
 expect_exit 2 "$PROGRAM" plan -o link
 expect_exit 2 "$PROGRAM" -o plan < plan
 expect_exit 2 "$PROGRAM" - -o link < plan
-expect_text err 'would overwrite the plan'
+cat plan | expect_exit 2 "$PROGRAM" -o plan
+expect_text err 'would overwrite a plan'
 cmp plan original
 expect_exit 0 "$PROGRAM" -o redirected.svg < plan
 expect_exit 0 "$PROGRAM" -o redirected.svg < plan
 cmp saved.svg redirected.svg
+
+# Looking for a plan at --out doesn't wait for a pipe, or get in the way of standard output.
+mkfifo pipe
+timeout 20 cat pipe > piped.svg &
+expect_exit 0 timeout 20 "$PROGRAM" plan -o pipe
+wait
+cmp saved.svg piped.svg
+expect_exit 0 "$PROGRAM" plan -o /dev/stdout
+cmp saved.svg out
 
 sed 's/mirrors 1/mirrors 0/' plan > short
 expect_exit 1 "$PROGRAM" short
