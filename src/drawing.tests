@@ -2,6 +2,7 @@
 import ./audit { expect_shows }
 import ./exhibits { Fit, real_exhibit }
 import ./fit
+import ./picture { read_picture }
 import ./plan
 import ./samples { sample_plan }
 import ./spelling { spell }
@@ -43,6 +44,28 @@ test "a name that's crowded away from its mount is joined to it by a line" {
   picture = svg(fit.fit(bench, 0, 200_000_000))
   expect picture.contains("class='pointer'")
   expect_shows(picture, bench)
+}
+
+test "a name doesn't hide the mount next to its own" {
+  bench = plan.parse("""
+    board 4 x 4
+    mirrors 4
+    source laser at 2,1
+    splitter cube at 2,2
+    reflector reference_arm at 1,1
+    reflector moving at 2,4
+    lens eyepiece at 3,2
+    screen viewing_screen at 4,4 heading south
+    beam laser -> cube.through -> moving
+    beam cube.reflect -> reference_arm
+    beam cube.side -> eyepiece -> viewing_screen
+    """)
+  shown = read_picture(svg(fit.fit(bench, 0, 10_000_000)))
+  for index, mark in shown.marks {
+    if mark.get("class") != "name" { continue }
+    paper = shown.marks[index - 1]
+    expect not shown.mounts.keys().any(hole => paper.covers(shown.board.spot(hole)))
+  }
 }
 
 test "matched paths are colored from where they part" {
