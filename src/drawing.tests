@@ -1,6 +1,7 @@
 // These tests read the picture back, shine light through it, and compare it with the plan.
+import random
 import ./audit { expect_shows }
-import ./exhibits { Fit, real_exhibit }
+import ./exhibits { Fit, exhibit, real_exhibit }
 import ./fit
 import ./picture { read_picture }
 import ./plan
@@ -36,6 +37,18 @@ test "the picture of a large and crowded layout shows what the plan asks for" {
 
 test "a long name that has no room near its mount goes further off" {
   expect_exhibit_shown(each(14029, 14814, 19019))
+}
+
+test "labels hide nothing, however long the names and however narrow or full the board" {
+  set_time_limit(240s)
+  (columns, rows, most_parts) = each((12, 1, 4), (1, 12, 4), (2, 9, 8), (5, 4, 10), (12, 8, 24))
+  for seed in 0..60 {
+    var rng = random.new(u64(seed))
+    var made = exhibit(u64(seed), Fit.all[seed % 3], most_parts, columns, rows)
+    for edit part in made.bench.parts { part.name += "_plate".repeat(rng.below(1 + seed % 8)) }
+    bench = spell(made.bench, u64(seed)).bench
+    expect_shows(svg(rules.check_layout(bench, made.layout)), bench)
+  }
 }
 
 // "join" once stood beside the wedge's mount, with nothing to say that it wasn't the wedge's name.

@@ -9,6 +9,8 @@ pub type Spot = Vec2<F64>
 // the same `group` if the same element holds them, and `attributes` include the inherited ones.
 pub data Mark { tag: Text, group: Int, points: List<Spot>, attributes: Map<Text, Text>, text: Text }
 
+pub data Ink { low: Spot, high: Spot }
+
 // An element that's still open. `turn` is where its own east points.
 type Frame { tag: Text, group: Int, origin: Spot, turn: Spot, attributes: Map<Text, Text> }
 
@@ -41,6 +43,18 @@ pub fn Mark.high(self) -> Spot {
 pub fn Mark.middle(self) -> Spot { (@low() + @high()) / 2 }
 
 pub fn Mark.covers(self, spot: Spot) -> Bool { spot.max(@low()).min(@high()) == spot }
+
+// Returns the upright rectangle around all that the mark paints.
+pub fn Mark.ink(self) -> Ink {
+  reach = @number("r") + if @points.size == 2 { @number("stroke-width") / 2 } else { 0.0 }
+  Ink { low: @low() - vec2(reach, reach), high: @high() + vec2(reach, reach) }
+}
+
+// Rectangles that only touch don't overlap.
+pub fn Ink.overlaps(self, other: Ink) -> Bool {
+  @low.x + 0.01 < other.high.x and other.low.x + 0.01 < @high.x
+    and @low.y + 0.01 < other.high.y and other.low.y + 0.01 < @high.y
+}
 
 // Returns the marks in the order that they're painted. A pattern's marks have its id.
 pub fn read_marks(svg: Str) -> List<Mark> {

@@ -190,21 +190,28 @@ pub fn Picture.shine(self) -> Set<Ray> {
   rays
 }
 
-// A label is its text and the paper just before it. No two may overlap, or 12 could read as 1.
+// A label is its text and the paper just before it. The paper may hide nothing but the board, and
+// the stretch that a length is centered on.
 fn Picture.expect_legible_labels(self) {
-  var papers = List<Mark>()
+  inks = @marks.map(mark => if @is_on_show(mark) { mark.ink() } else { none })
   for index, label in @marks {
     if label.get("class")[..] is not "name" | "length" { continue }
     paper = @marks[index - 1]
     expect paper.covers(text_center(label))
     expect paper.get("fill") != label.get("fill")
-    for other in papers {
-      shared = paper.high().min(other.high()) - paper.low().max(other.low())
-      expect shared.x <= 0 or shared.y <= 0
+    hidden = paper.ink()
+    for other, ink in inks {
+      if other == index or other == index - 1 { continue }
+      if ink is some(shape) and shape.overlaps(hidden) {
+        expect label.get("class") == "length" and @marks[other].tag == "path"
+        expect @marks[other].covers(text_center(label))
+      }
     }
-
-    papers.push(paper)
   }
+}
+
+fn Picture.is_on_show(self, mark: Mark) -> Bool {
+  mark.tag != "svg" and mark.get("id") == "" and not @is_background(mark)
 }
 
 // Returns the name that a reader would give to each mount that has one.
