@@ -11,7 +11,7 @@
 3. Paths that I ask to match have exactly the same number of steps, and my spacings are kept.
 4. The layout never needs more mirrors than I own.
 5. Everything fits on my board, with one mount to a hole.
-6. If I turn each component as it's drawn, the light goes where the picture shows, and the lengths on the picture are true. No name or length can be taken for a neighbor's.
+6. If I turn each component as it's drawn, the light goes where the picture shows, and the lengths on the picture are true. No name or length can be taken for a neighbor's, or hides a mount, an arrow or another label.
 7. If there's no layout, I'm told which connection didn't fit. I'm never told that it's impossible when it isn't.
 
 ## Other rules
@@ -24,4 +24,3 @@
 - A name has only letters, digits, `_` and `-`. A `#` starts a comment, even in the title.
 - A number in a plan is at most 9,999. The search gives up on a layout of more than 4,000 straight stretches, whatever the effort.
 - `--out` never overwrites a plan, which is any file with a line that begins as a plan's does, or a file that it can't read. It's left alone if there's no layout.
-- A label moves away from its mount or stretch sooner than cover another label. It covers one only if there's no room on the board within about two holes.

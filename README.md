@@ -44,7 +44,7 @@ Lines can be in any order. Lengths are in grid steps, and hole `1,1` is at the t
 
 A splitter has four faces. Light that enters at `.in` leaves by `.through`, straight ahead, and by `.reflect`, to whichever side suits the layout. `.side` is opposite `.reflect`: a second beam can join there, and light that comes back leaves there. A beam arrives at `.in` unless you name another face, and in the middle of a chain the face you name is the one it leaves by.
 
-In the picture, each straight stretch is labeled with its steps. `7 of 9` is a 7-step stretch of a folded beam that's 9 steps in all. Where a name or a length could be taken for a neighbor's, a thin line joins it to its own mount or stretch.
+In the picture, each straight stretch is labeled with its steps. `7 of 9` is a 7-step stretch of a folded beam that's 9 steps in all. If a board is too crowded for its labels, its holes are drawn further apart, so long names make a larger picture.
 
 ## When it doesn't fit
 
@@ -76,6 +76,6 @@ How the search uses them, its other shortcuts, and that it tries everything else
 - Reading the plan. 600 large benches are written out in varied spellings, and each has to read back the same. Mistakes in a plan are tested by examples.
 - That "no way" is true, and that the right beam is named. These are compared with a search that tries everything, on about 2,900 plans of up to eight parts. None of 1,200 large benches may be ruled out, and 100 that are given one impossible spacing have to name its beam.
 - That a layout is found, with the fewest mirrors possible. That holds on those small plans. On a large one the search may give up, or use more mirrors than it needs.
-- That the picture shows what you asked for, on 1,000 large layouts and some hundreds that the search found. A test reads each mount from its drawn shape and each hole from the numbered dots, shines light through them, and follows every beam to the part and face that the plan names. It also checks the arrows, stops, blocked holes, colors and lists, that each name and length is plainly on its own mount or stretch, and that no label covers another.
+- That the picture shows what you asked for, on 1,000 large layouts and some hundreds that the search found. A test reads each mount from its drawn shape and each hole from the numbered dots, shines light through them, and follows every beam to the part and face that the plan names. It also checks the arrows, stops, blocked holes, colors and lists, that each name and length is plainly on its own mount or stretch, and that no label hides a mount, an arrow, another beam or another label. That's also tried with long names on 300 narrow or full boards.
 
-**Not tested.** How a viewer draws the text, whose width is only estimated, and whether a label hides a mount or an arrow on a crowded board. The lists below the board give every hole and length too.
+**Not tested.** How a viewer draws the text, whose width is only estimated.

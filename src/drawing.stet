@@ -6,10 +6,9 @@ import ./labels { Label }
 import ./legend
 import ./light
 import ./rules { Checked }
-import ./symbols { center, mount_radius, pitch }
+import ./symbols { Scale }
 
-// These are in pixels. The rim is the part of the board that's outside its outer holes.
-const rim = 44
+// These are in pixels.
 const margin = 40
 const least_width = 480
 const title_height = 88
@@ -23,9 +22,10 @@ const match_colors: List<Text> = ["#1467d2", "#0c8a4b", "#8a3ccf", "#c2570c", "#
 pub fn svg(checked: Checked) -> Text {
   bench = checked.bench
   colors = beam_colors(bench)
-  board_left = pitch - rim
-  board_width = (bench.board.columns() - 1) * pitch + 2 * rim
-  legend_top = bench.board.bottom * pitch + rim + margin / 2
+  (scale, placed) = labels.place_labels(checked)
+  board_left = scale.pitch - scale.rim()
+  board_width = (bench.board.columns() - 1) * scale.pitch + 2 * scale.rim()
+  legend_top = bench.board.bottom * scale.pitch + scale.rim() + margin / 2
   lists = legend.draw(checked, colors, max(board_width, least_width))
   title: Text = if bench.title.is_empty() { "Light beam bench" } else { bench.title }
   left = board_left - margin
@@ -39,11 +39,11 @@ pub fn svg(checked: Checked) -> Text {
     <rect x='{left}' y='{top}' width='{width}' height='{height}' fill='#fff'/>
     <text x='{board_left}' y='{top + 40}' font-size='{title_size}' font-weight='bold' fill='#2b303b'>{title}</text>
     <text x='{board_left}' y='{top + 62}' font-size='13' fill='#6b7280'>{summary(checked)}</text>
-    {pegboard(bench)}
-    {rulers(bench.board)}
-    {beams(checked, colors)}
-    {mounts(checked)}
-    {captions(checked, colors)}
+    {pegboard(bench, scale)}
+    {rulers(bench.board, scale)}
+    {beams(checked, colors, scale)}
+    {mounts(checked, scale)}
+    {captions(placed, colors)}
     <g transform='translate({board_left} {legend_top})'>{lists.picture}</g>
     </svg>
 
@@ -73,27 +73,31 @@ fn beam_colors(bench: Bench) -> List<Text> {
 }
 
 // Returns a rectangle that reaches `border` pixels beyond the area's outer holes.
-fn area_rect(area: Area, border: Int, fill: Str) -> Html {
+fn area_rect(area: Area, border: Int, fill: Str, pitch: Int) -> Html {
   width = (area.columns() - 1) * pitch + 2 * border
   height = (area.rows() - 1) * pitch + 2 * border
   "<rect x='{area.left * pitch - border}' y='{area.top * pitch - border}' width='{width}' height='{height}' rx='8' fill='{fill}'/>\n"
 }
 
-fn pegboard(bench: Bench) -> Html {
+// The dots' id has the pitch in it, so that pictures on one web page don't take each other's dots.
+fn pegboard(bench: Bench, scale: Scale) -> Html {
+  pitch = scale.pitch
+  rim = scale.rim()
   half = pitch / 2
-  blocked = bench.blocked.map(area => area_rect(area, half - 6, "url(#hatching)"))
+  blocked = bench.blocked.map(area => area_rect(area, half - 6, "url(#hatching)", pitch))
   """
     <defs>
-    <pattern id='holes' x='{half}' y='{half}' width='{pitch}' height='{pitch}' patternUnits='userSpaceOnUse'><circle cx='{half}' cy='{half}' r='3' fill='#a8946f'/></pattern>
+    <pattern id='holes{pitch}' x='{half}' y='{half}' width='{pitch}' height='{pitch}' patternUnits='userSpaceOnUse'><circle cx='{half}' cy='{half}' r='3' fill='#a8946f'/></pattern>
     <pattern id='hatching' width='10' height='10' patternUnits='userSpaceOnUse' patternTransform='rotate(45)'><rect width='10' height='10' fill='#cbbb9b'/><rect width='3' height='10' fill='#a8946f'/></pattern>
     </defs>
-    {area_rect(bench.board, rim + 2, "#a8946f")}{area_rect(bench.board, rim, board_color)}{area_rect(bench.board, half, "url(#holes)")}{blocked}
+    {area_rect(bench.board, rim + 2, "#a8946f", pitch)}{area_rect(bench.board, rim, board_color, pitch)}{area_rect(bench.board, half, "url(#holes{pitch})", pitch)}{blocked}
     """
 }
 
 // Numbers the columns and rows, so that the builder can find each hole.
-fn rulers(board: Area) -> Html {
-  edge = pitch - rim - 14
+fn rulers(board: Area, scale: Scale) -> Html {
+  pitch = scale.pitch
+  edge = pitch - scale.rim() - 14
   var numbers = List<Html>()
   for column in 1..=board.right {
     numbers.push("<text x='{column * pitch}' y='{edge + 4}'>{column}</text>")
@@ -106,22 +110,19 @@ fn rulers(board: Area) -> Html {
   "<g font-size='12' fill='#6b7280' text-anchor='middle'>{numbers}</g>"
 }
 
-fn beams(checked: Checked, colors: [Text]) -> Html {
+fn beams(checked: Checked, colors: [Text], scale: Scale) -> Html {
   var legs = List<Html>()
   for beam, route in checked.layout.routes {
-    for leg in route.legs { legs.push(leg_line(leg, colors[beam])) }
+    for leg in route.legs { legs.push(leg_line(leg, colors[beam], scale)) }
   }
 
   "<g stroke-linecap='round'>\n{legs}</g>"
 }
 
-fn leg_line(leg: Leg, color: Str) -> Html {
-  start = center(leg.start)
-  end = center(leg.end())
-
-  // A single step only has room for its label.
-  tip = end.moved(leg.heading, -mount_radius - 11)
-  arrow: Html = if leg.steps > 1 { symbols.arrow(tip, leg.heading, color) } else { "" }
+fn leg_line(leg: Leg, color: Str, scale: Scale) -> Html {
+  start = scale.center(leg.start)
+  end = scale.center(leg.end())
+  arrow: Html = scale.arrow_point(leg).map(at => symbols.arrow(at, leg.heading, color)) else ""
   """
     <path d='M{start.x} {start.y}L{end.x} {end.y}' stroke='{color}' stroke-width='9' opacity='.16'/>
     <path class='leg' d='M{start.x} {start.y}L{end.x} {end.y}' stroke='{color}' stroke-width='2.5'/>
@@ -129,29 +130,23 @@ fn leg_line(leg: Leg, color: Str) -> Html {
     """
 }
 
-fn mounts(checked: Checked) -> List<Html> {
+fn mounts(checked: Checked, scale: Scale) -> List<Html> {
   poses = checked.layout.poses
-  var pictures = checked.layout.mirrors().map(mirror => symbols.mirror(mirror))
-  for index, part in checked.bench.parts { pictures.push(symbols.part(part.kind, poses[index])) }
+  var pictures = checked.layout.mirrors().map(mirror => symbols.mirror(mirror, scale))
+  for index, part in checked.bench.parts {
+    pictures.push(symbols.part(part.kind, poses[index], scale))
+  }
+
   for end in light.spilling_faces(checked.bench) {
-    pictures.push(symbols.stop(poses[end.part].at, poses[end.part].outward(end.face)))
+    pictures.push(symbols.stop(poses[end.part].at, poses[end.part].outward(end.face), scale))
   }
 
   pictures
 }
 
-fn captions(checked: Checked, colors: [Text]) -> Html {
-  pictures = labels.place_labels(checked, rim).map(label => caption(label, colors))
+fn captions(placed: [Label], colors: [Text]) -> Html {
+  pictures = placed.map(label => caption(label, colors))
   "<g font-size='{labels.font_size}' font-weight='bold' text-anchor='middle'>\n{pictures}</g>"
-}
-
-fn pointer_line(label: Label) -> Html {
-  end = label.pointer else return ""
-  """
-    <path class='pointer' d='M{label.at.x} {label.at.y}L{end.x} {end.y}' stroke='#2b303b' stroke-width='1.5'/>
-    <rect x='{end.x - 3}' y='{end.y - 3}' width='6' height='6' rx='3' fill='#2b303b'/>
-
-    """
 }
 
 // A length is on a tag of its beam's color, and a name on one that just hides the holes.
@@ -164,7 +159,7 @@ fn caption(label: Label, colors: [Text]) -> Html {
 
   height = labels.label_height
   """
-    {pointer_line(label)}<rect x='{label.at.x - label.width / 2}' y='{label.at.y - height / 2}' width='{label.width}' height='{height}' rx='{height / 2}' fill='{paper}'/>
+    <rect x='{label.at.x - label.width / 2}' y='{label.at.y - height / 2}' width='{label.width}' height='{height}' rx='{height / 2}' fill='{paper}'/>
     <text class='{class}' x='{label.at.x}' y='{label.at.y + 4}' fill='{ink}'>{label.text}</text>
 
     """

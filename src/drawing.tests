@@ -35,7 +35,7 @@ test "the picture of a large and crowded layout shows what the plan asks for" {
   for seed in 0..1000 { expect_exhibit_shown(seed) }
 }
 
-test "a long name that has no room near its mount goes further off" {
+test "a long name that has little room near its mount is still shown" {
   expect_exhibit_shown(each(14029, 14814, 19019))
 }
 
@@ -52,11 +52,9 @@ test "labels hide nothing, however long the names and however narrow or full the
 }
 
 // "join" once stood beside the wedge's mount, with nothing to say that it wasn't the wedge's name.
-test "a name that's crowded away from its mount is joined to it by a line" {
+test "on a tight board, each name is still plainly by its own mount" {
   bench = plan.parse(mach_zehnder.utf8_lossy().replace("12 x 8", each("6 x 4", "4 x 4", "5 x 3")))
-  picture = svg(fit.fit(bench, 0, 200_000_000))
-  expect picture.contains("class='pointer'")
-  expect_shows(picture, bench)
+  expect_shows(svg(fit.fit(bench, 0, 200_000_000)), bench)
 }
 
 test "a name doesn't hide the mount next to its own" {

@@ -1,150 +1,142 @@
-// Chooses where each part's name and each leg's length are written, so that they cover as little as
-// they can.
+// Chooses where each part's name and each leg's length are written. A label never hides anything,
+// so where there's no room for one, the holes are drawn further apart.
 import unicode
 import ./grid { Leg }
 import ./layout { Route }
-import ./outward { outward }
 import ./rules { Checked }
-import ./symbols { Point, center, mount_radius, pitch }
+import ./symbols { Point, Scale, arrow_reach, mount_reach }
 
 // All of these are in pixels.
 pub const font_size = 12
 pub const label_height = 16
-const gap = 3
-const leg_margin = 2 * gap
+const least_pitch = 56
+const gap = 2
+const leg_margin = 6
 
-// A crowded label may move up or down by this many times its height.
-const max_shift = 8
-
-// `beam` is none for a part's name. If a label could be taken for a neighbor's, a line joins it to
-// `pointer`, which is on its own mount or leg.
-pub data Label { text: Text, at: Point, width: Int, beam: Int?, pointer: Point? }
+// `beam` is none for a part's name.
+pub data Label { text: Text, at: Point, width: Int, beam: Int? }
 
 type Patch { left: Int, top: Int, right: Int, bottom: Int }
 
-// A label shouldn't cover what's `taken` or the other labels, or leave the `limits`.
-type Sheet { limits: Patch, taken: List<Patch> = [], labels: List<Label> = [] }
+// A label has to be within the `limits`, and off the mounts, the legs and what's `taken`.
+type Sheet {
+  scale: Scale,
+  limits: Patch,
+  mounts: List<Patch>,  // Each of these is just a mount's center.
+  legs: List<Patch>,    // Each of these is just a leg's center line.
+  taken: List<Patch>,   // These are the arrows, and the labels so far.
+  labels: List<Label> = [],
+}
 
 // SVG can't say how wide text will be, so this errs on the wide side of an average letter.
 pub fn text_width(text: Str, size: Int) -> Int {
   (unicode.display_width(text) * size * 6).ceil_div(10)
 }
 
-// `border` is how far the labels may go beyond the board's outer holes.
-pub fn place_labels(checked: Checked, border: Int) -> List<Label> {
-  board = checked.bench.board
-  limits = Patch {
-    left: pitch,
-    top: pitch,
-    right: board.right * pitch,
-    bottom: board.bottom * pitch,
+// Returns the labels, and the scale that has room for them. There always is one: once a step is a
+// few times the widest label, each length fits on its leg, and each name at its mount's corner.
+pub fn place_labels(checked: Checked) -> (Scale, List<Label>) {
+  var scale = Scale { pitch: least_pitch }
+  loop {
+    if labels_at(scale, checked) is some(placed) { return (scale, placed) }
+    scale.pitch += scale.pitch / 16 * 2
   }
+}
 
-  var sheet = Sheet { limits: limits.grown(border) }
-  mounts = checked.layout.mounts().map(hole => between(center(hole), center(hole)))
-  for mount in mounts { sheet.taken.push(mount.grown(mount_radius)) }
-
-  // A length sits on its own beam, so the beams are only in the way of the names.
-  for beam, route in checked.layout.routes { sheet.add_lengths(beam, route, checked.layout.routes) }
-  for route in checked.layout.routes {
-    for leg in route.legs { sheet.taken.push(line_of(leg).grown(leg_margin)) }
+fn labels_at(scale: Scale, checked: Checked) -> List<Label>? {
+  var sheet = Sheet(scale, checked)
+  for beam, route in checked.layout.routes {
+    if not sheet.add_lengths(beam, route) { return none }
   }
 
   for index, part in checked.bench.parts {
-    sheet.add_name(part.name, center(checked.layout.poses[index].at), mounts)
+    if not sheet.add_name(part.name, scale.center(checked.layout.poses[index].at)) { return none }
   }
 
   sheet.labels
 }
 
+fn Sheet.new(scale: Scale, checked: Checked) -> Sheet {
+  board = checked.bench.board
+  holes = Patch {
+    left: scale.pitch,
+    top: scale.pitch,
+    right: board.right * scale.pitch,
+    bottom: board.bottom * scale.pitch,
+  }
+
+  legs = checked.layout.routes.flat_map(route => route.legs)
+  Sheet {
+    scale,
+    limits: holes.grown(scale.rim()),
+    mounts: checked.layout.mounts().map(hole => dot_at(scale.center(hole))),
+    legs: legs.map(leg => line_of(leg, scale)),
+    taken: legs.filter_map(leg => scale.arrow_point(leg)).map(at => dot_at(at).grown(arrow_reach)),
+  }
+}
+
 // Each leg shows its own steps. The longest leg of a folded beam shows the beam's total too.
-fn Sheet.add_lengths(edit self, beam: Int, route: Route, routes: [Route]) {
+// Returns false if there's no room, and so does `add_name`.
+fn Sheet.add_lengths(edit self, beam: Int, route: Route) -> Bool {
   longest = route.legs.find_max_by(leg => leg.steps)
-  legs = routes.flat_map(other => other.legs)
   for index, leg in route.legs {
     has_total = route.legs.size > 1 and index == longest
     text: Text = if has_total { "{leg.steps} of {route.steps()}" } else { "{leg.steps}" }
     width = max(text_width(text, font_size) + 6, label_height)
-    lines = legs.filter(other => other != leg).map(other => line_of(other))
-    at = @best_spot(spots_along(leg, width), width, lines)
-    pointer = if is_plainly_nearest(at, line_of(leg), lines) { none } else { between_holes(leg) }
-    @labels.push(Label { text, at, width, beam, pointer })
+    own = line_of(leg, @scale)
+    at = @first_spot(spots_along(leg, width, @scale), width, own, @legs) else return false
+    @add(Label { text, at, width, beam })
   }
+
+  true
 }
 
-fn Sheet.add_name(edit self, name: Str, mount: Point, mounts: [Patch]) {
+fn Sheet.add_name(edit self, name: Str, mount: Point) -> Bool {
   width = text_width(name, font_size)
-  at = @best_spot(spots_around(mount, width), width, [])
-  own = between(mount, mount)
-  is_plain = is_plainly_nearest(at, own, mounts.filter(other => other != own))
-  pointer = if is_plain { none } else { inside_rim(mount, at) }
-  @labels.push(Label { text: name, at, width, beam: none, pointer })
+  at = @first_spot(spots_around(mount, width), width, dot_at(mount), @mounts) else return false
+  @add(Label { text: name, at, width, beam: none })
+  true
+}
+
+fn Sheet.add(edit self, take label: Label) {
+  @taken.push(patch_at(label.at, label.width).grown(gap))
+  @labels.push(label)
+}
+
+// `own` is the one of the `places` that the label is about.
+fn Sheet.first_spot(self, spots: [Point], width: Int, own: Patch, places: [Patch]) -> Point? {
+  try spots.first_where(
+    spot => @is_clear(patch_at(spot, width), own) and @is_plainly_nearest(spot, own, places)
+  )
+}
+
+// A length may sit on its own leg.
+fn Sheet.is_clear(self, patch: Patch, own: Patch) -> Bool {
+  @limits.holds(patch)
+    and not @mounts.any(mount => patch.overlaps(mount.grown(mount_reach)))
+    and not @legs.any(leg => patch.overlaps(leg.grown(leg_margin)) and leg != own)
+    and not @taken.any(other => patch.overlaps(other))
 }
 
 // Returns true if the spot is within a step of its own place, and over a fifth further from the
 // rest.
-fn is_plainly_nearest(spot: Point, own: Patch, others: [Patch]) -> Bool {
+fn Sheet.is_plainly_nearest(self, spot: Point, own: Patch, places: [Patch]) -> Bool {
   squared = own.squared_distance(spot)
-  squared <= pitch * pitch and others.all(other => 2 * other.squared_distance(spot) > 3 * squared)
-}
-
-// Returns a point on the mount's base, on the side that faces the label.
-fn inside_rim(mount: Point, label: Point) -> Point {
-  distance = between(mount, mount).squared_distance(label).isqrt()
-  reach = mount_radius - gap
-  Point {
-    x: mount.x + (label.x - mount.x) * reach / distance,
-    y: mount.y + (label.y - mount.y) * reach / distance,
-  }
-}
-
-// Returns a point near the leg's middle. Beams only cross at holes, so it's on no other leg.
-fn between_holes(leg: Leg) -> Point {
-  center(leg.start).moved(leg.heading, (leg.steps - 1) / 2 * pitch + pitch / 2)
-}
-
-// `lines` are the legs that the label would be taken to measure, if it were centered on one. Of
-// equally good spots, this returns the first.
-fn Sheet.best_spot(self, spots: [Point], width: Int, lines: [Patch]) -> Point {
-  @legible_spots(spots, width, lines).min_by(spot => {
-    patch = patch_at(spot, width)
-    outside = patch.overlap(patch) - patch.overlap(@limits)
-    outside
-      + @taken.sum(other => patch.overlap(other))
-      + lines.sum(line => patch.overlap(line.grown(leg_margin)))
-  }) else panic("a label has some spots to choose from")
-}
-
-// If none of the spots is legible, this looks a little above and below them before it gives up.
-fn Sheet.legible_spots(self, spots: [Point], width: Int, lines: [Patch]) -> List<Point> {
-  for rows in outward(0, -max_shift, max_shift) {
-    shifted = off_lines(spots.map(spot => spot.moved(:south, rows * label_height)), lines)
-    legible = shifted.filter(spot => @is_legible(patch_at(spot, width)))
-    if not legible.is_empty() { return legible }
-  }
-
-  off_lines(spots, lines)
-}
-
-// A label mustn't cover another, since what's left of a number is another number. It may overhang
-// the board a little, but not as far as the numbers of the rows and columns.
-fn Sheet.is_legible(self, patch: Patch) -> Bool {
-  patch.overlap(@limits.grown(label_height / 2)) == patch.overlap(patch)
-    and @labels.all(label => patch.overlap(patch_at(label.at, label.width)) == 0)
-}
-
-fn off_lines(spots: [Point], lines: [Patch]) -> List<Point> {
-  spots.filter(spot => lines.all(line => line.squared_distance(spot) > 0))
+  squared <= @scale.pitch * @scale.pitch
+    and places.all(place => 2 * place.squared_distance(spot) > 3 * squared or place == own)
 }
 
 // Returns spots on the leg near its middle, and then spots beside it.
-fn spots_along(leg: Leg, width: Int) -> List<Point> {
-  middle = center(leg.start).moved(leg.heading, leg.steps * pitch / 2)
+fn spots_along(leg: Leg, width: Int, scale: Scale) -> List<Point> {
+  middle = scale.center(leg.start).moved(leg.heading, leg.steps * scale.pitch / 2)
   var spots: List<Point> = [middle]
-  if leg.steps > 1 { spots.push(middle.moved(leg.heading, -pitch / 2)) }
-  if leg.steps > 2 { spots.push(middle.moved(leg.heading, pitch / 2)) }
-  half = if leg.heading.down == 0 { label_height / 2 } else { width / 2 }
-  for distance in [half + 2 * gap, half + mount_radius] {
+  if leg.steps > 1 {
+    for back in [arrow_reach, scale.pitch / 2] { spots.push(middle.moved(leg.heading, -back)) }
+  }
+
+  if leg.steps > 2 { spots.push(middle.moved(leg.heading, scale.pitch / 2)) }
+  half = if leg.heading.down == 0 { label_height / 2 } else { width.ceil_div(2) }
+  for distance in [half + leg_margin, half + mount_reach] {
     for side in [1, -1] {
       spots.push(middle.moved(leg.heading.turned(:left), side * distance))
     }
@@ -155,9 +147,9 @@ fn spots_along(leg: Leg, width: Int) -> List<Point> {
 
 // Returns spots below, above and beside the mount, and then at its corners.
 fn spots_around(mount: Point, width: Int) -> List<Point> {
-  across = mount_radius + gap + width / 2
-  down = mount_radius + gap + label_height / 2
-  corner = 3 * gap + width / 2
+  across = mount_reach + gap + width / 2
+  down = mount_reach + gap + label_height / 2
+  corner = label_height / 2 + gap + width.ceil_div(2)
   offsets = [
     (0, down),
     (0, -down),
@@ -167,13 +159,15 @@ fn spots_around(mount: Point, width: Int) -> List<Point> {
     (-corner, down),
     (corner, -down),
     (-corner, -down),
-    (0, down + label_height),
-    (0, -down - label_height),
   ]
   offsets.map(((x, y)) => Point { x: mount.x + x, y: mount.y + y })
 }
 
-fn line_of(leg: Leg) -> Patch { between(center(leg.start), center(leg.end())) }
+fn dot_at(point: Point) -> Patch { between(point, point) }
+
+fn line_of(leg: Leg, scale: Scale) -> Patch {
+  between(scale.center(leg.start), scale.center(leg.end()))
+}
 
 fn between(a: Point, b: Point) -> Patch {
   Patch { left: min(a.x, b.x), top: min(a.y, b.y), right: max(a.x, b.x), bottom: max(a.y, b.y) }
@@ -203,8 +197,11 @@ fn Patch.squared_distance(self, point: Point) -> Int {
   across * across + down * down
 }
 
-// Returns the area that the two have in common.
-fn Patch.overlap(self, other: Patch) -> Int {
-  max(min(@right, other.right) - max(@left, other.left), 0)
-    * max(min(@bottom, other.bottom) - max(@top, other.top), 0)
+// Patches that only touch don't overlap.
+fn Patch.overlaps(self, other: Patch) -> Bool {
+  @left < other.right and other.left < @right and @top < other.bottom and other.top < @bottom
+}
+
+fn Patch.holds(self, other: Patch) -> Bool {
+  @left <= other.left and other.right <= @right and @top <= other.top and other.bottom <= @bottom
 }

@@ -6,11 +6,11 @@ const examples = embed "../examples/"
 test "in the examples, no label covers a mount or another label" {
   (_, text) = examples[each(0..examples.size)]
   checked = fit.fit(plan.parse(text.utf8_lossy()), each(0, 1), 200_000_000)
-  patches = place_labels(checked, 44).map(label => patch_at(label.at, label.width))
-  mounts =
-    checked.layout.mounts().map(hole => between(center(hole), center(hole)).grown(mount_radius))
+  (scale, labels) = place_labels(checked)
+  patches = labels.map(label => patch_at(label.at, label.width))
+  mounts = checked.layout.mounts().map(hole => dot_at(scale.center(hole)).grown(mount_reach))
   for index, patch in patches {
-    expect (mounts + patches[..index]).all(other => patch.overlap(other) == 0)
+    expect (mounts + patches[..index]).all(other => not patch.overlaps(other))
   }
 }
 
@@ -22,6 +22,6 @@ test "a folded beam shows each leg, and its total on the longest" {
     screen card at 6,3
     beam laser -> card
     """)
-  labels = place_labels(fit.fit(bench, 0, 1_000_000), 44)
+  (_, labels) = place_labels(fit.fit(bench, 0, 1_000_000))
   expect labels.map(label => label.text) == ["5 of 7", "2", "laser", "card"]
 }

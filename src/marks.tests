@@ -52,8 +52,10 @@ pub fn Mark.ink(self) -> Ink {
 
 // Rectangles that only touch don't overlap.
 pub fn Ink.overlaps(self, other: Ink) -> Bool {
-  @low.x + 0.01 < other.high.x and other.low.x + 0.01 < @high.x
-    and @low.y + 0.01 < other.high.y and other.low.y + 0.01 < @high.y
+  @low.x + 0.01 < other.high.x
+    and other.low.x + 0.01 < @high.x
+    and @low.y + 0.01 < other.high.y
+    and other.low.y + 0.01 < @high.y
 }
 
 // Returns the marks in the order that they're painted. A pattern's marks have its id.

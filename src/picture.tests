@@ -66,8 +66,9 @@ pub fn read_picture(svg: Str) -> Picture {
 
 // The dots are a pattern that fills a rectangle. Each column and row of them has to be numbered.
 fn read_board(drawn: [Mark]) -> Board {
-  [tile, dot] = drawn.filter(mark => mark.get("id") == "holes") else panic("the holes are dots")
-  field = only(drawn.filter(mark => mark.get("fill") == "url(#holes)"))
+  [tile, dot] =
+    drawn.filter(mark => mark.get("id").starts_with("holes")) else panic("the holes are dots")
+  field = only(drawn.filter(mark => mark.get("fill") == "url(#{tile.get("id")})"))
   pitch = tile.number("width")
   expect tile.number("height") == pitch and tile.get("patternUnits") == "userSpaceOnUse"
   any_dot = tile.low() + dot.middle()
@@ -107,7 +108,7 @@ fn Picture.read_blocked(edit self) {
       if fill == "url(#hatching)" {
         @blocked.add((column, row))
       } else {
-        expect fill == "url(#holes)"
+        expect fill == "url(#holes{@board.pitch})"
       }
     }
   }
@@ -242,17 +243,12 @@ pub fn Picture.length_tags(self) -> Map<Stretch, Text> {
   tags
 }
 
-// Returns the place that the label is about. That's the one that its line leads to, or else the one
-// that it's beside. Fails the test if another is nearly as close.
+// Returns the place that the label is beside. Fails the test if another is nearly as close.
 fn Picture.subject(self, label: Mark, places: [Stretch]) -> Int {
-  center = text_center(label)
-  line =
-    @marks.first_where(mark => mark.get("class") == "pointer" and is_near(mark.points[0], center))
-  spot = line?.points[1] else center
-  distances = places.map(place => @board.distance(spot, place))
+  distances = places.map(place => @board.distance(text_center(label), place))
   nearest = distances.find_min_by(distance => distance) else panic("there's something to label")
   expect distances.count(distance => distance <= 1.2 * distances[nearest]) == 1
-  expect distances[nearest] <= if line is none { @board.pitch } else { @board.pitch / 3 }
+  expect distances[nearest] <= @board.pitch
   nearest
 }
 

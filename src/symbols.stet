@@ -2,16 +2,31 @@
 // then moved and turned into place.
 import markup
 import ./bench { Kind }
-import ./grid { Heading, Hole }
+import ./grid { Heading, Hole, Leg }
 import ./layout { Mirror, Pose }
 
-// These are in pixels. Hole 1,1 is drawn one pitch from the picture's origin each way.
-pub const pitch = 56
-pub const mount_radius = 19
+// These are in pixels. A laser and a stop reach a little beyond their round bases.
+const mount_radius = 19
+pub const mount_reach = 20
+pub const arrow_reach = 6
 
 pub data Point { x: Int, y: Int }
 
-pub fn center(hole: Hole) -> Point { Point { x: hole.column * pitch, y: hole.row * pitch } }
+// `pitch` is the even number of pixels between holes. The symbols are the same size at any pitch.
+pub data Scale { pitch: Int }
+
+// Hole 1,1 is drawn one pitch from the picture's origin each way.
+pub fn Scale.center(self, hole: Hole) -> Point {
+  Point { x: hole.column * @pitch, y: hole.row * @pitch }
+}
+
+// Returns how many pixels of the board are outside its outer holes.
+pub fn Scale.rim(self) -> Int { @pitch - 12 }
+
+// Returns none for a single step, which only has room for its label.
+pub fn Scale.arrow_point(self, leg: Leg) -> Point? {
+  if leg.steps > 1 { @center(leg.end()).moved(leg.heading, -mount_radius - 11) } else { none }
+}
 
 pub fn Point.moved(self, heading: Heading, pixels: Int) -> Point {
   Point { x: @x + heading.across * pixels, y: @y + heading.down * pixels }
@@ -25,24 +40,24 @@ table degrees(heading: Heading) -> Int {
   :north => 270
 }
 
-pub fn part(kind: Kind, pose: Pose) -> Html {
+pub fn part(kind: Kind, pose: Pose, scale: Scale) -> Html {
   // A splitter's coating is drawn for a left turn, and a quarter turn puts it on the other
   // diagonal.
   extra = if kind is :splitter and pose.hand is :right { 90 } else { 0 }
-  placed(kind.name, center(pose.at), degrees(pose.heading) + extra, mounted(shape(kind)))
+  placed(kind.name, scale.center(pose.at), degrees(pose.heading) + extra, mounted(shape(kind)))
 }
 
 // A mirror is a reflector that's turned halfway, with its back to the outside of the corner.
-pub fn mirror(fold: Mirror) -> Html {
+pub fn mirror(fold: Mirror, scale: Scale) -> Html {
   tilt = if fold.leaving == fold.arriving.turned(:left) { 45 } else { 315 }
-  placed("mirror", center(fold.at), degrees(fold.arriving) + tilt, mounted(shape(:reflector)))
+  placed("mirror", scale.center(fold.at), degrees(fold.arriving) + tilt, mounted(shape(:reflector)))
 }
 
 // A stop catches the light that would spill from a splitter's unused face.
-pub fn stop(at: Hole, outward: Heading) -> Html {
+pub fn stop(at: Hole, outward: Heading, scale: Scale) -> Html {
   placed(
     "stop",
-    center(at),
+    scale.center(at),
     degrees(outward),
     "<rect x='14' y='-9' width='6' height='18' rx='2' fill='#1d2129'/>",
   )

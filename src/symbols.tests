@@ -5,7 +5,8 @@ import ./marks { read_marks }
 import ./optics { Look, Optic, Pair, is_near, pointing, read_optic, way_of }
 
 const hole = Hole { column: 3, row: 2 }
-const middle = vec2(F64(3 * pitch), F64(2 * pitch))
+const scale = Scale { pitch: 60 }
+const middle = vec2(180.0, 120.0)
 
 fn way(heading: Heading) -> Pair { (heading.across, heading.down) }
 
@@ -25,20 +26,20 @@ test "each part looks like its kind, and sends light out of the faces that its p
     (:reflector, :mirror, [way(pose.outward(:entry))]),
     (:screen, :screen, []),
   )
-  optic = optic_in(part(kind, pose))
+  optic = optic_in(part(kind, pose, scale))
   expect optic.look == look and optic.ways_out(ahead) == ways_out
-  expect optic_in(part(:source, pose)) == Optic { look: :source, axis: ahead }
+  expect optic_in(part(:source, pose, scale)) == Optic { look: :source, axis: ahead }
 }
 
 test "a mirror's bright side turns the light round its corner" {
   arriving = each(Heading.all)
   leaving = arriving.turned(each(Hand.all))
-  optic = optic_in(mirror(Mirror { at: hole, arriving, leaving }))
+  optic = optic_in(mirror(Mirror { at: hole, arriving, leaving }, scale))
   expect optic.look == :mirror and optic.ways_out(way(arriving)) == [way(leaving)]
 }
 
 test "an arrow points the way that it's asked to, and a stop is on that side" {
   heading = each(Heading.all)
-  expect pointing(read_marks(arrow(center(hole), heading, "#000").xml())[0]) == way(heading)
-  expect way_of(read_marks(stop(hole, heading).xml())[0].middle() - middle) == way(heading)
+  expect pointing(read_marks(arrow(scale.center(hole), heading, "#000").xml())[0]) == way(heading)
+  expect way_of(read_marks(stop(hole, heading, scale).xml())[0].middle() - middle) == way(heading)
 }
