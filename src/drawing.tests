@@ -79,6 +79,21 @@ test "a name doesn't hide the mount next to its own" {
   }
 }
 
+// A browser draws this title 779 pixels wide.
+test "a title in capitals isn't cut off" {
+  bench = plan.parse("""
+    title MONOCHROME SHADOW AND MOON HOLOGRAM WORKSHOP DEMO 12
+    board 4 x 1
+    mirrors 0
+    source laser
+    screen card
+    beam laser -> card
+    """)
+  drawn = read_picture(svg(fit.fit(bench, 0, 1_000_000))).marks
+  title = drawn.first_where(mark => mark.tag == "text") else panic("it has a title")
+  expect title.middle().x + 779 <= drawn[0].high().x
+}
+
 test "matched paths are colored from where they part" {
   bench = plan.parse("""
     board 9 x 9
