@@ -3,6 +3,7 @@ import random
 import ./audit { expect_shows }
 import ./exhibits { Fit, exhibit, real_exhibit }
 import ./fit
+import ./font
 import ./picture { read_picture }
 import ./plan
 import ./samples { sample_plan }
@@ -92,6 +93,17 @@ test "a title in capitals isn't cut off" {
   drawn = read_picture(svg(fit.fit(bench, 0, 1_000_000))).marks
   title = drawn.first_where(mark => mark.tag == "text") else panic("it has a title")
   expect title.middle().x + 779 <= drawn[0].high().x
+}
+
+test "text stays on its label and on the page, whatever characters it has" {
+  set_time_limit(120s)
+  for index, character in font.measured_characters() {
+    var made = exhibit(u64(index), Fit.all[index % 3], 4, 6, 4)
+    for edit part in made.bench.parts { part.name += "{character}".repeat(30) + "x" }
+    var bench = spell(made.bench, u64(index)).bench
+    bench.title = "A{"{character}".repeat(index % 2 * 300)}Z"
+    _ = read_picture(svg(rules.check_layout(bench, made.layout)))
+  }
 }
 
 test "matched paths are colored from where they part" {

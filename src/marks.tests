@@ -2,6 +2,7 @@
 // do it. It knows only the SVG that the pictures need, and fails on any other, since an attribute
 // that it ignored could hide or move something.
 import vectors { Vec2, vec2 }
+import ./font
 
 pub type Spot = Vec2<F64>
 
@@ -46,9 +47,21 @@ pub fn Mark.covers(self, spot: Spot) -> Bool { spot.max(@low()).min(@high()) == 
 
 // Returns the upright rectangle around all that the mark paints.
 pub fn Mark.ink(self) -> Ink {
+  if @tag == "text" { return @text_ink() }
   reach = @number("r") + if @points.size == 2 { @number("stroke-width") / 2 } else { 0.0 }
   Ink { low: @low() - vec2(reach, reach), high: @high() + vec2(reach, reach) }
 }
+
+// Letters reach about three quarters of their size above the baseline, and a quarter below.
+fn Mark.text_ink(self) -> Ink {
+  size = @number("font-size")
+  width = font.drawn_width(@text, size)
+  before = if @get("text-anchor") == "middle" { width / 2 } else { 0.0 }
+  low = @points[0] - vec2(before, 0.75 * size)
+  Ink { low, high: low + vec2(width, size) }
+}
+
+pub fn Mark.holds(self, ink: Ink) -> Bool { @covers(ink.low) and @covers(ink.high) }
 
 // Rectangles that only touch don't overlap.
 pub fn Ink.overlaps(self, other: Ink) -> Bool {

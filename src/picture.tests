@@ -54,13 +54,14 @@ fn only(found: [Mark]) -> Mark {
 pub fn read_picture(svg: Str) -> Picture {
   drawn = read_marks(svg)
   page = only(drawn.filter(mark => mark.tag == "svg"))
-  for mark in drawn { expect page.covers(mark.low()) and page.covers(mark.high()) }
+  for mark in drawn { expect page.holds(mark.ink()) }
   var picture = Picture { marks: drawn, board: read_board(drawn) }
   picture.read_blocked()
   picture.read_beams()
   picture.read_mounts()
   picture.expect_board_beneath()
   picture.expect_legible_labels()
+  picture.expect_texts_apart()
   picture
 }
 
@@ -198,7 +199,7 @@ fn Picture.expect_legible_labels(self) {
   for index, label in @marks {
     if label.get("class")[..] is not "name" | "length" { continue }
     paper = @marks[index - 1]
-    expect paper.covers(text_center(label))
+    expect paper.holds(label.ink())
     expect paper.get("fill") != label.get("fill")
     hidden = paper.ink()
     for other, ink in inks {
@@ -209,6 +210,11 @@ fn Picture.expect_legible_labels(self) {
       }
     }
   }
+}
+
+fn Picture.expect_texts_apart(self) {
+  inks = @marks.filter(mark => mark.tag == "text").map(text => text.ink())
+  for index, ink in inks { expect not inks[..index].any(other => other.overlaps(ink)) }
 }
 
 fn Picture.is_on_show(self, mark: Mark) -> Bool {
