@@ -76,6 +76,6 @@ How the search uses them, its other shortcuts, and that it tries everything else
 - Reading the plan. 600 large benches are written out in varied spellings, and each has to read back the same. Mistakes in a plan are tested by examples.
 - That "no way" is true, and that the right beam is named. These are compared with a search that tries everything, on about 2,900 plans of up to eight parts. None of 1,200 large benches may be ruled out, and 100 that are given one impossible spacing have to name its beam.
 - That a layout is found, with the fewest mirrors possible. That holds on those small plans. On a large one the search may give up, or use more mirrors than it needs.
-- That the picture shows what you asked for, on 1,000 large layouts and some hundreds that the search found. A test reads each mount from its drawn shape and each hole from the numbered dots, shines light through them, and follows every beam to the part and face that the plan names. It also checks the arrows, stops, blocked holes, colors and lists, that each name and length is plainly on its own mount or stretch, and that no label hides a mount, an arrow, another beam or another label. That's also tried with long names on 300 narrow or full boards.
+- That the picture shows what you asked for, on 1,000 large layouts and some hundreds that the search found. A test reads each mount from its drawn shape and each hole from the numbered dots, shines light through them, and follows every beam to the part and face that the plan names. It also checks the arrows, stops, blocked holes, colors and lists, that each name and length is plainly on its own mount or stretch, and that no label hides a mount, an arrow, another beam or another label. That's also tried with long names on 300 narrow or full boards. Text is given the widths of Helvetica or Arial, and has to stay on its label and on the page.
 
-**Not tested.** How a viewer draws the text, whose width is only estimated.
+**Not tested.** How text looks in a viewer that has neither of those fonts nor Liberation Sans, or in letters other than Latin, Greek and Cyrillic. A wider font could run off its label.

@@ -28,9 +28,25 @@ type Sheet {
   labels: List<Label> = [],
 }
 
-// SVG can't say how wide text will be, so this errs on the wide side of an average letter.
+// SVG can't say how wide text will be, so this allows for the widest letters of each kind.
 pub fn text_width(text: Str, size: Int) -> Int {
-  (unicode.display_width(text) * size * 6).ceil_div(10)
+  (unicode.nfd(text).char_list().sum(c => letter_width(c)) * size).ceil_div(100)
+}
+
+// Returns hundredths of the font's size, for bold Helvetica or Arial.
+fn letter_width(c: Char) -> Int {
+  match c {
+    ' ' | 'i' | 'j' | 'l' | 'f' | 't' | 'I' | '.' | ',' | ':' | '(' | ')' | '-' => 34
+    '0'..='9' => 56
+    'm' | 'w' | 'M' | 'W' | '%' | '@' => 104
+    'A'..='Z' | '&' => 78
+    '!'..='~' => 62
+    else => match unicode.char_width(c) {
+      0 => 0  // It's an accent, which is drawn over its letter.
+      1 => if unicode.is_lower(c) { 90 } else { 104 }
+      else => 130
+    }
+  }
 }
 
 // Returns the labels, and the scale that has room for them. There always is one: once a step is a
@@ -92,7 +108,7 @@ fn Sheet.add_lengths(edit self, beam: Int, route: Route) -> Bool {
 }
 
 fn Sheet.add_name(edit self, name: Str, mount: Point) -> Bool {
-  width = text_width(name, font_size)
+  width = text_width(name, font_size) + 2 * gap
   at = @first_spot(spots_around(mount, width), width, dot_at(mount), @mounts) else return false
   @add(Label { text: name, at, width, beam: none })
   true

@@ -182,7 +182,12 @@ fn number_at(attributes: Map<Text, Text>, name: Str) -> F64 {
 }
 
 fn unescape(text: Str) -> Text {
-  text.replace("&lt;", "<").replace("&gt;", ">").replace("&amp;", "&")
+  text
+    .replace("&lt;", "<")
+    .replace("&gt;", ">")
+    .replace("&quot;", "\"")
+    .replace("&#39;", "'")
+    .replace("&amp;", "&")
 }
 
 test "a mark is turned clockwise about its group's origin, and inherits its group's fill" {
