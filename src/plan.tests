@@ -63,6 +63,12 @@ test "a part needs its own name and a free hole" {
     == "5: expected only 'at 3,2' or 'heading east' after the name"
 }
 
+// These are Hindi and Thai for "lens", and French for "screen" with its accent typed apart.
+test "a name's letters may have vowel signs and accents" {
+  name = each("लेंस", "เลนส์", "e\u{301}cran")
+  expect complaint_about("lens {name}\nbeam laser -> {name} -> wall") == "nothing"
+}
+
 test "a beam joins two free faces" {
   expect complaint_about("") == "the plan has no beams"
   expect complaint_about(each("beam", "beam laser", "beam laser wall", "beam laser -> wall ->"))
