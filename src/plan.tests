@@ -1,3 +1,4 @@
+import unicode
 import ./exhibits { Fit, real_exhibit }
 import ./spelling { face_word, spell }
 
@@ -67,6 +68,17 @@ test "a part needs its own name and a free hole" {
 test "a name's letters may have vowel signs and accents" {
   name = each("लेंस", "เลนส์", "e\u{301}cran")
   expect complaint_about("lens {name}\nbeam laser -> {name} -> wall") == "nothing"
+}
+
+test "any letter or digit names a part, and the same one however it's encoded" {
+  set_time_limit(120s)
+  for code in 0..0x3400 {
+    c = Char.of(u32(code)) else continue
+    if not unicode.is_letter(c) and not unicode.is_digit(c) { continue }
+    (whole, apart) = ("{c}", unicode.nfd("{c}"))
+    expect complaint_about("lens {apart}\nbeam laser -> {whole} -> wall") == "nothing"
+    expect complaint_about("lens {whole}\nlens {apart}").starts_with("6: there's already a part")
+  }
 }
 
 test "a beam joins two free faces" {
