@@ -21,6 +21,6 @@
 - Fewer mirrors come first, and then an uncluttered look. A layout with no fixed or blocked holes is centered on the board.
 - The same plan, seed and effort always give the same picture, since the search counts its work and not the time.
 - The beam that's named is the first, in the plan's order, that doesn't fit with those before it. A spacing or a match counts from its last beam. If the search couldn't settle an earlier beam, a later one that's certain not to fit is named.
-- A name has only letters, digits, `_` and `-`. A `#` starts a comment, even in the title.
+- A name has only letters and digits, of any script and with any accents, `_` and `-`. A `#` starts a comment, even in the title.
 - A number in a plan is at most 9,999. The search gives up on a layout of more than 4,000 straight stretches, whatever the effort.
 - `--out` never overwrites a plan, which is any file with a line that begins as a plan's does, or a file that it can't read. It's left alone if there's no layout.

@@ -16,7 +16,8 @@ type Statement { line: Int, keyword: Text, words: List<Text> }
 type Stop { part: Int, face: Face? }
 
 pub fn parse(text: Str) -> Bench {
-  statements = split_statements(text)
+  // An accent may be stored apart from its letter, and the name is the same either way.
+  statements = split_statements(unicode.nfc(text))
   var bench = Bench {
     title: if find_single(statements, "title") is some(title) { title.words.join(" ") } else { "" },
     board: parse_board(statements),
@@ -131,8 +132,14 @@ fn add_blocked(edit bench: Bench, statement: Statement) {
   bench.blocked.push(area)
 }
 
+// Accents and the vowel signs of many scripts are marks, and not letters.
 fn is_name(word: Str) -> Bool {
-  word.char_list().all(c => unicode.is_letter(c) or c.is_digit() or c is '_' | '-')
+  word.char_list().all(
+    c => unicode.is_letter(c)
+      or unicode.is_digit(c)
+      or c is '_' | '-'
+      or unicode.category(c) is :nonspacing_mark | :spacing_mark
+  )
 }
 
 fn add_part(edit bench: Bench, statement: Statement, kind: Kind) {
