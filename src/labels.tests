@@ -25,3 +25,16 @@ test "a folded beam shows each leg, and its total on the longest" {
   (_, labels) = place_labels(fit.fit(bench, 0, 1_000_000))
   expect labels.map(label => label.text) == ["5 of 7", "2", "laser", "card"]
 }
+
+test "a name of any length has a place, even on the largest board" {
+  name = "W".repeat(each(10, 1000, 100_000, 1_000_000))
+  bench = plan.parse("""
+    board 9999 x 9999
+    mirrors 1
+    source {name} at 1,1
+    screen card at 9999,9999
+    beam {name} -> card
+    """)
+  (_, labels) = place_labels(fit.fit(bench, 0, 1_000_000))
+  expect labels.any(label => label.text == name)
+}
