@@ -135,11 +135,13 @@ fn Sheet.is_clear(self, patch: Patch, own: Patch) -> Bool {
 }
 
 // Returns true if the spot is within a step of its own place, and over a fifth further from the
-// rest.
+// rest. Far places are left out, since at a huge pitch their distances are too large to square.
 fn Sheet.is_plainly_nearest(self, spot: Point, own: Patch, places: [Patch]) -> Bool {
   squared = own.squared_distance(spot)
+  nearby = dot_at(spot).grown(2 * @scale.pitch)
+  rivals = places.filter(place => nearby.overlaps(place) and place != own)
   squared <= @scale.pitch * @scale.pitch
-    and places.all(place => 2 * place.squared_distance(spot) > 3 * squared or place == own)
+    and rivals.all(rival => 2 * rival.squared_distance(spot) > 3 * squared)
 }
 
 // Returns spots on the leg near its middle, and then spots beside it.
