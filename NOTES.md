@@ -4,6 +4,8 @@
 - **What is a "required spacing"?** It's taken to be a distance along the beam, as for a focal length, and not a clearance around a bulky mount. Every mount takes one hole.
 - **May two beams cross?** Yes, at an empty hole, since light passes through light.
 - **Does a mirror that the builder lists herself come out of her stock?** Yes. The end mirrors of a Michelson interferometer count, as well as those that the search adds.
+- **May the search give up?** It does, after about ten seconds, and says so. That happens to about 1 in 50 large plans that do fit, and to some that plainly don't, as when blocked holes cut the board in two. The beam that it then names may not be at fault. The alternative is to search longer by default.
+- **Should a title keep a `#`?** It starts a comment there too, so `title Bench #2` is drawn as "Bench". The alternative is to allow no comment on that line.
 
 ## Rules that must always hold
 1. Every beam that I list gets from its component to the next, and turns only at a mirror or a splitter.
@@ -21,6 +23,6 @@
 - Fewer mirrors come first, and then an uncluttered look. A layout with no fixed or blocked holes is centered on the board.
 - The same plan, seed and effort always give the same picture, since the search counts its work and not the time.
 - The beam that's named is the first, in the plan's order, that doesn't fit with those before it. A spacing or a match counts from its last beam. If the search couldn't settle an earlier beam, a later one that's certain not to fit is named.
-- A name has only letters and digits, of any script and with any accents, `_` and `-`. A `#` starts a comment, even in the title.
+- A name has only letters and digits, of any script and with any accents, `_` and `-`.
 - A number in a plan is at most 9,999. The search gives up on a layout of more than 4,000 straight stretches, whatever the effort.
-- `--out` never overwrites a plan, which is any file with a line that begins as a plan's does, or a file that it can't read. It's left alone if there's no layout.
+- `--out` is refused if the file can't be read, or holds a plan. Any file with a line that begins as a plan's does counts as one. The file is left alone if there's no layout.

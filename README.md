@@ -36,7 +36,7 @@ Lines can be in any order. Lengths are in grid steps, and hole `1,1` is at the t
 |-|-|
 | `source`, `lens`, `filter`, `splitter` or `screen`, and a name | A part. Use `filter` for anything else that light goes straight through, such as a slit or a slide. |
 | `reflector` and a name | One of your mirrors, set to send a beam straight back. |
-| `at 3,2` or `heading east`, after a part's name | Fixes its hole, or the way that the light travels there. |
+| `at 3,2` or `heading east`, after a part's name | Fixes its hole, or the way that the light travels there. At a splitter, that's from `.in` to `.through`. |
 | `blocked 3,2` or `blocked 3,2 to 5,4` | Holes that no mount or beam may use. |
 | `beam a -> b -> c` | Beams from each part to the next. |
 | `spacing a -> b -> c 6` | The length of a path. `4..6` is a range, and `4..` a minimum. |
@@ -51,7 +51,7 @@ In the picture, each straight stretch is labeled with its steps. `7 of 9` is a 7
     $ sed 's/^mirrors 4/mirrors 2/' examples/michelson.txt | tmp/beambench
     beambench: line 14: there's no way to fit the beam cube.reflect -> fixed along with the beams before it, on a 14 x 7 board with 2 mirrors
 
-"There's no way" means that the search ruled out every layout. If it says that it "gave up", a layout may still exist. A plan of a dozen parts usually takes under a second, and giving up takes about ten.
+"There's no way" means that the search ruled out every layout. If it says that it "gave up", a layout may still exist, and a higher `--effort` or another `--seed` may find it. A plan of a dozen parts usually takes under a second, and giving up takes about ten.
 
 ## What's proved, checked and tested
 
@@ -62,7 +62,7 @@ In the picture, each straight stretch is labeled with its steps. `7 of 9` is a 7
 - The mirrors, counting reflectors, are no more than you own.
 - Each mount is on the board, in an unblocked hole of its own, and fixed parts are where and how you fixed them.
 
-That proof starts at the plan as it was read, and stops at the layout. It says nothing about the plan's text or the picture.
+That proof starts at the plan as it was read, and stops at the layout. It says nothing about the plan's text or the picture. So it's only tested that a plan can't turn a beam at a lens or a filter.
 
 **Proved about "no way".** These shortcuts in the search are proved never to rule out something that could work, on a board of any size:
 - The turns that a beam needs to reach a hole or to gain some length, and the test of whether it can still arrive with the steps and turns that it has left (src/turns.stet, and `can_arrive` in src/search.stet).
@@ -70,12 +70,13 @@ That proof starts at the plan as it was read, and stops at the layout. It says n
 
 How the search uses them, its other shortcuts, and that it tries everything else are only tested. So "no way" as a whole isn't proved.
 
-**Proved about files.** The picture is the only thing that's saved, only once a layout has passed the check, and never over a file that was found to hold a plan. Finding that is only tested.
+**Proved about files.** Nothing is saved until a layout has passed the check, and never over a file that was found to hold a plan. Recognizing a plan, and that what's saved is the layout's picture, are only tested.
 
 **Only tested.** The large benches here have up to about 30 parts, on up to 30 x 20 holes. Each is grown from a layout, so it's known to fit.
 - Reading the plan. 600 large benches are written out in varied spellings, and each has to read back the same. Mistakes in a plan are tested by examples.
 - That "no way" is true, and that the right beam is named. These are compared with a search that tries everything, on about 2,900 plans of up to eight parts. None of 1,200 large benches may be ruled out, and 100 that are given one impossible spacing have to name its beam.
 - That a layout is found, with the fewest mirrors possible. That holds on those small plans. On a large one the search may give up, or use more mirrors than it needs.
-- That the picture shows what you asked for, on 1,000 large layouts and some hundreds that the search found. A test reads each mount from its drawn shape and each hole from the numbered dots, shines light through them, and follows every beam to the part and face that the plan names. It also checks the arrows, stops, blocked holes, colors and lists, that each name and length is plainly on its own mount or stretch, and that no label hides a mount, an arrow, another beam or another label. That's also tried with long names on 300 narrow or full boards. Text is given the widths of Helvetica or Arial, and has to stay on its label and on the page.
+- That the picture shows what you asked for, on 1,000 large layouts and some hundreds that the search found. A test reads each mount from its drawn shape and each hole from the numbered dots, shines light through them, and follows every beam to the part and face that the plan names. It also checks the arrows, stops, blocked holes, colors and lists.
+- That the picture can be read. Each name and length has to be plainly by its own mount or stretch, and hide no mount, arrow, other beam or other label. Text has to stay on its label and on the page, at the widths of Helvetica, Arial or Liberation Sans. That's tested on the same layouts, and with long names on 300 narrow or full boards.
 
-**Not tested.** How text looks in a viewer that has neither of those fonts nor Liberation Sans, or in letters other than Latin, Greek and Cyrillic. A wider font could run off its label.
+**Not tested.** How text looks in a viewer that has none of those fonts, or in letters other than Latin, Greek and Cyrillic. Wider letters could run off their label.
