@@ -30,7 +30,7 @@ It exits with 1 if the plan didn't fit, 2 for a mistake in the plan or the optio
     spacing eyepiece -> fringes 2..4
     match cube -> moving = cube -> fixed
 
-Lines can be in any order. Lengths are in grid steps, and hole `1,1` is at the top left. examples/ has more plans.
+Lines can be in any order. A `#` starts a comment on any line, even a title's, so `title Bench #2` is drawn as "Bench". Lengths are in grid steps, and hole `1,1` is at the top left. examples/ has more plans.
 
 | Line | Meaning |
 |-|-|
