@@ -1,6 +1,7 @@
 // What the builder asks for: her board, her parts and the beams between them. Parts and beams are
 // referred to by their positions in the bench's lists.
 import ./grid { Area, Heading, Hole }
+import ./promises
 
 // A reflector is a mirror that the builder lists herself. It sends a beam back the way it came.
 pub type Kind = source | lens | filter | splitter | reflector | screen
@@ -14,8 +15,23 @@ pub table Face | word: Str {
   side         | "side"
 }
 
-// `at` and `heading` are none if the search may choose them.
-pub data Part { name: Text, kind: Kind, at: Hole? = none, heading: Heading? = none }
+// A number of holes that a body or its clear room takes up.
+pub type Reach = Int where 0 <= it <= 9999
+
+// A rectangle that turns with its part. It reaches this far from the part's own hole: against its
+// heading, along it, and to each side.
+pub data Body { before: Reach = 0, after: Reach = 0, beside: Reach = 0 }
+
+// `at` and `heading` are none if the search may choose them. `clear` is none if the bench's
+// clearance applies.
+pub data Part {
+  name: Text,
+  kind: Kind,
+  at: Hole? = none,
+  heading: Heading? = none,
+  body: Body = Body {},
+  clear: Reach? = none,
+}
 
 pub data End { part: Int, face: Face }
 
@@ -35,6 +51,7 @@ pub data Bench {
   title: Text,
   board: Area,
   mirrors_owned: Int,
+  clearance: Reach = 0,  // This is the clear room around each added mirror, and a part's default.
   blocked: List<Area>,
   parts: List<Part>,
   beams: List<Beam>,
@@ -48,6 +65,15 @@ pub table Kind.has_face(self, face: Face) -> Bool {
   :splitter             | _                  => true
   :reflector or :screen | :entry             => true
   _                     | _                  => false
+}
+
+// Returns the holes that the body covers, which include the part's own.
+pub fn Body.area(self, at: Hole, heading: Heading) -> Area {
+  claim every hole: Hole { result.has(hole) == promises.covers(self, at, heading, hole) }
+
+  back = at.moved(heading, -@before).moved(heading.turned(:left), @beside)
+  front = at.moved(heading, @after).moved(heading.turned(:right), @beside)
+  Area.of_hole(back).including(front)
 }
 
 // Returns the beam as a plan would write it, such as "cube.reflect -> eyepiece".
@@ -66,7 +92,15 @@ pub fn Bench.has_beam_at(self, end: End) -> Bool {
 
 pub fn Bench.reflector_count(self) -> Int { @parts.count(part => part.kind is :reflector) }
 
+// Other mounts and bodies have to be more than this many holes from the part and its body.
+pub fn Bench.clear_of(self, part: Part) -> Reach { part.clear else @clearance }
+
 // Returns true if a mount may stand in the hole.
 pub fn Bench.is_usable(self, hole: Hole) -> Bool {
   @board.has(hole) and not @blocked.any(area => area.has(hole))
+}
+
+// Returns true if a body may cover the area.
+pub fn Bench.is_all_usable(self, area: Area) -> Bool {
+  @board.holds(area) and @blocked.all(blocked => blocked.gap(area) > 0)
 }

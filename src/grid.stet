@@ -70,11 +70,25 @@ pub fn Area.including(self, hole: Hole) -> Area {
   }
 }
 
+pub fn Area.top_left(self) -> Hole { Hole { column: @left, row: @top } }
+pub fn Area.bottom_right(self) -> Hole { Hole { column: @right, row: @bottom } }
 pub fn Area.columns(self) -> Int { @right - @left + 1 }
 pub fn Area.rows(self) -> Int { @bottom - @top + 1 }
 
 pub fn Area.has(self, hole: Hole) -> Bool {
   @left <= hole.column <= @right and @top <= hole.row <= @bottom
+}
+
+pub fn Area.holds(self, other: Area) -> Bool {
+  @has(other.top_left()) and @has(other.bottom_right())
+}
+
+// Returns the steps between the nearest holes of two areas, where a diagonal step counts as one.
+// That's 0 if they overlap.
+pub fn Area.gap(self, other: Area) -> Int {
+  across = max(other.left - @right, @left - other.right)
+  down = max(other.top - @bottom, @top - other.bottom)
+  max(max(across, down), 0)
 }
 
 // Returns the number of steps after which a ray from `start` is first in the area, or none if it
@@ -93,6 +107,8 @@ pub fn Area.first_hit(self, start: Hole, heading: Heading) -> Int? {
 
 pub fn Leg.end(self) -> Hole { @start.moved(@heading, @steps) }
 
+pub fn Leg.has_end_at(self, hole: Hole) -> Bool { @start == hole or @end() == hole }
+
 // Returns the same stretch, for light that goes the other way.
 pub fn Leg.reversed(self) -> Leg {
   Leg { start: @end(), heading: @heading.reversed(), steps: @steps }
@@ -108,4 +124,9 @@ pub fn Leg.passes_over(self, area: Area) -> Bool {
   }
 
   area.first_hit(@start, @heading) is some(steps) and steps < @steps
+}
+
+// Returns true if the leg passes over a part's body, and neither starts nor ends at its own hole.
+pub fn Leg.trespasses(self, body: Area, own: Hole) -> Bool {
+  @passes_over(body) and not @has_end_at(own)
 }

@@ -32,3 +32,11 @@ test "an offset is measured along the heading" {
   expect start.offset(other, :east) == 4 and start.offset(other, :south) == -1
   expect start.distance(other) == 5
 }
+
+test "the gap between areas counts a diagonal step as one, and is 0 if they overlap" {
+  area = Area { left: 2, top: 2, right: 4, bottom: 3 }
+  (column, row, gap) = each((3, 3, 0), (5, 4, 1), (1, 1, 1), (7, 4, 3), (3, 7, 4))
+  other = Area.of_hole(Hole { column, row })
+  expect area.gap(other) == gap and other.gap(area) == gap
+  expect area.holds(other) == (gap == 0)
+}

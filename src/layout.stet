@@ -1,6 +1,6 @@
 // Where everything stands on the board, and the way that each beam goes.
-import ./bench { BeamPath, Face }
-import ./grid { Hand, Heading, Hole, Leg }
+import ./bench { BeamPath, Bench, Face }
+import ./grid { Area, Hand, Heading, Hole, Leg }
 import ./promises
 
 // `heading` is the way that light travels as it comes in at the entry face, or out of the through
@@ -70,6 +70,16 @@ pub fn Layout.mounts(self) -> List<Hole> {
   }
 
   mounts
+}
+
+// Returns the holes that each part covers.
+pub fn Layout.bodies(self, bench: Bench) -> List<Area> {
+  require @poses.size == bench.parts.size
+
+  List.filled_by(
+    @poses.size,
+    part => bench.parts[part].body.area(@poses[part].at, @poses[part].heading),
+  )
 }
 
 fn Route.corners(self) -> List<Hole> {

@@ -1,7 +1,7 @@
 // The builder's rules, written for claims. They're worded hole by hole, and apart from the code in
 // rules.stet that tests them, so that a slip in that code can't change them too.
-import ./bench { Beam, BeamPath, Bench }
-import ./grid { Area, Hole, Leg }
+import ./bench { Beam, BeamPath, Bench, Body, Part }
+import ./grid { Area, Heading, Hole, Leg }
 import ./layout { Layout, Pose, Route }
 
 pub spec fn is_complete(bench: Bench, layout: Layout) -> Bool {
@@ -118,6 +118,105 @@ pub spec fn beams_stay_on_board(bench: Bench, layout: Layout) -> Bool {
   }
 }
 
+// Does a body cover `hole`, when its part is `at` another and has this heading?
+pub spec fn covers(body: Body, at: Hole, heading: Heading, hole: Hole) -> Bool {
+  east = hole.column - at.column
+  south = hole.row - at.row
+  (ahead, aside) = match heading {
+    :east => (east, south)
+    :west => (-east, south)
+    :south => (south, east)
+    :north => (-south, east)
+  }
+
+  -body.before <= ahead <= body.after and -body.beside <= aside <= body.beside
+}
+
+// A part with no body covers just its own hole.
+pub spec fn part_covers(part: Part, pose: Pose, hole: Hole) -> Bool {
+  covers(part.body, pose.at, pose.heading, hole)
+}
+
+pub spec fn body_fits(bench: Bench, part: Part, pose: Pose) -> Bool {
+  every hole: Hole {
+    if part_covers(part, pose, hole) {
+      is_on_board(bench.board, hole) and not is_blocked(bench, hole)
+    }
+  }
+}
+
+// Every body is wholly on the board, and on no blocked hole.
+pub spec fn bodies_fit(bench: Bench, layout: Layout) -> Bool {
+  layout.poses.size == bench.parts.size
+    and every index, part in bench.parts { body_fits(bench, part, layout.poses[index]) }
+}
+
+pub spec fn respects_body(leg: Leg, part: Part, pose: Pose) -> Bool {
+  leg.start == pose.at or is_at_step(leg, leg.steps, pose.at) or every hole: Hole {
+    if crosses(leg, hole) { not part_covers(part, pose, hole) }
+  }
+}
+
+// A leg only crosses a body if it starts or ends at that part's own hole.
+pub spec fn beams_avoid_bodies(bench: Bench, layout: Layout) -> Bool {
+  layout.poses.size == bench.parts.size and every index, part in bench.parts {
+    every route in layout.routes {
+      every leg in route.legs { respects_body(leg, part, layout.poses[index]) }
+    }
+  }
+}
+
+// Is one hole more than `room` holes from the other, where a diagonal step counts as one?
+pub spec fn are_apart(a: Hole, b: Hole, room: Int) -> Bool {
+  (a.column - b.column).abs() > room or (a.row - b.row).abs() > room
+}
+
+pub spec fn room_for(bench: Bench, part: Part) -> Int {
+  if part.clear is some(own) { own } else { bench.clearance }
+}
+
+// Is the hole more than `room` holes from the part and its body?
+pub spec fn is_away(part: Part, pose: Pose, hole: Hole, room: Int) -> Bool {
+  every own: Hole {
+    if part_covers(part, pose, own) { are_apart(own, hole, room) }
+  }
+}
+
+pub spec fn has_mirror(layout: Layout, hole: Hole) -> Bool {
+  any route in layout.routes { turns_at(route, hole) }
+}
+
+// No part or body is in another's clear room. Even a room of 0 keeps them from overlapping.
+pub spec fn parts_keep_clear(bench: Bench, layout: Layout) -> Bool {
+  layout.poses.size == bench.parts.size and every index, part in bench.parts {
+    every other in 0..bench.parts.size {
+      if other != index {
+        every hole: Hole {
+          if part_covers(bench.parts[other], layout.poses[other], hole) {
+            is_away(part, layout.poses[index], hole, room_for(bench, part))
+          }
+        }
+      }
+    }
+  }
+}
+
+// No added mirror is in a part's clear room, and nothing is in a mirror's.
+pub spec fn mirrors_keep_clear(bench: Bench, layout: Layout) -> Bool {
+  layout.poses.size == bench.parts.size and every mirror: Hole {
+    if has_mirror(layout, mirror) {
+      (every index, part in bench.parts {
+        is_away(part, layout.poses[index], mirror, max(room_for(bench, part), bench.clearance))
+      })
+        and every other: Hole {
+          if has_mirror(layout, other) and other != mirror {
+            are_apart(mirror, other, bench.clearance)
+          }
+        }
+    }
+  }
+}
+
 pub spec fn length_of(layout: Layout, path: BeamPath) -> Int {
   path.beams.sum(beam => if layout.routes.get(beam) is some(route) {
     route.legs.sum(leg => leg.steps)
@@ -152,6 +251,10 @@ pub spec fn all_hold(bench: Bench, layout: Layout) -> Bool {
     and fixed_parts_stay(bench, layout)
     and beams_arrive(bench, layout)
     and beams_meet_nothing(bench, layout)
+    and bodies_fit(bench, layout)
+    and parts_keep_clear(bench, layout)
+    and mirrors_keep_clear(bench, layout)
+    and beams_avoid_bodies(bench, layout)
     and spacings_hold(bench, layout)
     and matches_hold(bench, layout)
     and mirrors_suffice(bench, layout)

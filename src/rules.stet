@@ -10,6 +10,9 @@ pub type Flaw =
   | misplaced_mount
   | broken_beam
   | obstructed_beam
+  | misplaced_body
+  | too_close
+  | crossed_body
   | wrong_spacing
   | unequal_paths
   | too_many_mirrors
@@ -21,6 +24,10 @@ pub type Checked { pub readonly bench: Bench, pub readonly layout: Layout }
   claim promises.beams_arrive(@bench, @layout)
   claim promises.beams_meet_nothing(@bench, @layout)
   claim promises.beams_stay_on_board(@bench, @layout)
+  claim promises.bodies_fit(@bench, @layout)
+  claim promises.parts_keep_clear(@bench, @layout)
+  claim promises.mirrors_keep_clear(@bench, @layout)
+  claim promises.beams_avoid_bodies(@bench, @layout)
   claim promises.spacings_hold(@bench, @layout)
   claim promises.matches_hold(@bench, @layout)
   claim promises.mirrors_suffice(@bench, @layout)
@@ -39,6 +46,10 @@ pub fn check_layout(take bench: Bench, take layout: Layout) -> Checked {
   if not are_mounts_in_place(bench, layout) { fail Flaw.misplaced_mount }
   if not are_beams_connected(bench, layout) { fail Flaw.broken_beam }
   if not are_beams_clear(bench, layout) { fail Flaw.obstructed_beam }
+  if not are_bodies_in_place(bench, layout) { fail Flaw.misplaced_body }
+  if not are_parts_apart(bench, layout) { fail Flaw.too_close }
+  if not are_mirrors_apart(bench, layout) { fail Flaw.too_close }
+  if not are_bodies_uncrossed(bench, layout) { fail Flaw.crossed_body }
   if not are_spacings_kept(bench, layout) { fail Flaw.wrong_spacing }
   if not are_paths_matched(bench, layout) { fail Flaw.unequal_paths }
   if mirrors_used(bench, layout) > bench.mirrors_owned { fail Flaw.too_many_mirrors }
@@ -112,6 +123,54 @@ fn is_clear(leg: Leg, mounts: [Hole], blocked: [Area]) -> Bool {
 
   not mounts.any(hole => leg.passes_over(Area.of_hole(hole)))
     and not blocked.any(area => leg.passes_over(area))
+}
+
+fn are_bodies_in_place(bench: Bench, layout: Layout) -> Bool {
+  require layout.poses.size == bench.parts.size
+  claim result == promises.bodies_fit(bench, layout)
+
+  layout.bodies(bench).all(body => bench.is_all_usable(body))
+}
+
+fn are_parts_apart(bench: Bench, layout: Layout) -> Bool {
+  require layout.poses.size == bench.parts.size
+  claim result == promises.parts_keep_clear(bench, layout)
+
+  bodies = layout.bodies(bench)
+  for index, part in bench.parts {
+    for other, body in bodies {
+      if other != index and body.gap(bodies[index]) <= bench.clear_of(part) { return false }
+    }
+  }
+
+  true
+}
+
+fn are_mirrors_apart(bench: Bench, layout: Layout) -> Bool {
+  require layout.poses.size == bench.parts.size
+  claim result == promises.mirrors_keep_clear(bench, layout)
+
+  mirrors = layout.mirrors().map(mirror => Area.of_hole(mirror.at))
+  for index, body in layout.bodies(bench) {
+    clear = max(bench.clear_of(bench.parts[index]), bench.clearance)
+    if mirrors.any(mirror => mirror.gap(body) <= clear) { return false }
+  }
+
+  mirrors.all(
+    mirror => mirrors.all(other => other == mirror or other.gap(mirror) > bench.clearance)
+  )
+}
+
+fn are_bodies_uncrossed(bench: Bench, layout: Layout) -> Bool {
+  require layout.poses.size == bench.parts.size
+  claim result == promises.beams_avoid_bodies(bench, layout)
+
+  for index, body in layout.bodies(bench) {
+    at = layout.poses[index].at
+    if layout.routes.any(route => route.legs.any(leg => leg.trespasses(body, at))) { return false }
+  }
+
+  true
 }
 
 fn are_spacings_kept(bench: Bench, layout: Layout) -> Bool {

@@ -1,3 +1,4 @@
+import ./bench { Body, Reach }
 import ./grid { Heading }
 import ./plan
 
@@ -105,4 +106,83 @@ test "a mount can't stand in another beam, or in another mount's hole" {
     leg(column, 4, :north, 1),
   ]
   expect flaw_of(roomy, layout) == flaw
+}
+
+// The laser is at 2,3, and its beam turns at 6,3, 6,5 and 3,5 to reach the wall at 3,7:
+//
+//     . L - - - m
+//     . . . . . |
+//     . . m - - m
+//     . . | . . .
+//     . . W . . .
+fn flaw_with(laser: Part, wall: Part, clearance: Reach = 0, lines: Str = "") -> Flaw? {
+  bench =
+    plan.parse("board 7 x 8\nmirrors 3\nsource laser\nscreen wall\nbeam laser -> wall\n{lines}")
+  legs: List<Leg> = [
+    leg(2, 3, :east, 4),
+    leg(6, 3, :south, 2),
+    leg(6, 5, :west, 3),
+    leg(3, 5, :south, 2),
+  ]
+  layout = Layout {
+    poses: [Pose { at: hole(2, 3), heading: :east }, Pose { at: hole(3, 7), heading: :south }],
+    routes: [Route { legs }],
+  }
+
+  _ = check_layout(Bench { ..bench, parts: [laser, wall], clearance }, layout) catch flaw {
+    return flaw
+  }
+
+  none
+}
+
+fn source(body: Body, clear: Reach? = none) -> Part {
+  Part { name: "laser", kind: :source, body, clear }
+}
+
+fn screen(body: Body, clear: Reach? = none) -> Part {
+  Part { name: "wall", kind: :screen, body, clear }
+}
+
+test "a body turns with its part, and has to be on the board and off blocked holes" {
+  laser = source(Body { before: 1, after: 3, beside: 1 })
+  wall = screen(Body { before: 1, after: 1, beside: 2 })
+  expect flaw_with(laser, wall) is none
+  expect flaw_with(source(Body { before: 2 }), wall) == :misplaced_body
+  expect flaw_with(laser, screen(each(Body { after: 2 }, Body { beside: 3 }))) == :misplaced_body
+  expect flaw_with(laser, wall, lines: "blocked {each("1,2", "5,8")}") == :misplaced_body
+}
+
+test "a body covers no mirror and no other body" {
+  expect flaw_with(source(Body { after: 4 }), screen(Body {})) == :too_close
+  expect flaw_with(source(Body {}), screen(Body { before: 2 })) == :too_close
+
+  var bench = plan.parse("{interferometer}\n{roomy}")
+  bench.parts[2].body.after = 1
+  expect check_layout(bench, good_layout()) fails :too_close
+}
+
+test "a beam can't cross a body again, even its own part's" {
+  var bench = plan.parse("board 5 x 5\nmirrors 2\nsource laser\nscreen wall\nbeam laser -> wall")
+  layout = Layout {
+    poses: [Pose { at: hole(3, 3), heading: :east }, Pose { at: hole(1, 4), heading: :west }],
+    routes: [Route { legs: [leg(3, 3, :east, 2), leg(5, 3, :south, 1), leg(5, 4, :west, 4)] }],
+  }
+
+  bench.parts[0].body = Body { before: 1, after: 1 }
+  expect check_layout(bench, layout) succeeds
+  bench.parts[0].body.beside = 1
+  expect check_layout(bench, layout) fails :crossed_body
+}
+
+test "clear room is kept from bodies and mirrors, and the larger number applies" {
+  bare = Body {}
+  expect flaw_with(source(bare), screen(bare), clearance: 1, lines: "blocked 1,3") is none
+  expect flaw_with(source(bare, 0), screen(bare, 0), clearance: 2) == :too_close
+  expect flaw_with(source(bare, 2), screen(bare)) == :too_close
+  expect flaw_with(source(Body { after: 3 }, 0), screen(bare, 0), clearance: 1) == :too_close
+
+  var bench = plan.parse("{interferometer}\n{roomy}")
+  bench.parts[each(2, 3)].clear = 1
+  expect check_layout(bench, good_layout()) fails :too_close
 }
