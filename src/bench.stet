@@ -76,6 +76,8 @@ pub fn Body.area(self, at: Hole, heading: Heading) -> Area {
   Area.of_hole(back).including(front)
 }
 
+pub fn Part.has_body(self) -> Bool { @body != Body {} }
+
 // Returns the beam as a plan would write it, such as "cube.reflect -> eyepiece".
 pub fn Bench.beam_text(self, beam: Beam) -> Text {
   "{@end_text(beam.from)} -> {@end_text(beam.to)}"
@@ -94,6 +96,9 @@ pub fn Bench.reflector_count(self) -> Int { @parts.count(part => part.kind is :r
 
 // Other mounts and bodies have to be more than this many holes from the part and its body.
 pub fn Bench.clear_of(self, part: Part) -> Reach { part.clear else @clearance }
+
+// Returns true if the part needs more room than its own hole.
+pub fn Bench.is_bulky(self, part: Part) -> Bool { part.has_body() or @clear_of(part) > 0 }
 
 // Returns true if a mount may stand in the hole.
 pub fn Bench.is_usable(self, hole: Hole) -> Bool {

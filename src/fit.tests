@@ -4,7 +4,7 @@ import ./drawing
 import ./exhibits { Fit, real_exhibit }
 import ./model
 import ./plan
-import ./samples { near_miss_plan, sample_plan }
+import ./samples { bulky_sample, near_miss_plan, sample_plan }
 import ./spelling { spell }
 
 const test_work = 100_000_000
@@ -68,8 +68,7 @@ test "a search that gives up says so" {
 }
 
 // Returns true if the plan has a layout.
-fn compare_with_model(text: Str) -> Bool {
-  bench = plan.parse(text)
+fn compare_with_model(bench: Bench) -> Bool {
   fewest = model.fewest_mirrors(bench, bench.beams.size)
   checked = fit(bench, 0, standard_work) catch no_fit {
     expect no_fit.is_certain and fewest is none
@@ -86,7 +85,7 @@ test "the verdict, the mirror count and the blame agree with trying everything" 
   set_time_limit(480s)
   var fitted = 0
   for seed in 0..2000 {
-    if compare_with_model(sample_plan(u64(seed), 4 + seed % 2)) { fitted += 1 }
+    if compare_with_model(plan.parse(sample_plan(u64(seed), 4 + seed % 2))) { fitted += 1 }
   }
 
   expect 500 <= fitted <= 1500  // Both verdicts are well tried.
@@ -96,12 +95,24 @@ test "they agree on plans of any shape too, with several matches and blocked are
   set_time_limit(480s)
   var fitted = 0, refused = 0
   for seed in 0..1000 {
-    text = near_miss_plan(u64(seed))
-    if not model.is_quick(plan.parse(text), 100_000) { continue }
-    if compare_with_model(text) { fitted += 1 } else { refused += 1 }
+    bench = plan.parse(near_miss_plan(u64(seed)))
+    if not model.is_quick(bench, 100_000) { continue }
+    if compare_with_model(bench) { fitted += 1 } else { refused += 1 }
   }
 
   expect fitted >= 400 and refused >= 400  // Both verdicts are well tried, and few are left out.
+}
+
+test "they agree when parts have bodies and clear room" {
+  set_time_limit(480s)
+  var fitted = 0, refused = 0
+  for seed in 0..1500 {
+    bench = bulky_sample(u64(seed), 5 + seed % 3)
+    if not model.is_quick(bench, 50_000) { continue }
+    if compare_with_model(bench) { fitted += 1 } else { refused += 1 }
+  }
+
+  expect fitted >= 300 and refused >= 300  // Both verdicts are well tried.
 }
 
 test "a screen that faces off the board is certain not to fit" {

@@ -70,6 +70,11 @@ pub fn Area.including(self, hole: Hole) -> Area {
   }
 }
 
+// Returns the smallest area that holds both.
+pub fn Area.joined(self, other: Area) -> Area {
+  @including(other.top_left()).including(other.bottom_right())
+}
+
 pub fn Area.top_left(self) -> Hole { Hole { column: @left, row: @top } }
 pub fn Area.bottom_right(self) -> Hole { Hole { column: @right, row: @bottom } }
 pub fn Area.columns(self) -> Int { @right - @left + 1 }
@@ -81,6 +86,11 @@ pub fn Area.has(self, hole: Hole) -> Bool {
 
 pub fn Area.holds(self, other: Area) -> Bool {
   @has(other.top_left()) and @has(other.bottom_right())
+}
+
+// Returns true if the other area would fit in this one, were it slid into place.
+pub fn Area.could_hold(self, other: Area) -> Bool {
+  other.columns() <= @columns() and other.rows() <= @rows()
 }
 
 // Returns the steps between the nearest holes of two areas, where a diagonal step counts as one.

@@ -1,6 +1,6 @@
 // A slow and obvious search to compare the real one with. It walks each beam a hole at a time, in
 // the plan's order, and calls none of the program's geometry, pruning or checks.
-import ./bench { BeamPath, Bench, Face }
+import ./bench { BeamPath, Bench, Body, Face }
 import ./grid { Heading }
 
 type Pair = (Int, Int)
@@ -10,6 +10,9 @@ const directions: List<Pair> = [(1, 0), (0, 1), (-1, 0), (0, -1)]
 // These are the directions in which a splitter passes light and reflects it.
 type Spot { at: Pair, forward: Pair, sideways: Pair }
 
+// The holes that a part or a mirror covers, and the clear room that it needs.
+type Stand { at: Pair, holes: List<Pair>, clear: Int }
+
 type Model {
   bench: Bench,
   beam_count: Int,
@@ -18,6 +21,7 @@ type Model {
   mounts: List<Pair> = [],
   crossed: List<Pair> = [],
   lengths: List<Int> = [],
+  stretches: List<(Pair, Pair)> = [],
 }
 
 // Returns the fewest mirrors, counting reflectors, that fit the bench's first beams. Returns none
@@ -103,12 +107,62 @@ fn Model.has_wrong_length(self) -> Bool {
   )
 }
 
+fn Model.stand_at(self, at: Pair) -> Stand {
+  for index, spot in @spots {
+    if spot.at != at { continue }
+    part = @bench.parts[index]
+    var holes = List<Pair>()
+    for ahead in -part.body.before..=part.body.after {
+      for aside in -part.body.beside..=part.body.beside {
+        holes.push(
+          (
+            at.0 + ahead * spot.forward.0 + aside * spot.sideways.0,
+            at.1 + ahead * spot.forward.1 + aside * spot.sideways.1,
+          )
+        )
+      }
+    }
+
+    return Stand { at, holes, clear: part.clear else @bench.clearance }
+  }
+
+  Stand { at, holes: [at], clear: @bench.clearance }
+}
+
+fn is_between(hole: Pair, a: Pair, b: Pair) -> Bool {
+  min(a.0, b.0) <= hole.0 <= max(a.0, b.0) and min(a.1, b.1) <= hole.1 <= max(a.1, b.1)
+}
+
+fn Stand.has_in_clear_room(self, hole: Pair) -> Bool {
+  @holes.any(own => max((own.0 - hole.0).abs(), (own.1 - hole.1).abs()) <= @clear)
+}
+
+// The walk pays no heed to bodies or clear room, and this judges what it has put down.
+fn Model.lacks_room(self) -> Bool {
+  stands = @mounts.map(at => @stand_at(at))
+  for stand in stands {
+    for hole in stand.holes {
+      if hole != stand.at and not @is_open(hole) { return true }
+      if stands.any(other => other.at != stand.at and other.has_in_clear_room(hole)) { return true }
+      if @stretches.any(((a, b)) => a != stand.at and b != stand.at and is_between(hole, a, b)) {
+        return true
+      }
+    }
+  }
+
+  false
+}
+
+fn Model.asks_for_room(self) -> Bool {
+  @bench.clearance > 0 or @bench.parts.any(part => part.clear is not none or part.body != Body {})
+}
+
 fn Model.next_beam(edit self, mirrors: Int) -> Bool {
-  if @has_wrong_length() { return false }
+  if @has_wrong_length() or (@asks_for_room() and @lacks_room()) { return false }
   if @lengths.size == @beam_count { return true }
   from = @bench.beams[@lengths.size].from
   if @spots.get(from.part) is some(spot) {
-    return @walk(spot.at, spot.out_of(from.face), 1, mirrors)
+    return @walk(spot.at, spot.at, spot.out_of(from.face), 1, mirrors)
   }
 
   for column in 1..=@bench.board.right {
@@ -134,27 +188,30 @@ fn Model.lift(edit self, part: Int) {
   _ = @mounts.pop()
 }
 
-fn Model.finish_beam(edit self, length: Int, mirrors: Int) -> Bool {
+fn Model.finish_beam(edit self, last: (Pair, Pair), length: Int, mirrors: Int) -> Bool {
   @lengths.push(length)
+  @stretches.push(last)
   if @next_beam(mirrors) { return true }
+  _ = @stretches.pop()
   _ = @lengths.pop()
   false
 }
 
-// Takes one step, and then tries ending the beam, turning it and going straight on.
-fn Model.walk(edit self, from: Pair, way: Pair, length: Int, mirrors: Int) -> Bool {
+// Takes one step, and then tries ending the beam, turning it and going straight on. `start` is
+// where this straight stretch began.
+fn Model.walk(edit self, start: Pair, from: Pair, way: Pair, length: Int, mirrors: Int) -> Bool {
   if @steps_left == 0 { return false }
   @steps_left -= 1
   at = (from.0 + way.0, from.1 + way.1)
   to = @bench.beams[@lengths.size].to
   if @spots.get(to.part) is some(spot) {
     if spot.at == at {
-      return spot.out_of(to.face) == back(way) and @finish_beam(length, mirrors)
+      return spot.out_of(to.face) == back(way) and @finish_beam((start, at), length, mirrors)
     }
   } else {
     for spot in @spots_for(to.part, at).filter(spot => spot.out_of(to.face) == back(way)) {
       @put(to.part, spot)
-      if @finish_beam(length, mirrors) { return true }
+      if @finish_beam((start, at), length, mirrors) { return true }
       @lift(to.part)
     }
   }
@@ -162,15 +219,17 @@ fn Model.walk(edit self, from: Pair, way: Pair, length: Int, mirrors: Int) -> Bo
   if not @is_open(at) { return false }
   if mirrors > 0 and not @crossed.has(at) {
     @mounts.push(at)
+    @stretches.push((start, at))
     for turned in sides(way) {
-      if @walk(at, turned, length + 1, mirrors - 1) { return true }
+      if @walk(at, at, turned, length + 1, mirrors - 1) { return true }
     }
 
+    _ = @stretches.pop()
     _ = @mounts.pop()
   }
 
   @crossed.push(at)
-  if @walk(at, way, length + 1, mirrors) { return true }
+  if @walk(start, at, way, length + 1, mirrors) { return true }
   _ = @crossed.pop()
   false
 }

@@ -1,8 +1,9 @@
 // Makes small, varied plans for tests. Many of them have no layout.
 import random
-import ./bench { Bench, Match }
+import ./bench { Bench, Body, Match, Reach }
 import ./exhibits { Fit, exhibit }
 import ./grid { Area, Heading, Hole }
+import ./plan
 import ./spelling { spell }
 
 // `parts` has a kind and a name for each part. `paths` are those that a spacing or a match may
@@ -73,6 +74,27 @@ pub fn sample_plan(seed: u64, max_side: Int) -> Text {
   if paths.size >= 2 and rng.chance(0.5) { text += "match {rng.sample(paths, 2).join(" = ")}\n" }
   text
 }
+
+// Gives some of a sample plan's parts bodies and clear room. Its fixed parts may clash.
+pub fn bulky_sample(seed: u64, max_side: Int) -> Bench {
+  var rng = random.stream(seed, 3), bench = plan.parse(sample_plan(seed, max_side))
+  if rng.chance(0.25) { bench.clearance = 1 }
+  if rng.chance(0.5) { (bench.spacings, bench.matches) = ([], []) }
+  for edit part in bench.parts {
+    if rng.chance(0.25) { part.clear = any_reach(edit rng) }
+    if rng.chance(0.5) {
+      part.body = Body {
+        before: any_reach(edit rng),
+        after: any_reach(edit rng),
+        beside: any_reach(edit rng),
+      }
+    }
+  }
+
+  bench
+}
+
+fn any_reach(edit rng: random.Rng) -> Reach { [0, 0, 0, 0, 1, 1, 1, 2][rng.below(8)] }
 
 // Takes a small exhibit of any shape, and makes a change or two that may or may not spoil it.
 pub fn near_miss_plan(seed: u64) -> Text {

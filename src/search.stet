@@ -6,10 +6,11 @@ import ./bounds
 import ./grid { Hand, Heading, Hole, Leg }
 import ./layout { Layout, Pose, Route }
 import ./lengths { Equations, Lengths, Span }
+import ./margins
 import ./outward { outward }
 import ./turns { Goal }
 import ./wiring { Link, Wiring }
-import ./workspace { Workspace, floating_origin }
+import ./workspace { Mount, Workspace, floating_origin }
 
 // A bench, with what every attempt needs to know about it.
 pub type Problem { pub readonly bench: Bench, equations: Equations, wiring: Wiring }
@@ -111,8 +112,10 @@ fn Search.has_walled_in_part(edit self) -> Bool {
   for index, part in bench.parts {
     at = part.at else continue
     links = @problem.wiring.links[index]
-    can_get_out = @poses_at(index, at)
-      .any(pose => links.all(link => bench.is_usable(at.moved(pose.outward(link.near.face), 1))))
+    can_get_out = @poses_at(index, at).any(
+      pose => links.all(link => bench.is_usable(at.moved(pose.outward(link.near.face), 1)))
+        and @has_room_for(index, pose.at, pose.heading)
+    )
     if not can_get_out { return true }
   }
 
@@ -125,6 +128,17 @@ fn Search.spend(edit self, work: Int) {
 }
 
 fn Search.part(self, index: Int) -> read Part { @problem.bench.parts[index] }
+
+fn Search.mount(self, part: Int, at: Hole, heading: Heading) -> Mount {
+  Mount.of_part(@problem.bench, @part(part), at, heading)
+}
+
+// The part's own hole has to be empty, or else reserved for it.
+fn Search.has_room_for(edit self, part: Int, at: Hole, heading: Heading) -> Bool {
+  if not @problem.bench.is_bulky(@part(part)) { return true }
+  @work += 16 + @space.item_count()
+  @space.has_room_for(@mount(part, at, heading))
+}
 
 // Places all the parts and lays all the beams that are left. If it returns false, it has changed
 // nothing, and the same goes for the other steps below.
@@ -223,13 +237,17 @@ fn Search.size_up(self, links: [Link], lengths: Lengths) -> Run? {
   heading = pose.outward(link.near.face)
   span = lengths.total(links.map(later => later.beam), @problem.equations)
   goal = @goal_at(links[links.size - 1].far)
-  var straight = @space.room(pose.at, heading), fewest_mirrors = 0
+  view = @space.view(pose.at, heading)
+  var straight = view.room, fewest_mirrors = 0
   if goal is some(end) {
     fewest_mirrors = turns.to_reach(pose.at, heading, end)
-    if end.at == pose.at.moved(heading, straight + 1) { straight += 1 }
+    if end.at == pose.at.moved(heading, view.longest) { straight = view.longest }
   }
 
-  if straight == 0 or span.is_empty() { return none }
+  if straight < margins.at_end(@problem.bench, link.near).steps_out() or span.is_empty() {
+    return none
+  }
+
   for_length = try turns.to_add(@problem.bench.board, heading, span.least - straight)
   Run {
     link,
@@ -279,17 +297,22 @@ fn Search.lay_leg(edit self, run: Run, tip: Tip, lengths: Lengths) -> Bool
 
   @spend(16 + @space.item_count())
   board = @problem.bench.board
-  room = @space.room(tip.at, tip.heading)
+  view = @space.view(tip.at, tip.heading)
   if tip.turns_left == 0 and run.beam_count == 1 and run.goal is some(goal) {
-    leg = Leg { start: tip.at, heading: tip.heading, steps: room + 1 }
+    leg = Leg { start: tip.at, heading: tip.heading, steps: view.longest }
     return leg.end() == goal.at and @end_beam(run, tip, leg, lengths)
   }
 
   run_left = run.span.minus(tip.steps)
   run_turns = tip.turns_left + tip.turns_later
-  if run_left.least > room + 1 + turns.steps_after(board, tip.heading, run_turns) { return false }
-  span = @leg_span(run, tip, lengths).overlap(Span { least: 1, most: room })
-  preferred = max(@tactics.stride, run_left.least / (tip.turns_left + run.beam_count))
+  if run_left.least > view.longest + turns.steps_after(board, tip.heading, run_turns) {
+    return false
+  }
+
+  shortest = @shortest_leg(run.link, tip)
+  span = @leg_span(run, tip, lengths).overlap(Span { least: shortest, most: view.room })
+  preferred =
+    max(shortest - 1 + @tactics.stride, run_left.least / (tip.turns_left + run.beam_count))
   var followed = 0
   for steps in outward(preferred + @rng.below(5) / 4, span.least, span.most) {
     if followed == @tactics.breadth {
@@ -302,7 +325,7 @@ fn Search.lay_leg(edit self, run: Run, tip: Tip, lengths: Lengths) -> Bool
     tips = tips_after(tip, leg, @some_hands()).filter(next => can_arrive(run, next))
     if tips.is_empty() { continue }
     @spend(16 + @space.item_count())
-    if not @space.is_empty_at(leg.end()) { continue }
+    if not @has_room_after(run.link, tip, leg) { continue }
     followed += 1
     if tip.turns_left == 0 {
       if @end_beam(run, tip, leg, lengths) { return true }
@@ -312,6 +335,27 @@ fn Search.lay_leg(edit self, run: Run, tip: Tip, lengths: Lengths) -> Bool
   }
 
   false
+}
+
+// Returns the fewest steps that keep the mounts at the next leg's two ends apart.
+fn Search.shortest_leg(self, link: Link, tip: Tip) -> Int {
+  bench = @problem.bench
+  start = if tip.steps == 0 { margins.at_end(bench, link.near) } else { margins.at_mirror(bench) }
+  end = if tip.turns_left == 0 { margins.at_end(bench, link.far) } else { margins.at_mirror(bench) }
+  start.steps_to(end)
+}
+
+// Returns true if there's room at the end of the leg for the next mirror, or else the far part.
+fn Search.has_room_after(edit self, link: Link, tip: Tip, leg: Leg) -> Bool {
+  at = leg.end()
+  if tip.turns_left > 0 { return @space.is_empty_at(at, @problem.bench.clearance) }
+  headings: List<Heading> = match link.far.face {
+    :entry => [leg.heading]
+    :through => [leg.heading.reversed()]
+    :reflect | :side => [leg.heading.turned(:left), leg.heading.turned(:right)]
+  }
+
+  @space.is_empty_at(at, 0) and headings.any(heading => @has_room_for(link.far.part, at, heading))
 }
 
 // Returns the lengths of the next leg that let the beam come out at a length that it may have.
@@ -351,7 +395,7 @@ fn Search.turn_beam(edit self, run: Run, leg: Leg, tips: [Tip], lengths: Lengths
     fails OutOfWork | TooDeep {
   mark = @space.mark()
   @space.add_leg(leg)
-  @space.add_mount(leg.end())
+  @space.add_mount(Mount.bare(leg.end(), @problem.bench.clearance))
   @legs[run.link.beam].push(leg)
   for tip in tips {
     if @lay_leg(run, tip, lengths) { return true }
@@ -406,8 +450,9 @@ fn Search.poses_at(edit self, index: Int, at: Hole) -> List<Pose> {
 
 fn Search.place(edit self, part: Int, pose: Pose, lengths: Lengths, mirrors: Int) -> Bool
     fails OutOfWork | TooDeep {
+  if not @has_room_for(part, pose.at, pose.heading) { return false }
   mark = @space.mark()
-  @space.add_mount(pose.at)
+  @space.add_mount(@mount(part, pose.at, pose.heading))
   @poses[part] = pose
   @placed.push(part)
   if @complete(lengths, mirrors) { return true }
@@ -431,7 +476,7 @@ fn Search.start_island(edit self, lengths: Lengths, mirrors: Int) -> Bool
     for column in outward(@rng.between(area.left, area.right), area.left, area.right) {
       @spend(16 + @space.item_count())
       at = Hole { column, row }
-      if @space.is_empty_at(at) and @start_at(part, at, lengths, mirrors) { return true }
+      if @space.is_empty_at(at, 0) and @start_at(part, at, lengths, mirrors) { return true }
     }
   }
 

@@ -3,31 +3,56 @@
 // If the plan fixes nothing to a hole, the layout floats: it starts at hole 0,0 and may grow in any
 // direction until it's as large as the board. That spares the search from trying each layout at
 // every position.
-import ./bench { Bench }
+import ./bench { Bench, Part }
 import ./grid { Area, Heading, Hole, Leg }
 
 pub const floating_origin = Hole { column: 0, row: 0 }
+
+// The holes that a part or a mirror covers, and the clear room that it needs around them.
+pub data Mount { at: Hole, body: Area, clear: Int }
+
+// What's ahead of a beam. It can reach `room` holes before an obstacle or the board's edge. No leg
+// is longer than `longest`, since one may only go on into a body to end at that part's own hole.
+pub data View { room: Int, longest: Int }
 
 pub type Workspace {
   board: Area,
   pub readonly is_floating: Bool,
   extent: Area,  // This has to fit on the board. Unless the layout floats, it's the board itself.
-  obstacles: List<Area>,  // These are the blocked areas and the mounts.
-  legs: List<Leg>,
+  blocked: List<Area>,
+  mounts: List<Mount>,
+  legs: List<Leg> = [],
 }
 
 // A state that a workspace can go back to.
-pub type Mark { extent: Area, obstacle_count: Size, leg_count: Size }
+pub type Mark { extent: Area, mount_count: Size, leg_count: Size }
 
-// The holes that the plan fixes parts to are taken from the start.
-pub fn Workspace.new(bench: Bench) -> Workspace {
-  obstacles = bench.blocked + bench.parts.filter_map(part => part.at.map(at => Area.of_hole(at)))
-  is_floating = obstacles.is_empty()
-  extent = if is_floating { Area.of_hole(floating_origin) } else { bench.board }
-  Workspace { board: bench.board, is_floating, extent, obstacles, legs: [] }
+pub fn Mount.bare(at: Hole, clear: Int) -> Mount { Mount { at, body: Area.of_hole(at), clear } }
+
+pub fn Mount.of_part(bench: Bench, part: Part, at: Hole, heading: Heading) -> Mount {
+  Mount { at, body: part.body.area(at, heading), clear: bench.clear_of(part) }
 }
 
-pub fn Workspace.item_count(self) -> Int { @obstacles.size + @legs.size }
+pub fn Mount.crowds(self, other: Mount) -> Bool {
+  @body.gap(other.body) <= max(@clear, other.clear)
+}
+
+// Returns the room that a part takes in every layout, or none if it isn't fixed to a hole.
+fn reserved_for(bench: Bench, part: Part) -> Mount? {
+  at = try part.at
+  heading = part.heading else return Mount.bare(at, bench.clear_of(part))
+  Mount.of_part(bench, part, at, heading)
+}
+
+// The room for the plan's fixed parts is taken from the start.
+pub fn Workspace.new(bench: Bench) -> Workspace {
+  mounts = bench.parts.filter_map(part => reserved_for(bench, part))
+  is_floating = bench.blocked.is_empty() and mounts.is_empty()
+  extent = if is_floating { Area.of_hole(floating_origin) } else { bench.board }
+  Workspace { board: bench.board, is_floating, extent, blocked: bench.blocked, mounts }
+}
+
+pub fn Workspace.item_count(self) -> Int { @blocked.size + @mounts.size + @legs.size }
 
 // Returns the holes that a mount can take without making the layout too large.
 pub fn Workspace.allowed(self) -> Area {
@@ -41,8 +66,8 @@ pub fn Workspace.allowed(self) -> Area {
   }
 }
 
-// Returns how many holes ahead of `start` a beam can reach before an obstacle or the board's edge.
-pub fn Workspace.room(self, start: Hole, heading: Heading) -> Int {
+// Looks along a leg from the mount at `start`, whose own body isn't in the way.
+pub fn Workspace.view(self, start: Hole, heading: Heading) -> View {
   allowed = @allowed()
   var room = match heading {
     :east => allowed.right - start.column
@@ -51,33 +76,52 @@ pub fn Workspace.room(self, start: Hole, heading: Heading) -> Int {
     :north => start.row - allowed.top
   }
 
-  for obstacle in @obstacles {
-    if obstacle.first_hit(start, heading) is some(steps) { room = min(room, steps - 1) }
+  for area in @blocked {
+    if area.first_hit(start, heading) is some(steps) { room = min(room, steps - 1) }
   }
 
-  room
+  var longest = room + 1
+  for mount in @mounts {
+    if mount.body.first_hit(start, heading) is some(steps) and steps <= room and mount.at != start {
+      (room, longest) = (steps - 1, start.offset(mount.at, heading))
+    }
+  }
+
+  View { room, longest }
 }
 
-// Returns true if the hole has no mount, no beam over it and isn't blocked.
-pub fn Workspace.is_empty_at(self, hole: Hole) -> Bool {
-  not @obstacles.any(area => area.has(hole))
-    and not @legs.any(leg => leg.passes_over(Area.of_hole(hole)))
+// Returns true if the hole isn't blocked, has no beam over it, and is far enough from the other
+// mounts for one that needs this much clear room.
+pub fn Workspace.is_empty_at(self, hole: Hole, clear: Int) -> Bool {
+  bare = Mount.bare(hole, clear)
+  not @blocked.any(area => area.has(hole))
+    and not @mounts.any(other => other.crowds(bare))
+    and not @legs.any(leg => leg.passes_over(bare.body))
 }
 
-pub fn Workspace.add_mount(edit self, hole: Hole) {
-  @obstacles.push(Area.of_hole(hole))
-  @extent = @extent.including(hole)
+// Returns true if a part's body and its clear room fit. Its own hole has to be empty, or else
+// reserved for it.
+pub fn Workspace.has_room_for(self, mount: Mount) -> Bool {
+  @board.could_hold(@extent.joined(mount.body))
+    and @blocked.all(area => area.gap(mount.body) > 0)
+    and not @mounts.any(other => other.crowds(mount) and other.at != mount.at)
+    and not @legs.any(leg => leg.trespasses(mount.body, mount.at))
+}
+
+pub fn Workspace.add_mount(edit self, mount: Mount) {
+  @mounts.push(mount)
+  @extent = @extent.joined(mount.body)
 }
 
 pub fn Workspace.add_leg(edit self, leg: Leg) { @legs.push(leg) }
 
 pub fn Workspace.mark(self) -> Mark {
-  Mark { extent: @extent, obstacle_count: @obstacles.size, leg_count: @legs.size }
+  Mark { extent: @extent, mount_count: @mounts.size, leg_count: @legs.size }
 }
 
 pub fn Workspace.restore(edit self, mark: Mark) {
   @extent = mark.extent
-  @obstacles.truncate(mark.obstacle_count)
+  @mounts.truncate(mark.mount_count)
   @legs.truncate(mark.leg_count)
 }
 
