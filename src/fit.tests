@@ -4,7 +4,7 @@ import ./drawing
 import ./exhibits { Fit, real_exhibit }
 import ./model
 import ./plan
-import ./samples { bulky_sample, near_miss_plan, sample_plan }
+import ./samples { bulky_near_miss, bulky_sample, near_miss_plan, sample_plan }
 import ./spelling { spell }
 
 const test_work = 100_000_000
@@ -113,6 +113,18 @@ test "they agree when parts have bodies and clear room" {
   }
 
   expect fitted >= 300 and refused >= 300  // Both verdicts are well tried.
+}
+
+test "they agree on benches of any shape whose bodies only just fit, or only just don't" {
+  set_time_limit(480s)
+  var fitted = 0, refused = 0
+  for seed in 0..1000 {
+    bench = bulky_near_miss(u64(seed))
+    if not model.is_quick(bench, 50_000) { continue }
+    if compare_with_model(bench) { fitted += 1 } else { refused += 1 }
+  }
+
+  expect fitted >= 300 and refused >= 300
 }
 
 test "a screen that faces off the board is certain not to fit" {

@@ -2,6 +2,7 @@
 // the plan's order, and calls none of the program's geometry, pruning or checks.
 import ./bench { BeamPath, Bench, Body, Face }
 import ./grid { Heading }
+import ./layout { Layout }
 
 type Pair = (Int, Int)
 
@@ -44,6 +45,30 @@ pub fn is_quick(bench: Bench, steps: Int) -> Bool {
   }
 
   model.steps_left > 0
+}
+
+// Returns true if a layout that's otherwise sound has room for the bench's bodies and clear room.
+pub fn has_room(bench: Bench, layout: Layout) -> Bool {
+  var model = Model { bench, beam_count: bench.beams.size }
+  for part, pose in layout.poses {
+    forward = compass(pose.heading)
+    model.put(part, Spot {
+      at: (pose.at.column, pose.at.row),
+      forward,
+      sideways: sides(forward)[0],
+    })
+  }
+
+  for route in layout.routes {
+    for index, leg in route.legs {
+      start = (leg.start.column, leg.start.row)
+      way = compass(leg.heading)
+      if index > 0 { model.mounts.push(start) }
+      model.stretches.push((start, (start.0 + leg.steps * way.0, start.1 + leg.steps * way.1)))
+    }
+  }
+
+  not model.lacks_room()
 }
 
 fn back(way: Pair) -> Pair { (-way.0, -way.1) }

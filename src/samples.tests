@@ -1,6 +1,7 @@
 // Makes small, varied plans for tests. Many of them have no layout.
 import random
 import ./bench { Bench, Body, Match, Reach }
+import ./bulk { enlarged, spread, with_bulk }
 import ./exhibits { Fit, exhibit }
 import ./grid { Area, Heading, Hole }
 import ./plan
@@ -105,6 +106,17 @@ pub fn near_miss_plan(seed: u64) -> Text {
     if bench.mirrors_owned > 4 { continue }  // The model could seldom finish.
     for _ in 0..rng.between(1, 2) { tamper(edit bench, edit rng) }
     return spell(bench, seed).text
+  }
+}
+
+// Takes a small exhibit with bodies and clear room, and asks for a little more.
+pub fn bulky_near_miss(seed: u64) -> Bench {
+  var rng = random.stream(seed, 6)
+  (columns, rows) = [(8, 3), (3, 8), (7, 4), (6, 6), (5, 5)][rng.below(5)]
+  loop {
+    made = exhibit(rng.next(), Fit.all[rng.below(3)], rng.between(3, 6), columns, rows)
+    if made.bench.mirrors_owned > 4 { continue }
+    return enlarged(with_bulk(spread(made, 1, rng.below(2)), seed).bench, edit rng)
   }
 }
 

@@ -1,4 +1,5 @@
-import ./exhibits { Fit, real_exhibit }
+import ./bulk { bulky_exhibit }
+import ./exhibits { Exhibit, Fit, real_exhibit }
 import ./plan
 import ./rules
 
@@ -73,23 +74,37 @@ test "an attempt that's cut short doesn't call the plan impossible" {
 }
 
 // The solver's other attempts could hide a slip by finding another layout, so this makes just one,
-// with no mirror to spare.
+// with no mirror to spare. Returns true if it finds a layout, and false if it runs out of work.
+fn attempt_known_fit(made: Exhibit, seed: u64) -> Bool {
+  tactics = Tactics { mirrors: made.layout.mirrors().size, work: 3_000_000, seed }
+  match Problem.of(made.bench).attempt(tactics).outcome {
+    :found(layout) => {
+      expect rules.check_layout(made.bench, layout) succeeds
+      true
+    }
+    :undecided => false
+    :impossible => panic("the exhibit from seed {seed} was ruled out")
+  }
+}
+
 test "an exhaustive attempt never rules out a large bench that's known to fit" {
   set_time_limit(240s)
   fit = each(Fit.all)
   var found = 0
   for seed in 0..400 {
-    made = real_exhibit(u64(seed), fit)
-    tactics = Tactics { mirrors: made.layout.mirrors().size, work: 3_000_000, seed: u64(seed) }
-    match Problem.of(made.bench).attempt(tactics).outcome {
-      :found(layout) => {
-        expect rules.check_layout(made.bench, layout) succeeds
-        found += 1
-      }
-      :undecided => {}
-      :impossible => panic("the {fit} exhibit from seed {seed} was ruled out")
-    }
+    if attempt_known_fit(real_exhibit(u64(seed), fit), u64(seed)) { found += 1 }
   }
 
   expect found >= 240  // Most attempts get all the way to a layout.
+}
+
+test "nor does it rule out one with bodies and clear room" {
+  set_time_limit(240s)
+  fit = each(Fit.all)
+  var found = 0
+  for seed in 0..300 {
+    if attempt_known_fit(bulky_exhibit(u64(seed), fit), u64(seed)) { found += 1 }
+  }
+
+  expect found >= 180
 }
