@@ -24,6 +24,8 @@ pub fn expect_shows(svg: Str, bench: Bench) {
   audit.find_parts()
   audit.follow_beams()
   audit.expect_limits_kept()
+  audit.expect_bodies()
+  audit.expect_clear_room()
   audit.expect_names()
   audit.expect_length_tags()
   audit.expect_colors()
@@ -62,7 +64,8 @@ table look_of(kind: Kind) -> Look {
 // The list has every mount once: first the plan's parts, and then the mirrors that were added.
 fn Audit.find_parts(edit self) {
   var listed = List<Pair>()
-  for index, (row, _) in @shown.list("Mounts (column,row)") {
+  for index, (whole, _) in @shown.list("Mounts (column,row)") {
+    (row, corners) = whole.cut_text(", covers ")
     [column, line] = (row.words().last() else "").split(',').filter_map(word => word.to_int())
       else panic("{row} has no hole")
     optic = @shown.optic_at((column, line))
@@ -73,11 +76,18 @@ fn Audit.find_parts(edit self) {
       expect row == "mirror at {column},{line}" and optic.look is :mirror and optic.is_slanted()
     }
 
+    expect corners.map(words => "{words}") == @drawn_corners((column, line))
     listed.push((column, line))
   }
 
   expect listed.sorted() == @shown.mounts.keys().sorted()
   @holes = listed[..@bench.parts.size]
+}
+
+fn Audit.drawn_corners(self, mount: Pair) -> Text? {
+  holes = (try @shown.bodies.get(mount)).holes.keys()
+  (first, last) = (try holes.min(), try holes.max())
+  "{first.0},{first.1} to {last.0},{last.1}"
 }
 
 // A splitter's faces aren't marked, so they're told from the first beam that reaches it.
@@ -166,6 +176,46 @@ fn Audit.expect_limits_kept(self) {
   }
 
   for pair in @bench.matches { expect @path_steps(pair.first) == @path_steps(pair.second) }
+}
+
+// Each body has the size that was asked for, and is turned the way that the light goes there.
+fn Audit.expect_bodies(self) {
+  var asked = Map<Pair, Set<Pair>>()
+  for index, part in @bench.parts {
+    at = @holes[index]
+    way = @faces.get(End { part: index, face: :through }) else panic("every part is lit")
+    var holes = Set<Pair>()
+    for ahead in -part.body.before..=part.body.after {
+      for aside in -part.body.beside..=part.body.beside {
+        holes.add((at.0 + ahead * way.0 + aside * way.1, at.1 + ahead * way.1 + aside * way.0))
+      }
+    }
+
+    if holes.size > 1 { asked[at] = holes }
+  }
+
+  expect Map.of_pairs(@shown.bodies.map((at, body) => (at, body.holes))) == asked
+}
+
+fn Audit.expect_clear_room(self) {
+  var taken = List<(Pair, Pair)>()  // Each is a mount's hole, and a hole that the mount covers.
+  for mount, _ in @shown.mounts {
+    holes: List<Pair> = if @shown.bodies.get(mount) is some(body) {
+      body.holes.keys()
+    } else {
+      [mount]
+    }
+
+    for hole in holes { taken.push((mount, hole)) }
+  }
+
+  for (mount, hole) in taken {
+    own = if @holes.find(mount) is some(part) { @bench.parts[part].clear } else { none }
+    clear = own else @bench.clearance
+    for (other, near) in taken {
+      expect other == mount or max((hole.0 - near.0).abs(), (hole.1 - near.1).abs()) > clear
+    }
+  }
 }
 
 fn Audit.expect_names(self) {

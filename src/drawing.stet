@@ -15,6 +15,7 @@ const title_height = 88
 const title_size = 22
 
 const board_color = "#f1e6cf"
+const body_color = "#cfdae8"
 const plain_color = "#d92d20"
 const match_colors: List<Text> = ["#1467d2", "#0c8a4b", "#8a3ccf", "#c2570c", "#087f8c", "#c01d84"]
 
@@ -39,7 +40,7 @@ pub fn svg(checked: Checked) -> Text {
     <rect x='{left}' y='{top}' width='{width}' height='{height}' fill='#fff'/>
     <text x='{board_left}' y='{top + 40}' font-size='{title_size}' font-weight='bold' fill='#2b303b'>{title}</text>
     <text x='{board_left}' y='{top + 62}' font-size='13' fill='#6b7280'>{summary(checked)}</text>
-    {pegboard(bench, scale)}
+    {pegboard(checked, scale)}
     {rulers(bench.board, scale)}
     {beams(checked, colors, scale)}
     {mounts(checked, scale)}
@@ -80,7 +81,9 @@ fn area_rect(area: Area, border: Int, fill: Str, pitch: Int) -> Html {
 }
 
 // The dots' id has the pitch in it, so that pictures on one web page don't take each other's dots.
-fn pegboard(bench: Bench, scale: Scale) -> Html {
+// They're painted over the bodies, so that the builder can count the holes that each one covers.
+fn pegboard(checked: Checked, scale: Scale) -> Html {
+  bench = checked.bench
   pitch = scale.pitch
   rim = scale.rim()
   half = pitch / 2
@@ -90,8 +93,19 @@ fn pegboard(bench: Bench, scale: Scale) -> Html {
     <pattern id='holes{pitch}' x='{half}' y='{half}' width='{pitch}' height='{pitch}' patternUnits='userSpaceOnUse'><circle cx='{half}' cy='{half}' r='3' fill='#a8946f'/></pattern>
     <pattern id='hatching' width='10' height='10' patternUnits='userSpaceOnUse' patternTransform='rotate(45)'><rect width='10' height='10' fill='#cbbb9b'/><rect width='3' height='10' fill='#a8946f'/></pattern>
     </defs>
-    {area_rect(bench.board, rim + 2, "#a8946f", pitch)}{area_rect(bench.board, rim, board_color, pitch)}{area_rect(bench.board, half, "url(#holes{pitch})", pitch)}{blocked}
+    {area_rect(bench.board, rim + 2, "#a8946f", pitch)}{area_rect(bench.board, rim, board_color, pitch)}{bodies(checked, scale)}{area_rect(bench.board, half, "url(#holes{pitch})", pitch)}{blocked}
     """
+}
+
+fn bodies(checked: Checked, scale: Scale) -> List<Html> {
+  var pictures = List<Html>()
+  for part in 0..checked.bench.parts.size {
+    body = checked.body_of(part) else continue
+    rect = area_rect(body, scale.body_rim(), body_color, scale.pitch)
+    pictures.push("<g class='body' stroke='#56677f' stroke-width='1.5'>{rect}</g>")
+  }
+
+  pictures
 }
 
 // Numbers the columns and rows, so that the builder can find each hole.
@@ -154,7 +168,7 @@ fn caption(label: Label, colors: [Text]) -> Html {
   (class, paper, ink) = if label.beam is some(beam) {
     ("length", colors[beam][..], "#fff")
   } else {
-    ("name", board_color, "#2b303b")
+    ("name", if label.is_on_body { body_color } else { board_color }, "#2b303b")
   }
 
   height = labels.label_height

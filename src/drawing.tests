@@ -1,6 +1,7 @@
 // These tests read the picture back, shine light through it, and compare it with the plan.
 import random
 import ./audit { expect_shows }
+import ./bulk { bulky_exhibit, with_bulk }
 import ./exhibits { Fit, exhibit, real_exhibit }
 import ./fit
 import ./font
@@ -46,6 +47,28 @@ test "labels hide nothing, however long the names and however narrow or full the
   for seed in 0..60 {
     var rng = random.new(u64(seed))
     var made = exhibit(u64(seed), Fit.all[seed % 3], most_parts, columns, rows)
+    for edit part in made.bench.parts { part.name += "_plate".repeat(rng.below(1 + seed % 8)) }
+    bench = spell(made.bench, u64(seed)).bench
+    expect_shows(svg(rules.check_layout(bench, made.layout)), bench)
+  }
+}
+
+test "bodies are drawn over just their holes, and no label lies on a stranger's" {
+  set_time_limit(240s)
+  for seed in 0..300 {
+    made = bulky_exhibit(u64(seed), Fit.all[seed % 3])
+    bench = spell(made.bench, u64(seed)).bench
+    expect_shows(svg(rules.check_layout(bench, made.layout)), bench)
+  }
+}
+
+test "long names find a place between bodies, however narrow or full the board" {
+  set_time_limit(240s)
+  (columns, rows, most_parts) = each((12, 1, 4), (1, 12, 4), (2, 9, 8), (5, 4, 10), (12, 8, 24))
+  for seed in 0..40 {
+    var rng = random.new(u64(seed))
+    var made =
+      with_bulk(exhibit(u64(seed), Fit.all[seed % 3], most_parts, columns, rows), u64(seed))
     for edit part in made.bench.parts { part.name += "_plate".repeat(rng.below(1 + seed % 8)) }
     bench = spell(made.bench, u64(seed)).bench
     expect_shows(svg(rules.check_layout(bench, made.layout)), bench)

@@ -1,7 +1,7 @@
 // Chooses where each part's name and each leg's length are written. A label never hides anything,
 // so where there's no room for one, the holes are drawn further apart.
 import unicode
-import ./grid { Leg }
+import ./grid { Hole, Leg }
 import ./layout { Route }
 import ./rules { Checked }
 import ./symbols { Point, Scale, arrow_reach, mount_reach }
@@ -13,18 +13,23 @@ const least_pitch = 56
 const gap = 2
 const leg_margin = 6
 
-// `beam` is none for a part's name.
-pub data Label { text: Text, at: Point, width: Int, beam: Int? }
+// `beam` is none for a part's name. `is_on_body` is true for a name that's wholly on its own body.
+pub data Label { text: Text, at: Point, width: Int, beam: Int?, is_on_body: Bool = false }
 
 type Patch { left: Int, top: Int, right: Int, bottom: Int }
 
-// A label has to be within the `limits`, and off the mounts, the legs and what's `taken`.
+// A part's body, with its outline, and the part's own hole.
+type Outline { patch: Patch, owner: Hole }
+
+// A label has to be within the `limits`, and off the mounts, the legs, other parts' bodies and
+// what's `taken`.
 type Sheet {
   scale: Scale,
   limits: Patch,
   mounts: List<Patch>,  // Each of these is just a mount's center.
   legs: List<Patch>,    // Each of these is just a leg's center line.
   taken: List<Patch>,   // These are the arrows, and the labels so far.
+  bodies: List<Outline>,
   labels: List<Label> = [],
 }
 
@@ -66,7 +71,7 @@ fn labels_at(scale: Scale, checked: Checked) -> List<Label>? {
   }
 
   for index, part in checked.bench.parts {
-    if not sheet.add_name(part.name, scale.center(checked.layout.poses[index].at)) { return none }
+    if not sheet.add_name(part.name, checked.layout.poses[index].at) { return none }
   }
 
   sheet.labels
@@ -81,6 +86,13 @@ fn Sheet.new(scale: Scale, checked: Checked) -> Sheet {
     bottom: board.bottom * scale.pitch,
   }
 
+  var bodies = List<Outline>()
+  for part, pose in checked.layout.poses {
+    body = checked.body_of(part) else continue
+    centers = between(scale.center(body.top_left()), scale.center(body.bottom_right()))
+    bodies.push(Outline { patch: centers.grown(scale.body_rim() + 1), owner: pose.at })
+  }
+
   legs = checked.layout.routes.flat_map(route => route.legs)
   Sheet {
     scale,
@@ -88,6 +100,7 @@ fn Sheet.new(scale: Scale, checked: Checked) -> Sheet {
     mounts: checked.layout.mounts().map(hole => dot_at(scale.center(hole))),
     legs: legs.map(leg => line_of(leg, scale)),
     taken: legs.filter_map(leg => scale.arrow_point(leg)).map(at => dot_at(at).grown(arrow_reach)),
+    bodies,
   }
 }
 
@@ -100,23 +113,36 @@ fn Sheet.add_lengths(edit self, beam: Int, route: Route) -> Bool {
     text: Text = if has_total { "{leg.steps} of {route.steps()}" } else { "{leg.steps}" }
     width = max(text_width(text, font_size) + 6, label_height)
     own = line_of(leg, @scale)
-    at = @first_spot(spots_along(leg, width, @scale), width, own, @legs) else return false
+    spots = @off_bodies(spots_along(leg, width, @scale), width, [leg.start, leg.end()])
+    at = @first_spot(spots, width, own, @legs) else return false
     @add(Label { text, at, width, beam })
   }
 
   true
 }
 
-fn Sheet.add_name(edit self, name: Str, mount: Point) -> Bool {
+fn Sheet.add_name(edit self, name: Str, hole: Hole) -> Bool {
+  mount = @scale.center(hole)
   width = text_width(name, font_size) + 2 * gap
-  at = @first_spot(spots_around(mount, width), width, dot_at(mount), @mounts) else return false
-  @add(Label { text: name, at, width, beam: none })
+  spots = @off_bodies(spots_around(mount, width), width, [hole])
+  at = @first_spot(spots, width, dot_at(mount), @mounts) else return false
+  is_on_body = @bodies.any(body => body.patch.holds(patch_at(at, width)))
+  @add(Label { text: name, at, width, beam: none, is_on_body })
   true
 }
 
 fn Sheet.add(edit self, take label: Label) {
   @taken.push(patch_at(label.at, label.width).grown(gap))
   @labels.push(label)
+}
+
+// Returns the spots where a label lies on no body, except those of the parts at the `owners`.
+fn Sheet.off_bodies(self, spots: [Point], width: Int, owners: [Hole]) -> List<Point> {
+  spots.filter(
+    spot => @bodies.all(
+      body => owners.has(body.owner) or not body.patch.overlaps(patch_at(spot, width))
+    )
+  )
 }
 
 // `own` is the one of the `places` that the label is about.

@@ -36,7 +36,12 @@ fn sections(checked: Checked, colors: [Text]) -> List<Section> {
   layout = checked.layout
   var mounts = List<Row>(), beams = List<Row>()
   for index, part in bench.parts {
-    mounts.push(Row { text: "{part.name} ({part.kind.name}) at {layout.poses[index].at.text()}" })
+    var text = "{part.name} ({part.kind.name}) at {layout.poses[index].at.text()}"
+    if checked.body_of(index) is some(body) {
+      text += ", covers {body.top_left().text()} to {body.bottom_right().text()}"
+    }
+
+    mounts.push(Row { text })
   }
 
   for mirror in layout.mirrors() { mounts.push(Row { text: "mirror at {mirror.at.text()}" }) }

@@ -1,7 +1,7 @@
 // Reads a picture as a builder would. Holes are found from the drawn dots and their numbers, and
 // nothing here uses the program's own measurements.
 import vectors { vec2 }
-import ./marks { Mark, Spot, read_marks }
+import ./marks { Ink, Mark, Spot, read_marks }
 import ./optics { Optic, Pair, back, is_near, pointing, read_optic, way_of }
 
 pub data Ray { from: Pair, way: Pair }
@@ -12,11 +12,15 @@ pub data Stretch { low: Pair, high: Pair }
 // `first` is where hole 1,1 is drawn.
 pub data Board { first: Spot, pitch: F64, columns: Int, rows: Int }
 
+// A body as it's drawn, and the holes under it.
+pub data Slab { ink: Ink, holes: Set<Pair> }
+
 pub data Picture {
   marks: List<Mark>,
   board: Board,
   blocked: Set<Pair> = Set(),
   mounts: Map<Pair, Optic> = Map(),
+  bodies: Map<Pair, Slab> = Map(),  // Each is found by the one mount that stands on it.
   stops: Set<Ray> = Set(),
   colors: Map<Stretch, Text> = Map(),  // There's one for each stretch that's drawn.
   arrows: Map<Stretch, Pair> = Map(),
@@ -59,6 +63,7 @@ pub fn read_picture(svg: Str) -> Picture {
   picture.read_blocked()
   picture.read_beams()
   picture.read_mounts()
+  picture.read_bodies()
   picture.expect_board_beneath()
   picture.expect_legible_labels()
   picture.expect_texts_apart()
@@ -115,10 +120,49 @@ fn Picture.read_blocked(edit self) {
   }
 }
 
-// The page and the board are painted before anything that's on them.
+// The page, the board and the bodies are painted before anything that's on them.
 fn Picture.expect_board_beneath(self) {
-  first = @marks.find_where(mark => mark.get("class") != "") else panic("the board is bare")
-  expect not @marks[first..].any(mark => @is_background(mark))
+  first = @marks.find_where(mark => mark.get("class") != "" and not is_body(mark))
+    else panic("the board is bare")
+  expect not @marks[first..].any(mark => @is_background(mark) or is_body(mark))
+}
+
+fn is_body(mark: Mark) -> Bool { mark.get("class") == "body" }
+
+// A body has a plain color of its own, with only the dots painted over it. It stays within the
+// squares around its holes.
+fn Picture.read_bodies(edit self) {
+  for index, body in @marks {
+    if not is_body(body) { continue }
+    expect body.get("fill").starts_with("#")
+    for other, rect in @marks {
+      if not @is_background(rect) { continue }
+      expect rect.get("fill") != body.get("fill")
+      expect other < index or rect.get("fill").starts_with("url(")
+    }
+
+    var holes = Set<Pair>()
+    for column in 0..=@board.columns + 1 {
+      for row in 0..=@board.rows + 1 {
+        spot = @board.spot((column, row))
+        corner = vec2(@board.pitch, @board.pitch) / 2
+        is_covered = body.covers(spot)
+        expect is_covered == body.ink().overlaps(Ink { low: spot - corner, high: spot + corner })
+        if is_covered { holes.add((column, row)) }
+      }
+    }
+
+    expect holes.all(hole => @board.has(hole) and not @blocked.has(hole))
+    [owner] =
+      holes.keys().filter(hole => @mounts.has(hole)) else panic("a body has one mount on it")
+    expect not @bodies.has(owner)
+    @bodies[owner] = Slab { ink: body.ink(), holes }
+  }
+}
+
+// Fails the test if the label lies on a body whose mount isn't one of the `owners`.
+fn Picture.expect_off_bodies(self, paper: Mark, owners: [Pair]) {
+  expect @bodies.all((owner, body) => owners.has(owner) or not body.ink.overlaps(paper.ink()))
 }
 
 fn Picture.is_background(self, mark: Mark) -> Bool {
@@ -163,11 +207,16 @@ pub fn Picture.optic_at(self, hole: Pair) -> Optic {
 
 // Returns the first mount that the ray meets. Fails the test if it meets anything else first.
 pub fn Picture.hit_by(self, ray: Ray) -> Pair {
-  var at = ray.from
+  var at = ray.from, entered = List<Pair>()
   loop {
     at = (at.0 + ray.way.0, at.1 + ray.way.1)
     expect @board.has(at) and not @blocked.has(at)
+    for owner, body in @bodies {
+      if body.holes.has(at) { entered.push(owner) }
+    }
+
     if @mounts.has(at) {
+      expect entered.all(owner => owner == ray.from or owner == at)
       expect not @stops.has(ray) and not @stops.has(Ray { from: at, way: back(ray.way) })
       return at
     }
@@ -192,8 +241,8 @@ pub fn Picture.shine(self) -> Set<Ray> {
   rays
 }
 
-// A label is its text and the paper just before it. The paper may hide nothing but the board, and
-// the stretch that a length is centered on.
+// A label is its text and the paper just before it. The paper may hide nothing but the board, a
+// body, and the stretch that a length is centered on.
 fn Picture.expect_legible_labels(self) {
   inks = @marks.map(mark => if @is_on_show(mark) { mark.ink() } else { none })
   for index, label in @marks {
@@ -218,16 +267,18 @@ fn Picture.expect_texts_apart(self) {
 }
 
 fn Picture.is_on_show(self, mark: Mark) -> Bool {
-  mark.tag != "svg" and mark.get("id") == "" and not @is_background(mark)
+  mark.tag != "svg" and mark.get("id") == "" and not @is_background(mark) and not is_body(mark)
 }
 
 // Returns the name that a reader would give to each mount that has one.
 pub fn Picture.names(self) -> Map<Pair, Text> {
   holes = @mounts.keys()
   var names = Map<Pair, Text>()
-  for label in @marks.filter(mark => mark.get("class") == "name") {
+  for index, label in @marks {
+    if label.get("class") != "name" { continue }
     hole = holes[@subject(label, holes.map(at => Stretch.between(at, at)))]
     expect not names.has(hole)
+    @expect_off_bodies(@marks[index - 1], [hole])
     names[hole] = label.text
   }
 
@@ -243,6 +294,7 @@ pub fn Picture.length_tags(self) -> Map<Stretch, Text> {
     stretch = stretches[@subject(label, stretches)]
     paper = @marks[index - 1]
     expect not tags.has(stretch) and paper.get("fill") == @colors.get(stretch)
+    @expect_off_bodies(paper, [stretch.low, stretch.high])
     tags[stretch] = label.text
   }
 

@@ -57,6 +57,13 @@ pub fn check_layout(take bench: Bench, take layout: Layout) -> Checked {
   Checked { bench, layout }
 }
 
+// Returns the holes that a part covers, or none if it takes only its own.
+pub fn Checked.body_of(self, index: Int) -> Area? {
+  part = @bench.parts[index]
+  pose = @layout.poses[index]
+  if part.has_body() { part.body.area(pose.at, pose.heading) } else { none }
+}
+
 pub fn mirrors_used(bench: Bench, layout: Layout) -> Int {
   layout.mirrors().size + bench.reflector_count()
 }

@@ -23,6 +23,10 @@ pub fn Scale.center(self, hole: Hole) -> Point {
 // Returns how many pixels of the board are outside its outer holes.
 pub fn Scale.rim(self) -> Int { @pitch - 12 }
 
+// Returns how many pixels of a body are outside its outer holes. That leaves a gap between two
+// bodies that stand side by side.
+pub fn Scale.body_rim(self) -> Int { @pitch / 2 - 6 }
+
 // Returns none for a single step, which only has room for its label.
 pub fn Scale.arrow_point(self, leg: Leg) -> Point? {
   if leg.steps > 1 { @center(leg.end()).moved(leg.heading, -mount_radius - 11) } else { none }
