@@ -78,6 +78,9 @@ pub fn Body.area(self, at: Hole, heading: Heading) -> Area {
 
 pub fn Part.has_body(self) -> Bool { @body != Body {} }
 
+// Returns the holes that the part covers, if the plan fixes both its hole and its heading.
+pub fn Part.fixed_area(self) -> Area? { @body.area(try @at, try @heading) }
+
 // Returns the beam as a plan would write it, such as "cube.reflect -> eyepiece".
 pub fn Bench.beam_text(self, beam: Beam) -> Text {
   "{@end_text(beam.from)} -> {@end_text(beam.to)}"

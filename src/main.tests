@@ -1,5 +1,6 @@
 // These tests run the real main on a simulated machine.
 import server/scenarios { CommandResult, read_file, run_command, start_command, write_file }
+import ./audit
 import ./exhibits { Fit, real_exhibit }
 import ./spelling { spell }
 
@@ -15,6 +16,8 @@ const telescope = """
   """
 
 const michelson: [u8] = embed "../examples/michelson.txt"
+
+const real_michelson: [u8] = embed "../examples/michelson-real.txt"
 
 fn with_tool(scene: fn()) {
   scenarios.run(main, autostart: false, files: [("plan", telescope), ("old.svg", "old")], scene)
@@ -112,4 +115,106 @@ test "a reader that goes away ends the tool with 141" with scenarios {
     process.close_output()
     expect process.wait_for_exit(1m) == 141
   })
+}
+
+// Returns the plan's picture, once it has been audited.
+fn saved_picture(text: Str) -> Text {
+  expect run_command("--out bench.svg", input: text) == CommandResult {}
+  picture = read_file("bench.svg") else panic("the picture was saved")
+  audit.expect_shows(picture, plan.parse(text))
+  picture
+}
+
+fn expect_no_way(text: Str, beam: Str) {
+  refused = run_command("", input: text)
+  expect refused.exit_code == 1 and refused.stdout == ""
+  expect refused.stderr.contains("no way to fit the beam {beam} ")
+}
+
+test "bodies may fill the board, but not overhang it" with scenarios {
+  row = """
+    board 8 x 3
+    mirrors 0
+    source laser heading east before 3 after 1 beside 1
+    lens focus
+    screen wall beside 1 after 1
+    beam laser -> focus -> wall
+    """
+  with_tool(() => {
+    picture = saved_picture(row)
+    expect picture.contains(">laser (source) at 4,2, covers 1,1 to 5,3<")
+    expect picture.contains(">focus (lens) at 6,2<")
+    expect picture.contains(">wall (screen) at 7,2, covers 7,1 to 8,3<")
+    expect_no_way(row.replace("8 x 3", "7 x 3"), "focus -> wall")
+  })
+}
+
+test "a beam may cross another part's clear room, but not its body" with scenarios {
+  crossing = """
+    board 7 x 5
+    mirrors 0
+    clearance 3
+    source green at 4,1 heading south clear 0
+    screen card at 4,4 heading south clear 2
+    source red clear 0 at 1,3 heading east
+    screen wall at 7,3 heading east clear 0
+    beam green -> card
+    beam red -> wall
+    """
+  with_tool(() => {
+    _ = saved_picture(crossing)
+    expect_no_way(crossing.replace("clear 2", "clear 0 before 1"), "red -> wall")
+  })
+}
+
+test "a beam can't come back across its own laser" with scenarios {
+  with_tool(
+    () => expect_no_way(
+      """
+        board 6 x 4
+        mirrors 3
+        source laser at 3,3 heading east before 1 after 1
+        screen wall at 2,4 heading south
+        beam laser -> wall
+        """,
+      "laser -> wall",
+    )
+  )
+}
+
+test "added mirrors need the clearance too" with scenarios {
+  with_tool(
+    () => expect_no_way(
+      """
+        board 5 x 3
+        mirrors 2
+        clearance 1
+        source laser at 1,1 heading east clear 0
+        screen wall at 1,3 heading west clear 0
+        beam laser -> wall
+        spacing laser -> wall 4
+        """,
+      "laser -> wall",
+    )
+  )
+}
+
+test "fixed parts that stand too close are a mistake, on the later one's line" with scenarios {
+  crowded = """
+    board 9 x 6
+    mirrors 4
+    clearance 1
+    source laser at 3,2 heading east before 2 after 1 clear 0
+    screen wall at 5,3 heading south
+    beam laser -> wall
+    """
+  with_tool(() => {
+    expect run_command("", input: crowded)
+      == refusal(2, "line 5: 'laser' and 'wall' are too close, and need 1 clear hole between them")
+  })
+}
+
+test "a Michelson interferometer fits with its real parts" with scenarios {
+  set_time_limit(120s)
+  with_tool(() => { _ = saved_picture(real_michelson.utf8_lossy()) })
 }

@@ -1,11 +1,14 @@
 // Reads a plan, which has one statement on each line. README.md describes the format.
 import unicode
-import ./bench { Beam, BeamPath, Bench, End, Face, Kind, Match, Part, Spacing }
+import ./bench { Beam, BeamPath, Bench, End, Face, Kind, Match, Part, Reach, Spacing }
 import ./grid { Area, Heading, Hole }
 import ./light
 
 // This is far more than any board needs, and keeps sums of lengths from overflowing.
 const max_number = 9999
+
+const options_hint: Text = "expected only 'at 3,2' or 'heading east' after the name, "
+  + "or 'before', 'after', 'beside' or 'clear' with a number, and each only once"
 
 // `line` is none if no one line is at fault.
 pub data PlanError { line: Int?, message: Text }
@@ -22,6 +25,7 @@ pub fn parse(text: Str) -> Bench {
     title: if find_single(statements, "title") is some(title) { title.words.join(" ") } else { "" },
     board: parse_board(statements),
     mirrors_owned: parse_mirrors(statements),
+    clearance: parse_clearance(statements),
     blocked: [],
     parts: [],
     beams: [],
@@ -59,7 +63,7 @@ pub fn parse(text: Str) -> Bench {
 fn Statement.error(self, take message: Text) -> PlanError { PlanError { line: @line, message } }
 
 fn is_keyword(word: Str) -> Bool {
-  word is "title" | "board" | "mirrors" | "blocked" | "beam" | "spacing" | "match"
+  word is "title" | "board" | "mirrors" | "clearance" | "blocked" | "beam" | "spacing" | "match"
     or Kind.from_name(word) is not none
 }
 
@@ -109,6 +113,12 @@ fn parse_mirrors(statements: [Statement]) -> Int {
   statement.number(count, 0)
 }
 
+fn parse_clearance(statements: [Statement]) -> Reach {
+  statement = find_single(statements, "clearance") else return 0
+  [holes] = statement.words else fail statement.error("expected 'clearance 1'")
+  statement.number(holes, 0)
+}
+
 fn Statement.number(self, word: Str, least: Int) -> Int {
   if word.to_int() is some(number) and least <= number <= max_number { return number }
   fail @error("expected a whole number from {least} to {max_number}, but found '{word}'")
@@ -152,27 +162,60 @@ fn add_part(edit bench: Bench, statement: Statement, kind: Kind) {
     fail statement.error("there's already a part named '{name}'")
   }
 
-  var part = Part { name, kind }
+  var part = Part { name, kind }, given = Set<Text>()
   for option in statement.words[1..].chunks(2) {
+    if given.has(option[0]) { fail statement.error(options_hint) }
+    given.add(option[0])
     match option {
-      ["at", hole] if part.at is none => part.at = parse_fixed_hole(bench, statement, hole)
-      ["heading", word] if part.heading is none => part.heading =
+      ["at", hole] => part.at = parse_fixed_hole(bench, statement, hole)
+      ["heading", word] => part.heading =
         Heading.from_name(word) else fail statement.error("a heading is north, east, south or west")
-      else => fail statement.error("expected only 'at 3,2' or 'heading east' after the name")
+      ["before", holes] => part.body.before = statement.number(holes, 0)
+      ["after", holes] => part.body.after = statement.number(holes, 0)
+      ["beside", holes] => part.body.beside = statement.number(holes, 0)
+      ["clear", holes] => part.clear = statement.number(holes, 0)
+      else => fail statement.error(options_hint)
     }
   }
 
+  check_place(bench, statement, part)
   bench.parts.push(part)
 }
 
 fn parse_fixed_hole(bench: Bench, statement: Statement, word: Str) -> Hole {
   hole = statement.hole(word, bench.board)
   if not bench.is_usable(hole) { fail statement.error("hole {hole.text()} is blocked") }
-  if bench.parts.first_where(part => part.at == hole) is some(other) {
-    fail statement.error("'{other.name}' is already at {hole.text()}")
+  hole
+}
+
+// Refuses a fixed part that clashes with the board, or with one of the parts before it. Unless its
+// heading is fixed too, it's for the search to say whether there's room for more than its hole.
+fn check_place(bench: Bench, statement: Statement, part: Part) {
+  at = part.at else return
+  if part.fixed_area() is some(area) {
+    subject = "the body of '{part.name}'"
+    if not bench.board.holds(area) { fail statement.error("{subject} is off the board") }
+    if not bench.is_all_usable(area) { fail statement.error("{subject} is on a blocked hole") }
+    for other in bench.parts {
+      if bench.is_bulky(part) or bench.is_bulky(other) { check_gap(bench, statement, other, part) }
+    }
   }
 
-  hole
+  if bench.parts.first_where(other => other.at == at) is some(other) {
+    fail statement.error("'{other.name}' is already at {at.text()}")
+  }
+}
+
+fn check_gap(bench: Bench, statement: Statement, first: Part, second: Part) {
+  (some(area), some(other)) = (first.fixed_area(), second.fixed_area()) else return
+  pair = "'{first.name}' and '{second.name}'"
+  clear = max(bench.clear_of(first), bench.clear_of(second))
+  if area.gap(other) == 0 { fail statement.error("{pair} overlap") }
+  if area.gap(other) <= clear {
+    fail statement.error(
+      "{pair} are too close, and need {clear.with_noun("clear hole", "clear holes")} between them"
+    )
+  }
 }
 
 fn parse_stop(bench: Bench, statement: Statement, word: Str) -> Stop {

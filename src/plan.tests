@@ -1,4 +1,6 @@
 import unicode
+import ./bench { Body }
+import ./bulk { bulky_exhibit }
 import ./exhibits { Fit, real_exhibit }
 import ./spelling { face_word, spell }
 
@@ -60,8 +62,74 @@ test "a part needs its own name and a free hole" {
   expect complaint_about("lens a at 2,2\nblocked 1,1 to 2,2") == "5: hole 2,2 is blocked"
   expect complaint_about("lens a at 2,2\nlens b at 2,2") == "6: 'a' is already at 2,2"
   expect complaint_about("lens a heading up") == "5: a heading is north, east, south or west"
-  expect complaint_about("lens a at 1,1 at 2,2")
-    == "5: expected only 'at 3,2' or 'heading east' after the name"
+  expect complaint_about("lens a at 1,1 at 2,2") == unknown_option
+}
+
+const unknown_option = "5: expected only 'at 3,2' or 'heading east' after the name, or 'before', 'after', 'beside' or 'clear' with a number, and each only once"
+
+test "a body and clear room are given in any order, even to a part that's named like them" {
+  bench = parse("""
+    source clear beside 9999 heading east clear 0 before 3
+    screen after after 2 at 4,4
+    beam clear -> after
+    clearance 9999
+    board 12 x 8
+    mirrors 0
+    """)
+  expect bench.parts.map(part => (part.body, bench.clear_of(part)))
+    == [(Body { before: 3, beside: 9999 }, 0), (Body { after: 2 }, 9999)]
+}
+
+test "each size is given once, as a number from 0 to 9999" {
+  word = each("before", "after", "beside", "clear")
+  expect complaint_about("lens a {word} 0 at 1,1 {word} 0") == unknown_option
+  expect complaint_about("lens a {word}") == unknown_option
+  number = each("-1", "10000", "1.5", "at")
+  wrong = "5: expected a whole number from 0 to 9999, but found '{number}'"
+  expect complaint_about("lens a {word} {number}") == wrong
+  expect complaint_about("clearance {number}") == wrong
+}
+
+test "a plan has one clearance at most" {
+  expect complaint_about("clearance 0\nclearance 0") == "6: there's already a 'clearance' line"
+  expect complaint_about(each("clearance", "clearance 1 2")) == "5: expected 'clearance 1'"
+  expect has_statement("clearance 1")
+}
+
+// The lenses are on lines 5 and 6.
+fn complaint_about_lenses(a: Str, b: Str, lines: Str = "") -> Text {
+  complaint_about("lens a {a}\nlens b {b}\nbeam laser -> a -> b -> wall\n{lines}")
+}
+
+test "a body that's fixed in place has to be on the board, and off blocked holes" {
+  expect complaint_about_lenses("at 2,2 heading south before 1 after 6 beside 1 clear 9", "")
+    == "nothing"
+  expect complaint_about_lenses(
+    "at 2,2 heading south {each("before 2", "after 7", "beside 2")}",
+    "",
+  ) == "5: the body of 'a' is off the board"
+  expect complaint_about_lenses("", "at 5,5 heading west after 2 beside 1", "blocked 3,6")
+    == "6: the body of 'b' is on a blocked hole"
+}
+
+test "parts that are fixed in place can't overlap or stand too close" {
+  long = "at 3,2 heading east after 2"
+  expect complaint_about_lenses(long, "at {each("3,2", "5,2")} heading east")
+    == "6: 'a' and 'b' overlap"
+  expect complaint_about_lenses(long, "at 4,3 heading south before 2") == "6: 'a' and 'b' overlap"
+  expect complaint_about_lenses(long, "at 6,3 heading east") == "nothing"
+  expect complaint_about_lenses(long, "at 6,3 heading east clear 0", "clearance 1")
+    == "6: 'a' and 'b' are too close, and need 1 clear hole between them"
+  expect complaint_about_lenses("{long} clear 1", "at 7,4 heading east clear 2")
+    == "6: 'a' and 'b' are too close, and need 2 clear holes between them"
+  expect complaint_about_lenses("{long} clear 1", "at 7,4 heading east clear 1", "clearance 5")
+    == "nothing"
+}
+
+test "lack of room isn't a mistake unless both the hole and the heading are fixed" {
+  expect complaint_about_lenses("{each("at 1,1", "heading east")} before 20 beside 20", "")
+    == "nothing"
+  expect complaint_about_lenses("at 3,2 heading east after 2 clear 1", "at 4,2") == "nothing"
 }
 
 // These are Hindi and Thai for "lens", and French for "screen" with its accent typed apart.
@@ -179,6 +247,14 @@ test "a bench reads back as it was, however its plan is spelled" {
   set_time_limit(120s)
   for seed in 0..600 {
     spelled = spell(real_exhibit(u64(seed), Fit.all[seed % 3]).bench, u64(seed))
+    expect parse(spelled.text) == spelled.bench
+  }
+}
+
+test "so does a bench with bodies and clear room" {
+  set_time_limit(120s)
+  for seed in 0..300 {
+    spelled = spell(bulky_exhibit(u64(seed), Fit.all[seed % 3]).bench, u64(seed))
     expect parse(spelled.text) == spelled.bench
   }
 }

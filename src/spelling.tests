@@ -41,6 +41,7 @@ pub fn spell(bench: Bench, seed: u64) -> Spelled {
     writer.title_lines(),
     [Line { text: "board {bench.board.right} x {bench.board.bottom}" }],
     [Line { text: "mirrors {bench.mirrors_owned}" }],
+    writer.clearance_lines(),
     bench.blocked.map(area => writer.blocked_line(area)),
     bench.parts.map(part => writer.part_line(part)),
     writer.beam_lines(),
@@ -84,6 +85,10 @@ fn Writer.title_lines(edit self) -> List<Line> {
   if @bench.title.is_empty() { [] } else { [Line { text: "title {@bench.title}" }] }
 }
 
+fn Writer.clearance_lines(self) -> List<Line> {
+  if @bench.clearance == 0 { [] } else { [Line { text: "clearance {@bench.clearance}" }] }
+}
+
 // Any two opposite corners will do.
 fn Writer.blocked_line(edit self, area: Area) -> Line {
   var columns = [area.left, area.right], rows = [area.top, area.bottom]
@@ -98,6 +103,14 @@ fn Writer.part_line(edit self, part: Part) -> Line {
   var options = List<Text>()
   if part.at is some(at) { options.push(" at {at.column},{at.row}") }
   if part.heading is some(heading) { options.push(" heading {heading_word(heading)}") }
+  if part.clear is some(clear) { options.push(" clear {clear}") }
+  sizes = [("before", part.body.before), ("after", part.body.after), ("beside", part.body.beside)]
+  if sizes.any(((_, holes)) => holes > 0) {
+    for (word, holes) in sizes {
+      if holes > 0 or @rng.chance(0.3) { options.push(" {word} {holes}") }
+    }
+  }
+
   @rng.shuffle(edit options)
   Line { text: "{kind_word(part.kind)} {part.name}{options.join("")}" }
 }

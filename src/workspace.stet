@@ -40,8 +40,7 @@ pub fn Mount.crowds(self, other: Mount) -> Bool {
 // Returns the room that a part takes in every layout, or none if it isn't fixed to a hole.
 fn reserved_for(bench: Bench, part: Part) -> Mount? {
   at = try part.at
-  heading = part.heading else return Mount.bare(at, bench.clear_of(part))
-  Mount.of_part(bench, part, at, heading)
+  Mount { at, body: part.fixed_area() else Area.of_hole(at), clear: bench.clear_of(part) }
 }
 
 // The room for the plan's fixed parts is taken from the start.
