@@ -13,7 +13,8 @@ const least_pitch = 56
 const gap = 2
 const leg_margin = 6
 
-// `beam` is none for a part's name. `is_on_body` is true for a name that's wholly on its own body.
+// `beam` is none for a part's name. `is_on_body` is true for a name that's centered on its own
+// body.
 pub data Label { text: Text, at: Point, width: Int, beam: Int?, is_on_body: Bool = false }
 
 type Patch { left: Int, top: Int, right: Int, bottom: Int }
@@ -126,7 +127,7 @@ fn Sheet.add_name(edit self, name: Str, hole: Hole) -> Bool {
   width = text_width(name, font_size) + 2 * gap
   spots = @off_bodies(spots_around(mount, width), width, [hole])
   at = @first_spot(spots, width, dot_at(mount), @mounts) else return false
-  is_on_body = @bodies.any(body => body.patch.holds(patch_at(at, width)))
+  is_on_body = @bodies.any(body => body.patch.holds(dot_at(at)))
   @add(Label { text: name, at, width, beam: none, is_on_body })
   true
 }

@@ -24,8 +24,8 @@ pub fn Scale.center(self, hole: Hole) -> Point {
 pub fn Scale.rim(self) -> Int { @pitch - 12 }
 
 // Returns how many pixels of a body are outside its outer holes. That leaves a gap between two
-// bodies that stand side by side.
-pub fn Scale.body_rim(self) -> Int { @pitch / 2 - 6 }
+// bodies that stand side by side, and room for a name below a body that's one hole wide.
+pub fn Scale.body_rim(self) -> Int { @pitch / 2 - 7 }
 
 // Returns none for a single step, which only has room for its label.
 pub fn Scale.arrow_point(self, leg: Leg) -> Point? {
