@@ -1,5 +1,6 @@
 import ./audit
 import ./bench { BeamPath, Spacing }
+import ./bulk { bulky_exhibit }
 import ./drawing
 import ./exhibits { Fit, real_exhibit }
 import ./model
@@ -131,6 +132,30 @@ test "a screen that faces off the board is certain not to fit" {
   ends = "source laser at 1,1 heading east\nscreen wall at 30,20 heading west"
   bench = plan.parse("board 30 x 20\nmirrors 9999\n{ends}\nbeam laser -> wall")
   expect fit(bench, each(0, 1, 2, 3), test_work) fails NoFit { beam: 0, is_certain: true }
+}
+
+test "a part that can't have its room is certain not to fit, and counts from its first beam" {
+  wall = each("beside 15", "clear 30", "at 1,1 beside 1", "before 3\nspacing join -> wall 3")
+  lines = two_arms.replace("screen wall", "screen wall {wall}")
+  expect fit_text("board 30 x 20\nmirrors 9999\n{lines}") fails NoFit { beam: 3, is_certain: true }
+}
+
+test "a plan with bodies that's known to fit is drawn, or else the search admits that it gave up" {
+  set_time_limit(240s)
+  var drawn_count = 0
+  for seed in 0..90 {
+    spelled = spell(bulky_exhibit(u64(seed), Fit.all[seed % 3]).bench, u64(seed))
+    bench = plan.parse(spelled.text)
+    checked = fit(bench, u64(seed), 20_000_000) catch no_fit {
+      expect not no_fit.is_certain
+      continue
+    }
+
+    audit.expect_shows(drawing.svg(checked), spelled.bench)
+    drawn_count += 1
+  }
+
+  expect drawn_count >= 80  // That takes only a two-hundredth of the standard work.
 }
 
 // The picture is compared with the bench that the plan was written from, and not with the one that

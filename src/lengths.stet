@@ -1,9 +1,10 @@
-// Works out how long each beam can still be, from the spacings, the matches and the beams that are
-// already laid. It never rules out a length that could work, and once every beam is fixed it
-// accepts only lengths that keep all the rules.
+// Works out how long each beam can still be, from the bodies, the spacings, the matches and the
+// beams that are already laid. It never rules out a length that could work, and once every beam is
+// fixed it accepts only lengths that keep all the rules.
 part proofs/lengths
 
 import ./bench { Bench }
+import ./margins
 
 // Rules that contradict each other can go on shaving a step off a range for a long time.
 const max_passes = 4
@@ -31,6 +32,12 @@ spec fn could_fit(bench: Bench, actual: [Int]) -> Bool {
   hole_count(bench) >= 0
     and actual.size == bench.beams.size
     and every steps in actual { 1 <= steps <= 2 * hole_count(bench) }
+}
+
+// margins.stet proves this of every layout that keeps the rules.
+spec fn clears_mounts(bench: Bench, actual: [Int]) -> Bool {
+  actual.size == bench.beams.size
+    and every index, beam in bench.beams { actual[index] >= margins.shortest_beam(bench, beam) }
 }
 
 spec fn keeps_rules(bench: Bench, actual: [Int]) -> Bool {
@@ -114,13 +121,16 @@ pub fn Equations.term_count(self) -> Int {
 // Returns none if the equations plainly can't all hold.
 pub fn Lengths.of(bench: Bench, equations: Equations) -> Lengths? {
   claim every actual: List<Int> {
-    if could_fit(bench, actual) and equations.hold_for(actual) {
+    if could_fit(bench, actual) and clears_mounts(bench, actual) and equations.hold_for(actual) {
       result is some(lengths) and lengths.allow(actual)
     }
   }
 
-  any_length = Span { least: 1, most: longest_beam(bench) }
-  var lengths = Lengths { spans: List.filled(bench.beams.size, any_length) }
+  most = longest_beam(bench)
+  var lengths = Lengths {
+    spans: bench.beams.map(beam => Span { least: margins.shortest_beam(bench, beam), most }),
+  }
+
   if lengths.narrow(equations) { lengths } else { none }
 }
 

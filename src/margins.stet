@@ -1,6 +1,6 @@
 // How short a leg can be, given the bodies and the clear room at its ends. The search prunes with
 // this, so it must never be too high.
-import ./bench { Bench, End, Reach }
+import ./bench { Beam, Bench, End, Reach }
 
 // A mount's body covers `reach` holes of a leg that ends at it, and its clear room is beyond that.
 pub data Margin { reach: Reach = 0, clear: Reach = 0 }
@@ -25,3 +25,8 @@ pub fn Margin.steps_to(self, other: Margin) -> Int {
 
 // Returns the fewest steps from this mount to the next, whatever that is.
 pub fn Margin.steps_out(self) -> Int { @steps_to(Margin {}) }
+
+// A beam is shortest when it's straight.
+pub fn shortest_beam(bench: Bench, beam: Beam) -> Int {
+  at_end(bench, beam.from).steps_to(at_end(bench, beam.to))
+}

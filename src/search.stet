@@ -3,7 +3,7 @@
 import random
 import ./bench { Bench, End, Part }
 import ./bounds
-import ./grid { Hand, Heading, Hole, Leg }
+import ./grid { Area, Hand, Heading, Hole, Leg }
 import ./layout { Layout, Pose, Route }
 import ./lengths { Equations, Lengths, Span }
 import ./margins
@@ -92,7 +92,10 @@ pub fn Problem.attempt(self, tactics: Tactics) -> Attempt {
 
   lengths = Lengths.of(@bench, @equations)
     else return Attempt { outcome: :impossible, work: search.work }
-  if search.has_walled_in_part() { return Attempt { outcome: :impossible, work: search.work } }
+  if search.has_walled_in_part() or search.has_oversized_part() {
+    return Attempt { outcome: :impossible, work: search.work }
+  }
+
   is_found = search.complete(lengths, tactics.mirrors) catch _ {
     // It ran out of work, or had more legs than the stack should hold.
     return Attempt { outcome: :undecided, work: search.work }
@@ -120,6 +123,31 @@ fn Search.has_walled_in_part(edit self) -> Bool {
   }
 
   false
+}
+
+// Returns true if even an empty board is too small for a part, with the mounts that its beams lead
+// to. The search would find that out anew for each layout of the parts before it.
+fn Search.has_oversized_part(edit self) -> Bool {
+  bench = @problem.bench
+  for index, part in bench.parts {
+    if not bench.is_bulky(part) { continue }
+    @work += 100
+    poses = @poses_at(index, floating_origin)
+    if not poses.any(pose => bench.board.could_hold(@least_area(index, pose))) { return true }
+  }
+
+  false
+}
+
+// Returns the area around the part's body, and the nearest hole where each of its legs could end.
+fn Search.least_area(self, part: Int, pose: Pose) -> Area {
+  var area = @part(part).body.area(pose.at, pose.heading)
+  for link in @problem.wiring.links[part] {
+    steps = margins.at_end(@problem.bench, link.near).steps_out()
+    area = area.including(pose.at.moved(pose.outward(link.near.face), steps))
+  }
+
+  area
 }
 
 fn Search.spend(edit self, work: Int) {
