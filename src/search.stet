@@ -212,6 +212,7 @@ fn Search.fair_share(edit self, mirrors: Int, beam_count: Int) -> Int {
 // them is already hopeless.
 fn Search.open_runs(edit self, lengths: Lengths) -> List<Run>? fails OutOfWork {
   var runs = List<Run>()
+  runs.reserve(4)
   for part in reverse copy @placed {
     for link in @problem.wiring.links[part] {
       if not @legs[link.beam].is_empty() { continue }
@@ -234,7 +235,9 @@ fn Search.open_runs(edit self, lengths: Lengths) -> List<Run>? fails OutOfWork {
 
 // Returns the links of the run that starts with this one.
 fn Search.follow(self, first: Link) -> List<Link> {
-  var links: List<Link> = [first], far = first.far
+  var links = List<Link>(), far = first.far
+  links.reserve(8)
+  links.push(first)
   while @part(far.part).kind is :lens | :filter and @goal_at(far) is none {
     next = @problem.wiring.links[far.part].first_where(link => link.near != far) else break
     links.push(next)
@@ -377,13 +380,12 @@ fn Search.shortest_leg(self, link: Link, tip: Tip) -> Int {
 fn Search.has_room_after(edit self, link: Link, tip: Tip, leg: Leg) -> Bool {
   at = leg.end()
   if tip.turns_left > 0 { return @space.is_empty_at(at, @problem.bench.clearance) }
-  headings: List<Heading> = match link.far.face {
-    :entry => [leg.heading]
-    :through => [leg.heading.reversed()]
-    :reflect | :side => [leg.heading.turned(:left), leg.heading.turned(:right)]
+  End { part, face } = link.far
+  @space.is_empty_at(at, 0) and match face {
+    :entry => @has_room_for(part, at, leg.heading)
+    :through => @has_room_for(part, at, leg.heading.reversed())
+    :reflect | :side => Hand.all.any(hand => @has_room_for(part, at, leg.heading.turned(hand)))
   }
-
-  @space.is_empty_at(at, 0) and headings.any(heading => @has_room_for(link.far.part, at, heading))
 }
 
 // Returns the lengths of the next leg that let the beam come out at a length that it may have.
@@ -466,6 +468,7 @@ fn Search.poses_at(edit self, index: Int, at: Hole) -> List<Pose> {
   hands = @some_hands()
   part = @part(index)
   var poses = List<Pose>()
+  poses.reserve(8)
   for heading in Heading.all {
     if part.heading is some(asked) and asked != heading { continue }
     for hand in hands {
