@@ -110,5 +110,5 @@ pub fn Bench.is_usable(self, hole: Hole) -> Bool {
 
 // Returns true if a body may cover the area.
 pub fn Bench.is_all_usable(self, area: Area) -> Bool {
-  @board.holds(area) and @blocked.all(blocked => blocked.gap(area) > 0)
+  @board.holds(area) and not @blocked.any(blocked => blocked.overlaps(area))
 }

@@ -88,6 +88,13 @@ pub fn Area.holds(self, other: Area) -> Bool {
   @has(other.top_left()) and @has(other.bottom_right())
 }
 
+pub fn Area.overlaps(self, other: Area) -> Bool {
+  claim result == any hole: Hole { @has(hole) and other.has(hole) }
+
+  corner = Hole { column: max(@left, other.left), row: max(@top, other.top) }
+  @has(corner) and other.has(corner)
+}
+
 // Returns true if the other area would fit in this one, were it slid into place.
 pub fn Area.could_hold(self, other: Area) -> Bool {
   other.columns() <= @columns() and other.rows() <= @rows()
@@ -99,6 +106,33 @@ pub fn Area.gap(self, other: Area) -> Int {
   across = max(other.left - @right, @left - other.right)
   down = max(other.top - @bottom, @top - other.bottom)
   max(max(across, down), 0)
+}
+
+// Returns true if each hole of one area is more than `room` holes from all of the other's.
+pub fn Area.is_apart(self, other: Area, room: Int) -> Bool {
+  claim if @has(@top_left()) and other.has(other.top_left()) and room >= 0 {
+    result == every far: Hole {
+      if other.has(far) {
+        every own: Hole {
+          if @has(own) { promises.are_apart(own, far, room) }
+        }
+      }
+    }
+  }
+
+  // These are the two nearest holes.
+  spec near = @nearest_to(other.top_left())
+  spec far = other.nearest_to(near)
+  is_far = @gap(other) > room
+  prove if @has(@top_left()) and other.has(other.top_left()) and room >= 0 {
+    @has(near) and other.has(far) and promises.are_apart(near, far, room) == is_far
+  }
+
+  is_far
+}
+
+spec fn Area.nearest_to(self, hole: Hole) -> Hole {
+  Hole { column: min(max(hole.column, @left), @right), row: min(max(hole.row, @top), @bottom) }
 }
 
 // Returns the number of steps after which a ray from `start` is first in the area, or none if it

@@ -72,6 +72,13 @@ pub fn Layout.mounts(self) -> List<Hole> {
   mounts
 }
 
+// Returns the hole of every mirror that folds a beam.
+pub fn Layout.mirror_holes(self) -> List<Hole> {
+  claim every hole: Hole { result.has(hole) == promises.has_mirror(self, hole) }
+
+  @routes.flat_map(route => route.corners())
+}
+
 // Returns the holes that each part covers.
 pub fn Layout.bodies(self, bench: Bench) -> List<Area> {
   require @poses.size == bench.parts.size

@@ -210,7 +210,7 @@ fn check_gap(bench: Bench, statement: Statement, first: Part, second: Part) {
   (some(area), some(other)) = (first.fixed_area(), second.fixed_area()) else return
   pair = "'{first.name}' and '{second.name}'"
   clear = max(bench.clear_of(first), bench.clear_of(second))
-  if area.gap(other) == 0 { fail statement.error("{pair} overlap") }
+  if area.overlaps(other) { fail statement.error("{pair} overlap") }
   if area.gap(other) <= clear {
     fail statement.error(
       "{pair} are too close, and need {clear.with_noun("clear hole", "clear holes")} between them"

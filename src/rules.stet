@@ -1,6 +1,6 @@
 // Decides whether a layout may be built. The search only proposes layouts, and nothing is drawn
 // unless it has passed this check.
-import ./bench { Beam, Bench, Part, Spacing }
+import ./bench { Beam, Bench, Part, Reach, Spacing }
 import ./grid { Area, Hole, Leg }
 import ./layout { Layout, Pose, Route }
 import ./promises
@@ -136,7 +136,20 @@ fn are_bodies_in_place(bench: Bench, layout: Layout) -> Bool {
   require layout.poses.size == bench.parts.size
   claim result == promises.bodies_fit(bench, layout)
 
-  layout.bodies(bench).all(body => bench.is_all_usable(body))
+  for index, part in bench.parts {
+    if not is_body_in_place(bench, part, layout.poses[index]) { return false }
+  }
+
+  true
+}
+
+fn is_body_in_place(bench: Bench, part: Part, pose: Pose) -> Bool {
+  claim result == promises.body_fits(bench, part, pose)
+
+  body = part.body.area(pose.at, pose.heading)
+  prove promises.part_covers(part, pose, body.top_left())
+  prove promises.part_covers(part, pose, body.bottom_right())
+  bench.is_all_usable(body)
 }
 
 fn are_parts_apart(bench: Bench, layout: Layout) -> Bool {
@@ -146,7 +159,7 @@ fn are_parts_apart(bench: Bench, layout: Layout) -> Bool {
   bodies = layout.bodies(bench)
   for index, part in bench.parts {
     for other, body in bodies {
-      if other != index and body.gap(bodies[index]) <= bench.clear_of(part) { return false }
+      if other != index and not bodies[index].is_apart(body, bench.clear_of(part)) { return false }
     }
   }
 
@@ -157,15 +170,39 @@ fn are_mirrors_apart(bench: Bench, layout: Layout) -> Bool {
   require layout.poses.size == bench.parts.size
   claim result == promises.mirrors_keep_clear(bench, layout)
 
-  mirrors = layout.mirrors().map(mirror => Area.of_hole(mirror.at))
-  for index, body in layout.bodies(bench) {
-    clear = max(bench.clear_of(bench.parts[index]), bench.clearance)
-    if mirrors.any(mirror => mirror.gap(body) <= clear) { return false }
+  mirrors = layout.mirror_holes()
+  mirrors.all(
+    mirror => is_mirror_apart(bench, layout.poses, mirror)
+      and mirrors.all(
+        other => other == mirror or Area.of_hole(other).gap(Area.of_hole(mirror)) > bench.clearance
+      )
+  )
+}
+
+fn is_mirror_apart(bench: Bench, poses: [Pose], mirror: Hole) -> Bool {
+  require poses.size == bench.parts.size
+  claim result == every index, part in bench.parts {
+    promises.is_away(
+      part,
+      poses[index],
+      mirror,
+      max(promises.room_for(bench, part), bench.clearance),
+    )
   }
 
-  mirrors.all(
-    mirror => mirrors.all(other => other == mirror or other.gap(mirror) > bench.clearance)
-  )
+  for index, part in bench.parts {
+    if not is_away(part, poses[index], mirror, max(bench.clear_of(part), bench.clearance)) {
+      return false
+    }
+  }
+
+  true
+}
+
+fn is_away(part: Part, pose: Pose, hole: Hole, room: Reach) -> Bool {
+  claim result == promises.is_away(part, pose, hole, room)
+
+  part.body.area(pose.at, pose.heading).is_apart(Area.of_hole(hole), room)
 }
 
 fn are_bodies_uncrossed(bench: Bench, layout: Layout) -> Bool {

@@ -102,7 +102,7 @@ pub fn Workspace.is_empty_at(self, hole: Hole, clear: Int) -> Bool {
 // reserved for it.
 pub fn Workspace.has_room_for(self, mount: Mount) -> Bool {
   @board.could_hold(@extent.joined(mount.body))
-    and @blocked.all(area => area.gap(mount.body) > 0)
+    and not @blocked.any(area => area.overlaps(mount.body))
     and not @mounts.any(other => other.crowds(mount) and other.at != mount.at)
     and not @legs.any(leg => leg.trespasses(mount.body, mount.at))
 }
