@@ -34,7 +34,7 @@ spec fn could_fit(bench: Bench, actual: [Int]) -> Bool {
     and every steps in actual { 1 <= steps <= 2 * hole_count(bench) }
 }
 
-// margins.stet proves this of every layout that keeps the rules.
+// proofs/margins.stet proves this of every layout that keeps the rules.
 spec fn clears_mounts(bench: Bench, actual: [Int]) -> Bool {
   actual.size == bench.beams.size
     and every index, beam in bench.beams { actual[index] >= margins.shortest_beam(bench, beam) }

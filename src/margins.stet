@@ -1,6 +1,12 @@
 // How short a leg can be, given the bodies and the clear room at its ends. The search prunes with
 // this, so it must never be too high.
+part proofs/margins
+
 import ./bench { Beam, Bench, End, Reach }
+import ./bounds
+import ./grid { Hole, Leg }
+import ./layout { Layout, Pose }
+import ./promises
 
 // A mount's body covers `reach` holes of a leg that ends at it, and its clear room is beyond that.
 pub data Margin { reach: Reach = 0, clear: Reach = 0 }
