@@ -147,8 +147,6 @@ fn is_body_in_place(bench: Bench, part: Part, pose: Pose) -> Bool {
   claim result == promises.body_fits(bench, part, pose)
 
   body = part.body.area(pose.at, pose.heading)
-  prove promises.part_covers(part, pose, body.top_left())
-  prove promises.part_covers(part, pose, body.bottom_right())
   bench.is_all_usable(body)
 }
 

@@ -15,10 +15,6 @@ pub proof fn no_beam_is_shorter(bench: Bench, layout: Layout, index: Int) {
   legs = layout.routes[index].legs
   no_leg_is_shorter(bench, layout, index, 0)
   no_leg_is_shorter(bench, layout, index, legs.size - 1)
-  if legs.size > 1 {
-    prove bounds.steps_of(legs[1..]) >= legs[legs.size - 1].steps
-    prove bounds.steps_of(legs) == legs[0].steps + bounds.steps_of(legs[1..])
-  }
 }
 
 pub proof fn no_leg_is_shorter(bench: Bench, layout: Layout, index: Int, at: Int) {
