@@ -101,7 +101,10 @@ test "bad input and lost output have their own exit codes" with scenarios {
 
 // Changes one byte of a plan that has every kind of line, or cuts it off there.
 test "a damaged plan is refused or laid out, and never crashes" (position: u16, new_byte: u8?) {
-  var input = concat([michelson, "blocked 1,1 to 2,1\nsource lamp at 3,1\nscreen s\nbeam lamp->s"])
+  var input = concat([
+    michelson,
+    "blocked 1,1 to 2,1\nsource lamp at 3,1\nscreen s before 1 after 1 beside 1 clear 1\nclearance 0\nbeam lamp->s",
+  ])
   index = Int(position) % input.size
   if new_byte is some(byte) { input[index] = byte } else { input.truncate(index) }
   bench = plan.parse(input.utf8_lossy()) catch _ { return }

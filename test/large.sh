@@ -31,6 +31,54 @@ screen wall at 9999,9999 heading south
 beam laser -> wall
 PLAN
 
+expect_picture 'laser (source) at 9998,5000, covers 1,1 to 9998,9999' <<PLAN
+board 9999 x 9999
+mirrors 9999
+source laser heading east before 9997 beside 4999
+screen wall beside 4999
+beam laser -> wall
+PLAN
+
+expect_picture 'uses 2 of 9,999 mirrors' <<PLAN
+board 9999 x 9999
+mirrors 9999
+clearance 1000
+source laser before 3000 beside 500
+splitter split before 300 after 300 beside 300
+splitter join beside 200
+screen wall after 20 beside 900
+beam laser -> split.through -> join.in
+beam split.reflect -> join.side
+beam join.through -> wall
+match split.through -> join = split.reflect -> join
+PLAN
+
+# These dozen parts take about a second.
+expect_picture 'uses 2 of 8 mirrors' <<PLAN
+board 30 x 20
+mirrors 8
+clearance 1
+source laser before 4 beside 1
+filter shutter beside 1
+splitter split before 1 after 1 beside 1
+lens expander beside 1
+filter slide beside 2
+lens imager before 1 after 1
+filter dimmer beside 1
+lens spreader beside 1
+splitter join before 1 after 1 beside 1 clear 2
+filter polarizer beside 1
+lens eyepiece beside 1
+screen plate after 1 beside 2
+beam laser -> shutter -> split
+beam split.through -> expander -> slide -> imager -> join.in
+beam split.reflect -> dimmer -> spreader -> join.side
+beam join.through -> polarizer -> eyepiece -> plate
+spacing expander -> slide 4
+spacing slide -> imager 8
+match split -> expander -> slide -> imager -> join = split -> dimmer -> spreader -> join
+PLAN
+
 # Prints a plan for a row of this many beams.
 chain() {
   printf 'board 9999 x 1\nmirrors 0\nsource part0\nscreen part%s\n' "$1"
@@ -39,6 +87,7 @@ chain() {
 }
 
 chain 3900 | expect_picture 'part3899 → part3900'
+chain 3900 | sed 's/^lens .*/& after 1/' | expect_picture ', covers '
 
 # This is deeper than the search goes, so it has to give up and not overflow its stack.
 code=0
