@@ -7,7 +7,7 @@ import ./grid { Area, Hole }
 import ./model
 import ./rules
 
-// The exhibit has about a dozen parts, on a board of up to 45 x 30 holes.
+// The exhibit has about a dozen parts, on a board of up to 44 x 29 holes.
 pub fn bulky_exhibit(seed: u64, fit: Fit) -> Exhibit {
   var rng = random.stream(seed, 4)
   made = exhibit(seed, fit, rng.between(8, 14), rng.between(8, 14), rng.between(6, 9))
