@@ -1,7 +1,7 @@
 # Notes
 
 ## Open questions about the spec
-None.
+- What should the second line say when the search with more mirrors gives up? The ticket has only "it would fit" and "there's no way", and either could be false then. Rule 7 outranks it, so the line is `gave up trying with up to 4 more mirrors. A higher --effort may find a way`.
 
 ## Rules that must always hold
 1. Every beam that I list gets from its component to the next, and turns only at a mirror or a splitter.
@@ -10,7 +10,8 @@ None.
 4. The layout never needs more mirrors than I own.
 5. Everything fits on my board, with one mount to a hole. Every body fits on my board as drawn, and every mount has the clear room that I asked for.
 6. If I turn each component as it's drawn, the light goes where the picture shows, and the lengths on the picture are true. No name or length can be taken for a neighbor's, or hides a mount, an arrow or another label. A name may lie on its own part's body, and a length on a body that its stretch enters, but no label lies on any other.
-7. If there's no layout, I'm told which connection didn't fit. I'm never told that there's no way when some layout keeps all the rules.
+7. If there's no layout, I'm told which connection didn't fit. I'm never told that there's no way when some layout keeps all the rules, with my own mirrors or with up to 4 more.
+8. If I write the number of mirrors that I'm told on my `mirrors` line, and run again with the same options, I get a picture.
 
 ## Other rules
 - Mounts stand only in holes, beams run only along rows and columns, and each mirror serves one beam.
@@ -24,6 +25,10 @@ None.
 - The search may give up, after about ten seconds at the default effort, and says so. The beam that it then names may not be at fault.
 - The same plan, seed and effort always give the same picture, since the search counts its work and not the time.
 - The beam that's named is the first, in the plan's order, that doesn't fit with those before it. A part counts from its first beam, and a spacing or a match from its last. If the search couldn't settle an earlier beam, a later one that's certain not to fit is named.
+- Every run that exits with 1 gets a second line, on whether up to 4 more mirrors would do, even if the first line says that the search gave up. The first line is printed before that search begins.
+- The number that's advised is the smallest that gives a picture with the same seed and effort. If the search gives up on a smaller one, a higher effort may still find a layout for it.
+- The advised number is written as in a plan, with no comma, and is never above 9,999.
+- The search for any layout with up to 4 more mirrors is shorter than a run's, so it may give up where running again with more mirrors wouldn't.
 - A name has only letters and digits, of any script and with any accents, `_` and `-`.
 - A number in a plan is at most 9,999. The search gives up on a layout of more than 4,000 straight stretches, whatever the effort.
 - `--out` is refused if the file can't be read, or holds a plan. Any file with a line that begins as a plan's does counts as one. The file is left alone if there's no layout.
