@@ -47,7 +47,8 @@ fn blame(bench: Bench, is_certain: Bool, seed: u64, work: Int) -> NoFit {
   verdict
 }
 
-fn try_to_fit(take bench: Bench, seed: u64, work: Int) -> Outcome {
+// Makes the search that `fit` begins with, which decides whether there's a picture.
+pub fn try_to_fit(take bench: Bench, seed: u64, work: Int) -> Outcome {
   problem = Problem.of(bench)
   var solver = Solver(problem, seed)
   solver.find(spare_mirrors(problem.bench), work)

@@ -5,7 +5,7 @@ import ./grid { Area, Heading, Hole }
 import ./light
 
 // This is far more than any board needs, and keeps sums of lengths from overflowing.
-const max_number = 9999
+pub const max_number = 9999
 
 const options_hint: Text = "expected only 'at 3,2' or 'heading east' after the name, "
   + "or 'before', 'after', 'beside' or 'clear' with a number, and each only once"

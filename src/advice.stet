@@ -1,0 +1,36 @@
+// Works out whether a few more mirrors would do, for a bench that didn't fit.
+import ./bench { Bench }
+import ./fit
+import ./plan
+import ./search { Outcome }
+
+// The builder would buy up to this many.
+pub const max_extra_mirrors = 4
+
+// `fits_with` holds the number for the plan's `mirrors` line. After `gave_up`, a layout may exist.
+pub type Advice = fits_with(Int) | no_way | gave_up
+
+// `seed` and `work` are those of the run that didn't fit. One shorter search, with all the extra
+// mirrors, decides whether it's worth trying each number.
+pub fn advise(bench: Bench, seed: u64, work: Int) -> Advice {
+  most = bench.mirrors_owned + max_extra_mirrors
+  match try_with(bench, most, seed, work / 3) {
+    :found(_) => fewest_that_fit(bench, min(most, plan.max_number), seed, work)
+    :impossible => :no_way
+    :undecided => :gave_up
+  }
+}
+
+// Searches just as the builder's own run with each number would. Counting the mirrors in a layout
+// wouldn't do, since a run with only that many searches differently, and may give up.
+fn fewest_that_fit(bench: Bench, most: Int, seed: u64, work: Int) -> Advice {
+  for mirrors in bench.mirrors_owned + 1..=most {
+    if try_with(bench, mirrors, seed, work) is :found(_) { return :fits_with(mirrors) }
+  }
+
+  :gave_up
+}
+
+fn try_with(bench: Bench, mirrors_owned: Int, seed: u64, work: Int) -> Outcome {
+  fit.try_to_fit(Bench { ..bench, mirrors_owned }, seed, work)
+}

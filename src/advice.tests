@@ -1,0 +1,79 @@
+import ./bulk { bulky_exhibit }
+import ./exhibits { Fit, real_exhibit }
+import ./model
+import ./samples { bulky_near_miss, bulky_sample, near_miss_plan, sample_plan }
+
+// Returns none if the bench fits as it is.
+fn advice_for(bench: Bench, seed: u64, work: Int) -> Advice? {
+  _ = fit.fit(bench, seed, work) catch _ { return advise(bench, seed, work) }
+  none
+}
+
+fn gets_picture(bench: Bench, mirrors_owned: Int, seed: u64, work: Int) -> Bool {
+  _ = fit.fit(Bench { ..bench, mirrors_owned }, seed, work) catch _ { return false }
+  true
+}
+
+fn small_bench(seed: u64) -> Bench {
+  match seed % 4 {
+    0 => plan.parse(sample_plan(seed, 4))
+    1 => plan.parse(near_miss_plan(seed))
+    2 => bulky_sample(seed, 5)
+    else => bulky_near_miss(seed)
+  }
+}
+
+test "the advice agrees with trying everything" {
+  set_time_limit(480s)
+  var counts = [0; 5]  // These are for no way, and then for each number of extra mirrors.
+  for seed in 0..1200 {
+    owned = seed / 4 % 2
+    bench = Bench { ..small_bench(u64(seed)), mirrors_owned: owned }
+    stocked = Bench { ..bench, mirrors_owned: owned + 4 }
+    advice = advice_for(bench, u64(seed), fit.standard_work) else continue
+    if not model.is_quick(stocked, 50_000) { continue }
+    if model.fewest_mirrors(stocked, bench.beams.size) is some(fewest) {
+      expect advice == :fits_with(fewest)
+      counts[fewest - owned] += 1
+    } else {
+      expect advice == :no_way
+      counts[0] += 1
+    }
+  }
+
+  expect counts.all(count => count >= 5)  // Every answer is well tried.
+}
+
+// With so little work the search often gives up, and whether it does depends on the mirrors.
+test "on a large plan, the advised number is the first that gets a picture" {
+  set_time_limit(240s)
+  work = 3_000_000
+  var advised = 0, given_up = 0
+  for index in 0..300 {
+    (seed, kind) = (u64(index), Fit.all[index % 3])
+    made = if index % 2 == 0 { real_exhibit(seed, kind) } else { bulky_exhibit(seed, kind) }
+    enough = made.layout.mirrors().size + made.bench.reflector_count()
+    bench = Bench { ..made.bench, mirrors_owned: max(enough - 4, 0) }
+    match advice_for(bench, seed, work) else continue {
+      :fits_with(mirrors) => {
+        expect bench.mirrors_owned < mirrors <= bench.mirrors_owned + 4
+        for tried in bench.mirrors_owned..=mirrors {
+          expect gets_picture(bench, tried, seed, work) == (tried == mirrors)
+        }
+
+        advised += 1
+      }
+      :gave_up => given_up += 1
+      :no_way => panic("the exhibit's own layout needs at most 4 more mirrors")
+    }
+  }
+
+  expect advised >= 100 and given_up >= 10
+}
+
+test "the advised number is never more than a plan may have" {
+  // This fits with any number, and stands for a plan that the search gave up on by bad luck.
+  bench = plan.parse("board 2 x 1\nmirrors 9999\nsource a\nscreen b\nbeam a -> b")
+  expect advise(Bench { ..bench, mirrors_owned: 9998 }, 0, fit.standard_work) == :fits_with(9999)
+  expect advise(bench, 0, fit.standard_work) == :gave_up
+}
