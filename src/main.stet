@@ -4,6 +4,7 @@
 import cli
 import io
 import system
+import ./advice { Advice }
 import ./bench { Bench }
 import ./drawing
 import ./fit { NoFit }
@@ -57,6 +58,19 @@ fn explain_no_fit(bench: Bench, no_fit: NoFit) -> Text {
   "line {beam.line}: gave up trying to fit {subject}. A higher --effort may find a way"
 }
 
+fn explain_advice(bench: Bench, given: Advice) -> Text {
+  extra = "up to {advice.max_extra_mirrors} more mirrors"
+  match given {
+    :fits_with(count) => {
+      // The count is written as in a plan, so it can't have the commas that with_noun adds.
+      noun = if count == 1 { "mirror" } else { "mirrors" }
+      "it would fit with {count} {noun}, {count - bench.mirrors_owned} more than you own"
+    }
+    :no_way => "there's no way with {extra} either"
+    :gave_up => "gave up trying with {extra}. A higher --effort may find a way"
+  }
+}
+
 fn run(options: Options) {
   path = if options.plan is some(named) { named.path() } else { none }
   output = options.out?.path()
@@ -67,8 +81,10 @@ fn run(options: Options) {
     if is_plan { fail Failure.bad_input("--out would overwrite a plan") }
   }
 
-  checked = fit.fit(bench, options.seed, options.effort * fit.standard_work) catch no_fit {
-    fail Failure.no_fit(explain_no_fit(bench, no_fit))
+  work = options.effort * fit.standard_work
+  checked = fit.fit(bench, options.seed, work) catch no_fit {
+    _ = report_error(1, explain_no_fit(bench, no_fit))  // This needn't wait for the advice.
+    fail Failure.no_fit(explain_advice(bench, advice.advise(bench, options.seed, work)))
   }
 
   picture = drawing.svg(checked)

@@ -43,7 +43,7 @@ test "a plan that doesn't fit names its beam, and leaves the old picture alone" 
     expect run_command("--out old.svg", input: telescope.replace("mirrors 1", "mirrors 0"))
       == refusal(
         1,
-        "line 7: there's no way to fit the beam objective -> card along with the beams before it, on a 6 x 4 board with 0 mirrors",
+        "line 7: there's no way to fit the beam objective -> card along with the beams before it, on a 6 x 4 board with 0 mirrors\nbeambench: it would fit with 1 mirror, 1 more than you own",
       )
     expect read_file("old.svg") == "old"
   })
@@ -94,7 +94,8 @@ test "bad input and lost output have their own exit codes" with scenarios {
       == refusal(2, "line 2: a line can't begin with 'prism'")
     expect run_command("plan --out plan") == refusal(2, "--out would overwrite a plan")
     expect run_command("plan --effort 0").exit_code == 2
-    expect run_command("plan --out missing/new.svg").exit_code == 3
+    unwritten = run_command("plan --out missing/new.svg")
+    expect unwritten.exit_code == 3 and unwritten.stderr.lines().size == 1
     expect run_command("--help").stdout.contains("usage")
   })
 }
@@ -220,4 +221,95 @@ test "fixed parts that stand too close are a mistake, on the later one's line" w
 test "a Michelson interferometer fits with its real parts" with scenarios {
   set_time_limit(120s)
   with_tool(() => { _ = saved_picture(real_michelson.utf8_lossy()) })
+}
+
+const no_way_either = "there's no way with up to 4 more mirrors either"
+
+// The run has to fail with two lines, of which this is the second, and leave --out alone.
+fn expect_advice(text: Str, message: Str) {
+  for options in ["", "--out old.svg", "--out new.svg"] {
+    refused = run_command(options, input: text)
+    expect refused.exit_code == 1 and refused.stdout == ""
+    [first, second] = refused.stderr.lines() else panic("there are two lines")
+    expect first.contains(": there's no way to fit the beam ")
+    expect second == "beambench: {message}"
+  }
+
+  expect read_file("old.svg") == "old" and read_file("new.svg") is none
+}
+
+test "a plan that's a mirror short is told so, counting its reflectors" with scenarios {
+  with_tool(() => {
+    expect_advice(
+      michelson.utf8_lossy().replace("mirrors 4", "mirrors 2"),
+      "it would fit with 3 mirrors, 1 more than you own",
+    )
+    expect_advice(
+      "board 4 x 1\nmirrors 0\nsource laser\nreflector back\nbeam laser -> back",
+      "it would fit with 1 mirror, 1 more than you own",
+    )
+  })
+}
+
+test "the advice is for the whole plan, and following it gives a picture" with scenarios {
+  folded = """
+    board 5 x 5
+    mirrors 0
+    source laser at 1,1 heading east
+    lens focus at 4,3 heading south
+    screen wall at 2,4 heading north
+    beam laser -> focus -> wall
+    """
+  with_tool(() => {
+    expect_advice(folded, "it would fit with 3 mirrors, 3 more than you own")
+    expect saved_picture(folded.replace("mirrors 0", "mirrors 3")).contains("uses 3 of 3 mirrors")
+  })
+}
+
+test "four more mirrors are advised, but not five" with scenarios {
+  detour = """
+    board 5 x 3
+    mirrors 0
+    blocked 3,1
+    source laser at 1,1 heading east
+    screen wall at 5,1 heading east
+    beam laser -> wall
+    """
+  with_tool(() => {
+    expect_advice(detour, "it would fit with 4 mirrors, 4 more than you own")
+    expect_advice(detour.replace("screen", "reflector"), no_way_either)
+  })
+}
+
+test "the extra mirrors need the clearance, and can't get a beam past a body" with scenarios {
+  cramped = """
+    board 5 x 3
+    mirrors 1
+    clearance 1
+    source laser at 1,1 heading east clear 0
+    screen wall at 1,2 heading west clear 0
+    beam laser -> wall
+    """
+  cut_off = """
+    board 7 x 3
+    mirrors 1
+    source laser at 1,1 heading east
+    screen wall at 7,1 heading east
+    source lamp at 4,2 heading south before 1
+    screen card at 4,3 heading south
+    beam lamp -> card
+    beam laser -> wall
+    """
+  with_tool(() => expect_advice(each(cramped, cut_off), no_way_either))
+}
+
+test "advice that gave up doesn't say that there's no way" {
+  expect explain_advice(plan.parse(telescope), :gave_up)
+    == "gave up trying with up to 4 more mirrors. A higher --effort may find a way"
+}
+
+test "the advised number is written as a plan has it, with no comma" {
+  bench = plan.parse(telescope.replace("mirrors 1", "mirrors 998"))
+  expect explain_advice(bench, :fits_with(1000))
+    == "it would fit with 1000 mirrors, 2 more than you own"
 }
