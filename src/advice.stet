@@ -10,15 +10,28 @@ pub const max_extra_mirrors = 4
 // `fits_with` holds the number for the plan's `mirrors` line. After `gave_up`, a layout may exist.
 pub type Advice = fits_with(Int) | no_way | gave_up
 
-// `seed` and `work` are those of the run that didn't fit. One shorter search, with all the extra
-// mirrors, decides whether it's worth trying each number.
+// `seed` and `work` are those of the run that didn't fit.
 pub fn advise(bench: Bench, seed: u64, work: Int) -> Advice {
   most = bench.mirrors_owned + max_extra_mirrors
-  match try_with(bench, most, seed, work / 3) {
+  match scout(bench, most, seed, work) {
     :found(_) => fewest_that_fit(bench, min(most, plan.max_number), seed, work)
     :impossible => :no_way
     :undecided => :gave_up
   }
+}
+
+// Looks for any layout with up to `most` mirrors, in under half the work of one run. That spares
+// the builder a whole run for each number when none of them would get anywhere.
+fn scout(bench: Bench, most: Int, seed: u64, work: Int) -> Outcome {
+  outcome = try_with(bench, most, seed, work / 4)
+  if outcome is not :undecided { return outcome }
+
+  // Mirrors to spare give a search more ways to go wrong, so it may do better with fewer.
+  for mirrors in bench.mirrors_owned + 1..most {
+    if try_with(bench, mirrors, seed, work / 16) is :found(layout) { return :found(layout) }
+  }
+
+  :undecided
 }
 
 // Searches just as the builder's own run with each number would. Counting the mirrors in a layout

@@ -77,3 +77,10 @@ test "the advised number is never more than a plan may have" {
   expect advise(Bench { ..bench, mirrors_owned: 9998 }, 0, fit.standard_work) == :fits_with(9999)
   expect advise(bench, 0, fit.standard_work) == :gave_up
 }
+
+test "one more mirror is advised even if the search with four more gets lost" {
+  work = 16_000_000
+  bench = Bench { ..real_exhibit(105, :roomy).bench, mirrors_owned: 6 }
+  expect try_with(bench, 10, 0, work / 2) == :undecided
+  expect advice_for(bench, 0, work) == :fits_with(7)
+}
