@@ -1,6 +1,6 @@
 // Works out whether a few more mirrors would do, for a bench that didn't fit.
 import ./bench { Bench }
-import ./fit
+import ./fit { NoFit }
 import ./plan
 import ./search { Outcome }
 
@@ -10,19 +10,23 @@ pub const max_extra_mirrors = 4
 // `fits_with` holds the number for the plan's `mirrors` line. After `gave_up`, a layout may exist.
 pub type Advice = fits_with(Int) | no_way | gave_up
 
-// `seed` and `work` are those of the run that didn't fit.
-pub fn advise(bench: Bench, seed: u64, work: Int) -> Advice {
+// The arguments are those of the run that didn't fit, and how it failed.
+pub fn advise(bench: Bench, no_fit: NoFit, seed: u64, work: Int) -> Advice {
   most = bench.mirrors_owned + max_extra_mirrors
-  match scout(bench, most, seed, work) {
+  match scout(bench, no_fit, most, seed, work) {
     :found(_) => fewest_that_fit(bench, min(most, plan.max_number), seed, work)
     :impossible => :no_way
     :undecided => :gave_up
   }
 }
 
-// Looks for any layout with up to `most` mirrors, in under half the work of one run. That spares
+// Looks for any layout with up to `most` mirrors, in about half the work of one run. That spares
 // the builder a whole run for each number when none of them would get anywhere.
-fn scout(bench: Bench, most: Int, seed: u64, work: Int) -> Outcome {
+fn scout(bench: Bench, no_fit: NoFit, most: Int, seed: u64, work: Int) -> Outcome {
+  // The beams up to the blamed one can be far easier to rule out than the whole plan.
+  blamed = fit.first_beams(bench, no_fit.beam + 1)
+  if try_with(blamed, most, seed, work / 16) is :impossible { return :impossible }
+
   outcome = try_with(bench, most, seed, work / 4)
   if outcome is not :undecided { return outcome }
 

@@ -5,7 +5,7 @@ import ./samples { bulky_near_miss, bulky_sample, near_miss_plan, sample_plan }
 
 // Returns none if the bench fits as it is.
 fn advice_for(bench: Bench, seed: u64, work: Int) -> Advice? {
-  _ = fit.fit(bench, seed, work) catch _ { return advise(bench, seed, work) }
+  _ = fit.fit(bench, seed, work) catch no_fit { return advise(bench, no_fit, seed, work) }
   none
 }
 
@@ -74,8 +74,10 @@ test "on a large plan, the advised number is the first that gets a picture" {
 test "the advised number is never more than a plan may have" {
   // This fits with any number, and stands for a plan that the search gave up on by bad luck.
   bench = plan.parse("board 2 x 1\nmirrors 9999\nsource a\nscreen b\nbeam a -> b")
-  expect advise(Bench { ..bench, mirrors_owned: 9998 }, 0, fit.standard_work) == :fits_with(9999)
-  expect advise(bench, 0, fit.standard_work) == :gave_up
+  no_fit = NoFit { beam: 0, is_certain: false }
+  expect advise(Bench { ..bench, mirrors_owned: 9998 }, no_fit, 0, fit.standard_work)
+    == :fits_with(9999)
+  expect advise(bench, no_fit, 0, fit.standard_work) == :gave_up
 }
 
 test "one more mirror is advised even if the search with four more gets lost" {
@@ -83,4 +85,24 @@ test "one more mirror is advised even if the search with four more gets lost" {
   bench = Bench { ..real_exhibit(105, :roomy).bench, mirrors_owned: 6 }
   expect try_with(bench, 10, 0, work / 2) == :undecided
   expect advice_for(bench, 0, work) == :fits_with(7)
+}
+
+test "a beam that more mirrors can't save is enough, however many layouts the others have" {
+  bench = plan.parse("""
+    board 30 x 20
+    mirrors 0
+    source laser
+    screen wall
+    beam laser -> wall
+    spacing laser -> wall 200
+    source lamp at 15,10
+    lens first
+    lens second
+    lens third
+    screen card
+    beam lamp -> first -> second -> third -> card
+    """)
+  work = 16_000_000
+  expect try_with(bench, 4, 0, work) == :undecided
+  expect advice_for(bench, 0, work) == :no_way
 }

@@ -55,7 +55,7 @@ pub fn try_to_fit(take bench: Bench, seed: u64, work: Int) -> Outcome {
 }
 
 // Returns a bench with only the first beams, their parts, and the rules that involve no others.
-fn first_beams(bench: Bench, count: Int) -> Bench {
+pub fn first_beams(bench: Bench, count: Int) -> Bench {
   var kept = List<Int>(), beams = List<Beam>()
   for beam in bench.beams[..count] {
     from = renumber(edit kept, beam.from)

@@ -84,7 +84,7 @@ fn run(options: Options) {
   work = options.effort * fit.standard_work
   checked = fit.fit(bench, options.seed, work) catch no_fit {
     _ = report_error(1, explain_no_fit(bench, no_fit))  // This needn't wait for the advice.
-    fail Failure.no_fit(explain_advice(bench, advice.advise(bench, options.seed, work)))
+    fail Failure.no_fit(explain_advice(bench, advice.advise(bench, no_fit, options.seed, work)))
   }
 
   picture = drawing.svg(checked)
