@@ -10,8 +10,22 @@ pub const max_extra_mirrors = 4
 // `fits_with` holds the number for the plan's `mirrors` line. After `gave_up`, a layout may exist.
 pub type Advice = fits_with(Int) | no_way | gave_up
 
+// Does a run get a layout, if nothing but the plan's `mirrors` line is changed?
+spec fn fits(bench: Bench, mirrors_owned: Int, seed: u64, work: Int) -> Bool {
+  fit.try_to_fit(Bench { ..bench, mirrors_owned }, seed, work) is :found(_)
+}
+
 // The arguments are those of the run that didn't fit, and how it failed.
 pub fn advise(bench: Bench, no_fit: NoFit, seed: u64, work: Int) -> Advice {
+  // Following the advice gets a layout, and buying fewer mirrors wouldn't.
+  claim if result is :fits_with(count) {
+    fits(bench, count, seed, work)
+      and every fewer in bench.mirrors_owned + 1..count { not fits(bench, fewer, seed, work) }
+  }
+
+  // The builder would buy that many, and can write the number in a plan.
+  claim if result is :fits_with(count) { 1 <= count - bench.mirrors_owned <= 4 and count <= 9999 }
+
   most = bench.mirrors_owned + max_extra_mirrors
   match scout(bench, no_fit, most, seed, work) {
     :found(_) => fewest_that_fit(bench, min(most, plan.max_number), seed, work)

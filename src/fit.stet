@@ -13,6 +13,7 @@ pub data NoFit { beam: Int, is_certain: Bool }
 
 pub fn fit(bench: Bench, seed: u64, work: Int) -> Checked fails NoFit {
   claim if succeeds { identical(result.bench, bench) }
+  claim succeeds == (try_to_fit(bench, seed, work) is :found(_))
 
   problem = Problem.of(bench)
   var solver = Solver(problem, seed)
