@@ -8,6 +8,16 @@ expect_picture() {
   grep -qF -- "$1" picture.svg || { echo "expected '$1' in the picture"; exit 1; }
 }
 
+# Checks that the plan on standard input doesn't fit, and what the second line says.
+expect_advice() {
+  code=0
+  "$PROGRAM" > picture.svg 2> err || code=$?
+  [ "$code" = 1 ] && [ "$(sed 1d err)" = "beambench: $1" ] || {
+    echo "expected '$1', but got exit code $code and: $(cat err)"
+    exit 1
+  }
+}
+
 expect_picture 'uses 2 of 9,999 mirrors' <<PLAN
 board 9999 x 9999
 mirrors 9999
@@ -79,6 +89,32 @@ spacing slide -> imager 8
 match split -> expander -> slide -> imager -> join = split -> dimmer -> spreader -> join
 PLAN
 
+expect_advice 'it would fit with 4 mirrors, 4 more than you own' <<PLAN
+board 9999 x 9999
+mirrors 0
+blocked 5000,1 to 5000,9000
+source laser at 1,1 heading east
+screen wall at 9999,1 heading east
+beam laser -> wall
+PLAN
+
+expect_advice "there's no way with up to 4 more mirrors either" <<PLAN
+board 9999 x 9999
+mirrors 9999
+source laser at 1,1 heading east
+screen wall at 9999,9999 heading west
+beam laser -> wall
+PLAN
+
+# Prints a plan for a thousand reflectors, with this many mirrors.
+reflectors() {
+  printf 'board 9999 x 9999\nmirrors %s\n' "$1"
+  seq 1 1000 | sed 's/.*/source s& at 1,& heading east\nreflector r& at 3,&\nbeam s& -> r&/'
+}
+
+reflectors 999 | expect_advice 'it would fit with 1000 mirrors, 1 more than you own'
+reflectors 1000 | expect_picture 'uses 1000 of 1,000 mirrors'
+
 # Prints a plan for a row of this many beams.
 chain() {
   printf 'board 9999 x 1\nmirrors 0\nsource part0\nscreen part%s\n' "$1"
@@ -90,7 +126,5 @@ chain 3900 | expect_picture 'part3899 → part3900'
 chain 3900 | sed 's/^lens .*/& after 1/' | expect_picture ', covers '
 
 # This is deeper than the search goes, so it has to give up and not overflow its stack.
-code=0
-chain 4100 | "$PROGRAM" > picture.svg 2> err || code=$?
-[ "$code" = 1 ]
+chain 4100 | expect_advice 'gave up trying with up to 4 more mirrors. A higher --effort may find a way'
 grep -qF 'gave up trying to fit the beam' err

@@ -49,6 +49,7 @@ cmp saved.svg out
 sed 's/mirrors 1/mirrors 0/' plan > short
 expect_exit 1 "$PROGRAM" short
 expect_text err 'no way to fit the beam a -> b'
+expect_text err 'it would fit with 1 mirror, 1 more than you own'
 
 expect_exit 2 "$PROGRAM" missing
 expect_text err 'no such file or folder'
