@@ -1,6 +1,6 @@
 # beambench
 
-Lays out lenses, splitters and screens on a pegboard. You list the parts and the order in which light visits them. It finds a hole for each, adds right-angle mirrors to fold the beams and match their lengths, and draws the bench as SVG. If it can't, it names the beam that didn't fit.
+Lays out lenses, splitters and screens on a pegboard. You list the parts and the order in which light visits them. It finds a hole for each, adds right-angle mirrors to fold the beams and match their lengths, and draws the bench as SVG. If it can't, it names the beam that didn't fit, and says whether a few more mirrors would do.
 
     stet build -o tmp/beambench
     tmp/beambench examples/michelson.txt --out tmp/michelson.svg
@@ -69,8 +69,16 @@ Each straight stretch is labeled with its steps. `7 of 9` is a 7-step stretch of
 
     $ sed 's/^mirrors 4/mirrors 2/' examples/michelson.txt | tmp/beambench
     beambench: line 14: there's no way to fit the beam cube.reflect -> fixed along with the beams before it, on a 14 x 7 board with 2 mirrors
+    beambench: it would fit with 3 mirrors, 1 more than you own
 
 "There's no way" means that the search ruled out every layout. If it says that it "gave up", a layout may still exist, and a higher `--effort` or another `--seed` may find it. A plan of a dozen parts usually takes under a second, or a second or two with bodies, and giving up takes about ten.
+
+The second line is about the whole plan, with up to four more mirrors and nothing else changed. It says one of three things:
+- `it would fit with 3 mirrors, 1 more than you own`. Write the first number on your `mirrors` line, and the same options give a picture. It's the smallest number that does.
+- `there's no way with up to 4 more mirrors either`. The search ruled out every layout.
+- `gave up trying with up to 4 more mirrors`. A layout may still exist, and a higher `--effort` may settle it.
+
+It usually adds under a second, and up to about five if it gives up. Once it has found a layout, each smaller number that's hard to settle can add about ten.
 
 ## What's proved, checked and tested
 
@@ -93,12 +101,15 @@ That proof starts at the plan as it was read, and stops at the layout. It says n
 
 How the search uses them, its other shortcuts, and that it tries everything else are only tested. So "no way" as a whole isn't proved.
 
+**Proved about more mirrors.** If a number is advised, it's one to four more than you own, and at most 9,999. With that number, and the same seed and effort, the search finds a layout, and with any number between yours and that one it doesn't (src/advice.stet). That layout is then checked and drawn like any other. The proof doesn't say that a number is advised whenever one would do, or that "no way" is true. Those, and the wording of the line, are only tested.
+
 **Proved about files.** Nothing is saved until a layout has passed the check, and never over a file that was found to hold a plan. Recognizing a plan, and that what's saved is the layout's picture, are only tested.
 
 **Only tested.** The large benches here have up to about 30 parts, on up to 30 x 20 holes. Each is grown from a layout, so it's known to fit. Those with bodies and clear room have about a dozen parts, on up to 44 x 29 holes.
 - Reading the plan. 600 large benches, and 300 with bodies, are written out in varied spellings, and each has to read back the same. Mistakes in a plan are tested by examples.
 - That "no way" is true, and that the right beam is named. These are compared with a search that tries everything, on about 2,900 plans of up to eight parts, and 2,300 more with bodies and clear room. None of 1,200 large benches or 900 with bodies may be ruled out, and 100 that are given one impossible spacing have to name its beam.
 - That a layout is found, with the fewest mirrors possible. That holds on those small plans. On a large one the search may give up, or use more mirrors than it needs.
+- The advice on more mirrors. It's compared with the search that tries everything, on about 700 small plans. On 300 large benches that are at most four mirrors short, it may give up but never says "no way", and each number that it advises is tried.
 - That the picture shows what you asked for, on 1,000 large layouts, 300 with bodies and some hundreds that the search found. A test reads each mount from its drawn shape and each hole from the numbered dots, shines light through them, and follows every beam to the part and face that the plan names. It also checks the holes under each body, the clear room, and the arrows, stops, blocked holes, colors and lists.
 - That the picture can be read. Each name and length has to be plainly by its own mount or stretch, and hide no mount, arrow, other beam or other label. A name may lie only on its own part's body, and a length only on one that its stretch enters. Text has to stay on its label and on the page, at the widths of Helvetica, Arial or Liberation Sans. That's tested on the same layouts, and with long names on 500 narrow or full boards.
 
