@@ -74,7 +74,7 @@ Each straight stretch is labeled with its steps. `7 of 9` is a 7-step stretch of
 "There's no way" means that the search ruled out every layout. If it says that it "gave up", a layout may still exist, and a higher `--effort` or another `--seed` may find it. A plan of a dozen parts usually takes under a second, or a second or two with bodies, and giving up takes about ten.
 
 The second line is about the whole plan, with up to four more mirrors and nothing else changed. It says one of three things:
-- `it would fit with 3 mirrors, 1 more than you own`. Write the first number on your `mirrors` line, and the same options give a picture. It's the smallest number that does.
+- `it would fit with 3 mirrors, 1 more than you own`. Write the first number on your `mirrors` line, and the same options give a picture. It's the smallest number that does with those options, though a higher `--effort` may manage with fewer.
 - `there's no way with up to 4 more mirrors either`. The search ruled out every layout.
 - `gave up trying with up to 4 more mirrors`. A layout may still exist, and a higher `--effort` may settle it.
 
@@ -101,9 +101,14 @@ That proof starts at the plan as it was read, and stops at the layout. It says n
 
 How the search uses them, its other shortcuts, and that it tries everything else are only tested. So "no way" as a whole isn't proved.
 
-**Proved about more mirrors.** If a number is advised, it's one to four more than you own, and at most 9,999. With that number, and the same seed and effort, the search finds a layout, and with any number between yours and that one it doesn't (src/advice.stet). That layout is then checked and drawn like any other. The proof doesn't say that a number is advised whenever one would do, or that "no way" is true. Those, and the wording of the line, are only tested.
+**Proved about more mirrors** (src/advice.stet). If a number is advised:
+- It's one to four more than you own, and at most 9,999.
+- The search finds a layout with that number, at the same seed and effort.
+- The search finds none with any number between yours and that one. But it may only have given up, so you may need fewer mirrors than you're told. If the first line says "gave up", even your own may be enough.
 
-**Proved about files.** Nothing is saved until a layout has passed the check, and never over a file that was found to hold a plan. Recognizing a plan, and that what's saved is the layout's picture, are only tested.
+It's only tested that the advised number then gives a picture, that the line is worded correctly, and that its "no way" is true. The advice can also give up when some number would do. That the command hands your `--seed` and `--effort` on to the advice is neither proved nor tested.
+
+**Proved about files.** Nothing is saved until a layout has passed the check, and never over a file that was found to hold a plan. The file is only looked at before the search, so a plan that's saved there during the search is overwritten. Recognizing a plan, and that what's saved is the layout's picture, are only tested.
 
 **Only tested.** The large benches here have up to about 30 parts, on up to 30 x 20 holes. Each is grown from a layout, so it's known to fit. Those with bodies and clear room have about a dozen parts, on up to 44 x 29 holes.
 - Reading the plan. 600 large benches, and 300 with bodies, are written out in varied spellings, and each has to read back the same. Mistakes in a plan are tested by examples.
