@@ -80,3 +80,35 @@ Of the 227 plans that were known to fit with the mirrors owned, 6 were advised t
 Of the 702 plans, 481 didn't fit and 75 of those got the gave-up line. Three of the 75 gave a picture with four more mirrors. Is the shorter wait worth those misses? This goes with the open question in NOTES.md.
 
 **3. `--out` can overwrite a plan in two rare cases,** with exit code 0 and no warning. One is a plan that's saved to that file while the search is running. The other is a plan in UTF-16, which the program doesn't accept as input either.
+
+## 2027-01-09, at 44be40b
+
+A second look at the same code, where the review above didn't look. I found no new bug, and two more gaps for the owner. The bug and the gaps above are still open.
+
+### What I tried
+- About 6,100 random plans on up to 16 x 10 holes, each written three ways: flipped or turned, renamed, reordered and with another seed. The exit code, the mirrors used, the line that's blamed and the advice always agreed. I left out 149 more that took over 3 s.
+- 2,940 of the random plans against the program from before the ticket (39555f9), with random seeds and efforts of 1 to 3. Every picture, first line and exit code was the same. All 346 advised numbers gave a picture with those options, and one mirror fewer never did.
+- 922 fixed lasers and screens among baffles, on up to 96 x 48 holes, against a separate count of the fewest turns. All but four got that count, and in those the shortest way has no room for the lenses.
+- Delay lines, trees of up to 31 splitters, several interferometers in one case, rules that contradict each other, and long plans with 9,999 mirrors. I saw no panic. The slowest took 42 s to give up, on a chain of 1,000 lenses.
+- 2,533 pictures measured in Chromium, most with Latin, Greek and Cyrillic names. No text ran off its label or the page, or into other text.
+- Odd numbers and half-written rules, the limits of `--seed` and `--effort`, plans from pipes and links, and `--out` as a link, a named pipe, standard output and a write that's cut short.
+
+### Gaps for the owner to decide
+Neither breaks a rule as it's written, so I don't count them as bugs.
+
+**1. An unusual line break after a comment drops the next rule, with no warning.** Here the comment ends with a lone carriage return:
+
+    printf 'board 14 x 7\nmirrors 2\nsource laser\nsplitter cube\nreflector a\nreflector b\nbeam laser -> cube.through -> a\nbeam cube.reflect -> b\nspacing cube -> a 5\n# equal arms\rmatch cube -> a = cube -> b\n' | tmp/main
+
+It exits with 0, and draws arms of 5 and 3 steps. With `\n` there, both are 5. Unicode's line separator, U+2028, does the same, and a `title` line swallows the next rule too. It takes a file with mixed line endings, so it's rare. But in an editor that shows these as line breaks, the plan looks right. Also, `--out` overwrites a copy of examples/michelson.txt whose lines all end with a lone carriage return. Should these count as line breaks, or be refused?
+
+**2. A case that's walled in two is told to try a higher `--effort`.** No number of mirrors can get this beam past the divider:
+
+    board 20 x 12
+    mirrors 8
+    blocked 10,1 to 10,12
+    source laser at 1,1
+    screen wall at 20,12
+    beam laser -> wall
+
+It takes 21 s, and both lines say that it gave up and that "a higher --effort may find a way". With `--effort 10` it takes 67 s: the first line is then "no way", but the second still gives up. With `mirrors 4` the first line is "no way" at once, and the second gives up after 7 s. The ticket's answer would be `there's no way with up to 4 more mirrors either`. NOTES.md lets the search give up, but forgetting the gap in a divider is an easy slip, and here she isn't told whether to order a mirror or rebuild the case. Should a plan this plain be settled?
