@@ -1,5 +1,7 @@
 // These tests run the real main on a simulated machine.
-import server/scenarios { CommandResult, read_file, run_command, start_command, write_file }
+import server/scenarios {
+  CommandResult, read_file, read_file_bytes, run_command, start_command, write_file,
+}
 import ./audit
 import ./exhibits { Fit, real_exhibit }
 import ./spelling { spell }
@@ -312,4 +314,55 @@ test "the advised number is written as a plan has it, with no comma" {
   bench = plan.parse(telescope.replace("mirrors 1", "mirrors 998"))
   expect explain_advice(bench, :fits_with(1000))
     == "it would fit with 1000 mirrors, 2 more than you own"
+}
+
+test "a rule after a comment or a title that ends in a carriage return is kept" with scenarios {
+  row = "board 5 x 1\nmirrors 0\nsource laser at 1,1\nscreen wall at 5,1\nbeam laser -> wall"
+  with_tool(() => {
+    remark = each("# the focal length", "title Bench")
+    refused = run_command("--out bench.svg", input: "{row}\n{remark}\rspacing laser -> wall 3\n")
+    expect refused.exit_code == 1 and refused.stdout == ""
+    expect refused.stderr.contains("line 5: there's no way to fit the beam laser -> wall")
+  })
+}
+
+test "each kind of line break counts once in a line's number" with scenarios {
+  mixed = "title Bench\u{2028}board 5 x 1\r\nmirrors 0 # none\u{85}source laser # red\u{2029}"
+    + "screen wall # white\u{b}beam laser -> wall # straight\u{c}# one more\rprism glass\n"
+  with_tool(() => {
+    expect run_command("--out bench.svg", input: mixed)
+      == refusal(2, "line 8: a line can't begin with 'prism'")
+  })
+}
+
+const equal_arms = """
+  # Two equal arms
+  board 14 x 7
+  mirrors 2
+  source laser
+  splitter cube
+  reflector a
+  reflector b
+  beam laser -> cube.through -> a
+  beam cube.reflect -> b
+  spacing cube -> a 5
+  match cube -> a = cube -> b
+
+  """
+
+test "a plan whose lines all end in carriage returns is laid out" with scenarios {
+  with_tool(() => {
+    picture = saved_picture(equal_arms.replace("\n", "\r"))
+    expect picture.contains(">cube → a: 5<") and picture.contains(">= cube → b: 5<")
+  })
+}
+
+fn expect_not_overwritten(contents: [u8]) {
+  write_file("kept", contents)
+  expect run_command("plan --out kept") == refusal(2, "--out would overwrite a plan")
+  expect read_file_bytes("kept") is some(after) and after == contents
+}
+
+test "a plan whose lines all end in carriage returns isn't overwritten" with scenarios {
+  with_tool(() => expect_not_overwritten(equal_arms.replace("\n", "\r")))
 }
