@@ -2,7 +2,7 @@ import unicode
 import ./bench { Body }
 import ./bulk { bulky_exhibit }
 import ./exhibits { Fit, real_exhibit }
-import ./spelling { face_word, spell }
+import ./spelling { face_word, line_breaks, spell, with_mixed_breaks }
 
 const heading_lines = "board 12 x 8\nmirrors 4\nsource laser\nscreen wall\n"
 
@@ -256,6 +256,25 @@ test "so does a bench with bodies and clear room" {
   for seed in 0..300 {
     spelled = spell(bulky_exhibit(u64(seed), Fit.all[seed % 3]).bench, u64(seed))
     expect parse(spelled.text) == spelled.bench
+  }
+}
+
+test "a bench reads back with every rule and line number, whichever line breaks its plan has" {
+  set_time_limit(120s)
+  for seed in 0..300 {
+    spelled = spell(real_exhibit(u64(seed), Fit.all[seed % 3]).bench, u64(seed))
+    expect parse(with_mixed_breaks(spelled.text, u64(seed))) == spelled.bench
+  }
+}
+
+// Unicode's control characters, spaces and separators are all in this range.
+test "a comment ends at a line break, and at no other character" {
+  for code in 0..=0x3000 {
+    character = Char.of(u32(code)) else panic("it's below the surrogates")
+    text = "# a remark{character}beam laser -> wall"
+    is_break = line_breaks.has("{character}")
+    expect complaint_about(text) == if is_break { "nothing" } else { "the plan has no beams" }
+    expect has_statement(text) == is_break
   }
 }
 
