@@ -30,7 +30,7 @@ It exits with 1 if the plan didn't fit, 2 for a mistake in the plan or the optio
     spacing eyepiece -> fringes 2..4
     match cube -> moving = cube -> fixed
 
-Lines can be in any order. A `#` starts a comment on any line, even a title's, so `title Bench #2` is drawn as "Bench". Lengths are in grid steps, and hole `1,1` is at the top left. examples/ has more plans.
+Lines can be in any order. A `#` starts a comment on any line, even a title's, so `title Bench #2` is drawn as "Bench". A line ends at a line feed, a carriage return, CRLF, a vertical tab, a form feed, U+0085, U+2028 or U+2029, in any mix. Lengths are in grid steps, and hole `1,1` is at the top left. examples/ has more plans.
 
 | Line | Meaning |
 |-|-|
@@ -111,7 +111,7 @@ It's only tested that the advised number then gives a picture, that the line is 
 **Proved about files.** Nothing is saved until a layout has passed the check, and never over a file that was found to hold a plan. The file is only looked at before the search, so a plan that's saved there during the search is overwritten. Recognizing a plan, and that what's saved is the layout's picture, are only tested.
 
 **Only tested.** The large benches here have up to about 30 parts, on up to 30 x 20 holes. Each is grown from a layout, so it's known to fit. Those with bodies and clear room have about a dozen parts, on up to 44 x 29 holes.
-- Reading the plan. 600 large benches, and 300 with bodies, are written out in varied spellings, and each has to read back the same. Mistakes in a plan are tested by examples.
+- Reading the plan. 600 large benches, and 300 with bodies, are written out in varied spellings, and each has to read back the same. So do 300 with mixed line breaks. Mistakes in a plan are tested by examples.
 - That "no way" is true, and that the right beam is named. These are compared with a search that tries everything, on about 2,900 plans of up to eight parts, and 2,300 more with bodies and clear room. None of 1,200 large benches or 900 with bodies may be ruled out, and 100 that are given one impossible spacing have to name its beam.
 - That a layout is found, with the fewest mirrors possible. That holds on those small plans. On a large one the search may give up, or use more mirrors than it needs.
 - The advice on more mirrors. It's compared with the search that tries everything, on about 700 small plans. On 300 large benches that are at most four mirrors short, it may give up but never says "no way", and each number that it advises is tried.

@@ -73,8 +73,14 @@ pub fn has_statement(text: Str) -> Bool {
   lines_without_comments(text).any(code => code.words().first() is some(word) and is_keyword(word))
 }
 
+// These end a line too, besides the LF and CRLF that `Str.lines` splits at.
+fn is_line_break(c: Char) -> Bool {
+  c is '\r' | '\u{b}' | '\u{c}' | '\u{85}' | '\u{2028}' | '\u{2029}'
+}
+
 fn lines_without_comments(text: Str) -> List<Str> {
-  text.trim_prefix("\u{feff}").lines().map(line => line.cut('#').0)
+  pieces = text.trim_prefix("\u{feff}").lines()
+  pieces.flat_map(piece => unicode.split_where(piece, is_line_break)).map(line => line.cut('#').0)
 }
 
 fn split_statements(text: Str) -> List<Statement> {

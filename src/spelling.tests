@@ -66,14 +66,23 @@ pub fn spell(bench: Bench, seed: u64) -> Spelled {
   Spelled { text: mark + lines.join(line_end) + writer.one_of(["", line_end]), bench: writer.bench }
 }
 
-pub const line_breaks: List<Text> =
-  ["\n", "\r\n", "\r", "\u{b}", "\u{c}", "\u{85}", "\u{2028}", "\u{2029}"]
+pub const line_breaks: List<Text> = [
+  "\n",
+  "\r\n",
+  "\r",
+  "\u{b}",
+  "\u{c}",
+  "\u{85}",
+  "\u{2028}",
+  "\u{2029}",
+]
 
 // Returns the same lines, each with a line break that's picked at random.
 pub fn with_mixed_breaks(text: Str, seed: u64) -> Text {
   var rng = random.stream(seed, 7), mixed = ""
   for line in text.lines() {
     mixed += line
+
     // A line feed straight after a carriage return would be part of the same break.
     choices = line_breaks.filter(choice => choice != "\n" or not mixed.ends_with("\r"))
     mixed += choices[rng.below(choices.size)]
