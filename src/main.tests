@@ -2,6 +2,7 @@
 import server/scenarios {
   CommandResult, read_file, read_file_bytes, run_command, start_command, write_file,
 }
+import sim
 import ./audit
 import ./exhibits { Fit, real_exhibit }
 import ./spelling { spell }
@@ -365,4 +366,55 @@ fn expect_not_overwritten(contents: [u8]) {
 
 test "a plan whose lines all end in carriage returns isn't overwritten" with scenarios {
   with_tool(() => expect_not_overwritten(equal_arms.replace("\n", "\r")))
+}
+
+// Returns the text in UTF-16, after a byte order mark.
+fn utf16(text: Str, is_big_endian: Bool) -> List<u8> {
+  var units = List<u16>(), bytes = List<u8>()
+  units.extend_utf16("\u{feff}{text.trim_prefix("\u{feff}")}")
+  for unit in units {
+    if is_big_endian { bytes.put_be16(unit) } else { bytes.put_le16(unit) }
+  }
+
+  bytes
+}
+
+test "a plan in UTF-16 isn't overwritten, though it's refused as input" with scenarios {
+  with_tool(() => {
+    expect_not_overwritten(utf16(telescope, each(false, true)))
+    expect run_command("kept") == refusal(2, "the plan isn't UTF-8 text")
+  })
+}
+
+// Saves a plan to `out` just before one of the run's file operations, counting from 1. Returns none
+// if the run ends before that one.
+fn run_while_saving(plan_file: Str, out: Str, operation: Int) -> CommandResult? {
+  (ran, saved) = sim.pause_at_file_operation(
+    operation,
+    1m,
+    () => run_command("{plan_file} --out {out}"),
+    _ => write_file(out, equal_arms),
+  )
+  if saved is none { none } else { ran }
+}
+
+test "a plan that's saved to --out at any time until the search ends is kept" with scenarios {
+  with_tool(() => {
+    write_file("short", telescope.replace("mirrors 1", "mirrors 0"))
+    is_new = each(true, false)
+    for operation in 1..100 {
+      (out, other) = ("{operation}.svg", "other{operation}.svg")
+      if not is_new {
+        for name in [out, other] { write_file(name, "old") }
+      }
+
+      expect run_while_saving("plan", out, operation) == refusal(2, "--out would overwrite a plan")
+      expect read_file(out) == equal_arms
+
+      // A plan that doesn't fit makes the same operations until its search, and none after it.
+      if run_while_saving("short", other, operation) is none { return }
+    }
+
+    panic("the search never began")
+  })
 }
