@@ -30,6 +30,15 @@ claim before io.save_or_print(out, _) {
   fit.fit returned _ and if out is some(to) { holds_a_plan(to) returned false }
 }
 
+// A plan may be saved there at any time, so the look that counts comes after all the slow work.
+claim before io.save_or_print(out, _) {
+  if out is some(to) {
+    last holds_a_plan(to) returned false
+      and (after fit.fit returned _ { holds_a_plan(to) returned false })
+      and (after drawing.svg returned _ { holds_a_plan(to) returned false })
+  }
+}
+
 claim never uses files except [files.read, io.save_or_print]
 
 // This goes by what's in the file, since there's no telling which file a pipe's text came from.

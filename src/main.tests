@@ -5,7 +5,7 @@ import server/scenarios {
 import sim
 import ./audit
 import ./exhibits { Fit, real_exhibit }
-import ./spelling { spell }
+import ./spelling { spell, with_mixed_breaks }
 
 const telescope = """
   board 6 x 4
@@ -383,6 +383,34 @@ test "a plan in UTF-16 isn't overwritten, though it's refused as input" with sce
   with_tool(() => {
     expect_not_overwritten(utf16(telescope, each(false, true)))
     expect run_command("kept") == refusal(2, "the plan isn't UTF-8 text")
+  })
+}
+
+test "no plan or line of one is overwritten, whatever its encoding and line breaks" with scenarios {
+  with_tool(() => {
+    for seed in 0..40 {
+      whole = spell(real_exhibit(u64(seed), Fit.all[seed % 3]).bench, u64(seed)).text
+      lines = whole.lines().filter(line => not line.cut('#').0.is_blank())
+      line = lines[seed % lines.size]
+      for source in [whole, line, "a mistake, 💡\n# לייזר\n{line}"] {
+        text = with_mixed_breaks(source, u64(seed))
+        expect_not_overwritten(text)
+        for is_big_endian in [false, true] {
+          bytes = utf16(text, is_big_endian)
+          expect_not_overwritten(bytes)
+          expect_not_overwritten(bytes[..bytes.size - 1])  // It's cut off inside its last break.
+        }
+      }
+    }
+  })
+}
+
+test "a file in UTF-16 that holds no plan is overwritten" with scenarios {
+  with_tool(() => {
+    picture = run_command("plan").stdout
+    write_file("old.svg", utf16(each("", picture), each(false, true)))
+    expect run_command("plan --out old.svg") == CommandResult {}
+    expect read_file("old.svg") == picture
   })
 }
 
