@@ -12,7 +12,7 @@
 6. If I turn each component as it's drawn, the light goes where the picture shows, and the lengths on the picture are true. No name or length can be taken for a neighbor's, or hides a mount, an arrow or another label. A name may lie on its own part's body, and a length on a body that its stretch enters, but no label lies on any other.
 7. If there's no layout, I'm told which connection didn't fit. I'm never told that there's no way when some layout keeps all the rules, with my own mirrors or with up to 4 more.
 8. If I write the number of mirrors that I'm told on my `mirrors` line, and run again with the same options, I get a picture.
-9. Every rule that I wrote is kept, whichever line breaks I used.
+9. Every rule that I wrote is kept, whichever line breaks I used, and `--out` leaves my plans alone, within the two limits that README.md gives.
 
 ## Other rules
 - Mounts stand only in holes, beams run only along rows and columns, and each mirror serves one beam.
@@ -32,4 +32,4 @@
 - The search for any layout with up to 4 more mirrors is shorter than a run's, so it may give up where running again with more mirrors wouldn't.
 - A name has only letters and digits, of any script and with any accents, `_` and `-`.
 - A number in a plan is at most 9,999. The search gives up on a layout of more than 4,000 straight stretches, whatever the effort.
-- `--out` is refused if the file can't be read, or holds a plan. Any file with a line that begins as a plan's does counts as one. The file is left alone if there's no layout.
+- `--out` is refused if the file can't be read. The file is left alone if there's no layout.

@@ -9,6 +9,10 @@ With no file it reads standard input, and with no `--out` it prints the picture.
 
 It exits with 1 if the plan didn't fit, 2 for a mistake in the plan or the options, and 3 if the picture couldn't be written.
 
+`--out` won't overwrite a plan: it exits with 2 and leaves the file alone. Any file with a line that begins as a plan's does counts as one, in UTF-8, or in UTF-16 of either byte order, though only UTF-8 is accepted as input. Two limits remain:
+- A plan in UTF-16 with no byte order mark, or in UTF-32, isn't recognized, and is overwritten.
+- The file is looked at before the search, and again just before the finished picture is written. A plan that's saved there after that last look, while the picture is going to the disk, is lost.
+
 ## A plan
 
     title Michelson interferometer
@@ -108,7 +112,7 @@ How the search uses them, its other shortcuts, and that it tries everything else
 
 It's only tested that the advised number then gives a picture, that the line is worded correctly, and that its "no way" is true. The advice can also give up when some number would do. That the command hands your `--seed` and `--effort` on to the advice is neither proved nor tested.
 
-**Proved about files.** Nothing is saved until a layout has passed the check, and never over a file that was found to hold a plan. The file is only looked at before the search, so a plan that's saved there during the search is overwritten. Recognizing a plan, and that what's saved is the layout's picture, are only tested.
+**Proved about files.** Nothing is saved until a layout has passed the check, and never over a file that was found to hold a plan. The last look at the file comes after the search and the drawing. Recognizing a plan, and that what's saved is the layout's picture, are only tested.
 
 **Only tested.** The large benches here have up to about 30 parts, on up to 30 x 20 holes. Each is grown from a layout, so it's known to fit. Those with bodies and clear room have about a dozen parts, on up to 44 x 29 holes.
 - Reading the plan. 600 large benches, and 300 with bodies, are written out in varied spellings, and each has to read back the same. So do 300 with mixed line breaks. Mistakes in a plan are tested by examples.

@@ -43,9 +43,25 @@ claim never uses files except [files.read, io.save_or_print]
 
 // This goes by what's in the file, since there's no telling which file a pipe's text came from.
 fn holds_a_plan(output: Path) -> Bool {
-  io.stat(output) is some(found)
-    and found.kind is :file
-    and plan.has_statement(io.read(output).utf8_lossy())
+  if io.stat(output)?.kind != :file { return false }
+  bytes = io.read(output)
+  plan.has_statement(bytes.utf8_lossy())
+    or (decode_utf16(bytes) is some(text) and plan.has_statement(text))
+}
+
+// Returns none unless the bytes begin with UTF-16's byte order mark.
+fn decode_utf16(bytes: [u8]) -> Text? {
+  match try bytes.be16(0) {
+    0xfeff => Text.from_utf16(bytes.chunks(2).filter_map(unit => unit.be16(0)))
+    0xfffe => Text.from_utf16(bytes.chunks(2).filter_map(unit => unit.le16(0)))
+    else => none
+  }
+}
+
+fn check_output(output: Path?) {
+  to = output else return
+  is_plan = holds_a_plan(to) catch e { fail Failure.write_failed("{e}") }
+  if is_plan { fail Failure.bad_input("--out would overwrite a plan") }
 }
 
 fn parse_bench(bytes: [u8]) -> Bench {
@@ -85,10 +101,7 @@ fn run(options: Options) {
   output = options.out?.path()
   input = io.reader_or_stdin(path).read_all() catch e { fail Failure.bad_input("{e}") }
   bench = parse_bench(input)
-  if output is some(to) {
-    is_plan = holds_a_plan(to) catch e { fail Failure.write_failed("{e}") }
-    if is_plan { fail Failure.bad_input("--out would overwrite a plan") }
-  }
+  check_output(output)  // A refusal needn't wait for the search.
 
   work = options.effort * fit.standard_work
   checked = fit.fit(bench, options.seed, work) catch no_fit {
@@ -97,6 +110,7 @@ fn run(options: Options) {
   }
 
   picture = drawing.svg(checked)
+  check_output(output)
   io.save_or_print(output, add => add(picture)) catch e {
     fail Failure.write_failed("couldn't write the picture: {e}")
   }
