@@ -5,6 +5,8 @@ import server/scenarios {
 import sim
 import ./audit
 import ./exhibits { Fit, real_exhibit }
+import ./picture { read_picture }
+import ./rules
 import ./spelling { spell, with_mixed_breaks }
 
 const telescope = """
@@ -445,4 +447,35 @@ test "a plan that's saved to --out at any time until the search ends is kept" wi
 
     panic("the search never began")
   })
+}
+
+// With so little work the search often gives up on mirrors that would have been enough.
+test "the advice says what its picture uses, exactly when that's fewer mirrors" {
+  set_time_limit(240s)
+  work = 1_000_000
+  var with_spare = 0, with_none = 0
+  for index in 0..300 {
+    seed = u64(index)
+    made = real_exhibit(seed, Fit.all[index % 3])
+    owned = max(rules.mirrors_used(made.bench, made.layout) - index % 2, 0)
+    bench = Bench { ..made.bench, mirrors_owned: owned }
+    _ = fit.fit(bench, seed, work) catch no_fit {
+      line = explain_advice(bench, advice.advise(bench, no_fit, seed, work))
+      rest = line.strip_prefix("it would fit with ") else continue
+      advised = rest.cut(' ').0.to_int() else panic("{line} has no number")
+      picture = drawing.svg(fit.fit(Bench { ..bench, mirrors_owned: advised }, seed, work))
+      used = read_picture(picture).mounts.count((_, optic) => optic.look is :mirror)
+      if used < advised {
+        expect line.ends_with(" more than you own, but that picture uses only {used}")
+        with_spare += 1
+      } else {
+        expect line.ends_with(" more than you own")
+        with_none += 1
+      }
+
+      continue
+    }
+  }
+
+  expect with_spare >= 10 and with_none >= 10  // Both endings are well tried.
 }
