@@ -28,7 +28,7 @@
 - The beam that's named is the first, in the plan's order, that doesn't fit with those before it. A part counts from its first beam, and a spacing or a match from its last. If the search couldn't settle an earlier beam, a later one that's certain not to fit is named.
 - Every run that exits with 1 gets a second line, on whether up to 4 more mirrors would do, even if the first line says that the search gave up. The first line is printed before that search begins.
 - The number that's advised is the smallest that gives a picture with the same seed and effort. If the search gives up on a smaller one, a higher effort may still find a layout for it.
-- The advised number is written as in a plan, with no comma, and is never above 9,999.
+- The advice's numbers are written as in a plan, with no comma, and are never above 9,999.
 - The search for any layout with up to 4 more mirrors is shorter than a run's, so it may give up where running again with more mirrors wouldn't.
 - A name has only letters and digits, of any script and with any accents, `_` and `-`.
 - A number in a plan is at most 9,999. The search gives up on a layout of more than 4,000 straight stretches, whatever the effort.

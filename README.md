@@ -78,7 +78,7 @@ Each straight stretch is labeled with its steps. `7 of 9` is a 7-step stretch of
 "There's no way" means that the search ruled out every layout. If it says that it "gave up", a layout may still exist, and a higher `--effort` or another `--seed` may find it. A plan of a dozen parts usually takes under a second, or a second or two with bodies, and giving up takes about ten.
 
 The second line is about the whole plan, with up to four more mirrors and nothing else changed. It says one of three things:
-- `it would fit with 3 mirrors, 1 more than you own`. Write the first number on your `mirrors` line, and the same options give a picture. It's the smallest number that does with those options, though a higher `--effort` may manage with fewer.
+- `it would fit with 3 mirrors, 1 more than you own`. Write the first number on your `mirrors` line, and the same options give a picture. It's the smallest number that does with those options, though a higher `--effort` may manage with fewer. If that picture uses fewer mirrors than the number, the line ends with how many, as in `, but that picture uses only 2`. Those are all that you need to build it.
 - `there's no way with up to 4 more mirrors either`. The search ruled out every layout.
 - `gave up trying with up to 4 more mirrors`. A layout may still exist, and a higher `--effort` may settle it.
 
@@ -109,8 +109,9 @@ How the search uses them, its other shortcuts, and that it tries everything else
 - It's one to four more than you own, and at most 9,999.
 - The search finds a layout with that number, at the same seed and effort.
 - The search finds none with any number between yours and that one. But it may only have given up, so you may need fewer mirrors than you're told. If the first line says "gave up", even your own may be enough.
+- The count behind "uses only" is the number of mirrors, with reflectors, in the layout that a run with the advised number draws.
 
-It's only tested that the advised number then gives a picture, that the line is worded correctly, and that its "no way" is true. The advice can also give up when some number would do. That the command hands your `--seed` and `--effort` on to the advice is neither proved nor tested.
+It's only tested that the advised number then gives a picture, that the line is worded correctly and has its ending just when it should, and that its "no way" is true. The advice can also give up when some number would do. That the command hands your `--seed` and `--effort` on to the advice is neither proved nor tested.
 
 **Proved about files.** Nothing is saved until a layout has passed the check, and never over a file that was found to hold a plan. The last look at the file comes after the search and the drawing. Recognizing a plan, and that what's saved is the layout's picture, are only tested.
 
@@ -118,7 +119,7 @@ It's only tested that the advised number then gives a picture, that the line is 
 - Reading the plan. 600 large benches, and 300 with bodies, are written out in varied spellings, and each has to read back the same. So do 300 with mixed line breaks. Mistakes in a plan are tested by examples.
 - That "no way" is true, and that the right beam is named. These are compared with a search that tries everything, on about 2,900 plans of up to eight parts, and 2,300 more with bodies and clear room. None of 1,200 large benches or 900 with bodies may be ruled out, and 100 that are given one impossible spacing have to name its beam.
 - That a layout is found, with the fewest mirrors possible. That holds on those small plans. On a large one the search may give up, or use more mirrors than it needs.
-- The advice on more mirrors. It's compared with the search that tries everything, on about 700 small plans. On 300 large benches that are at most four mirrors short, it may give up but never says "no way", and each number that it advises is tried.
+- The advice on more mirrors. It's compared with the search that tries everything, on about 700 small plans. On 300 large benches that are at most four mirrors short, it may give up but never says "no way", and each number that it advises is tried. On 300 more, the line's ending is compared with the mirrors that are drawn in the advised number's picture.
 - That the picture shows what you asked for, on 1,000 large layouts, 300 with bodies and some hundreds that the search found. A test reads each mount from its drawn shape and each hole from the numbered dots, shines light through them, and follows every beam to the part and face that the plan names. It also checks the holes under each body, the clear room, and the arrows, stops, blocked holes, colors and lists.
 - That the picture can be read. Each name and length has to be plainly by its own mount or stretch, and hide no mount, arrow, other beam or other label. A name may lie only on its own part's body, and a length only on one that its stretch enters. Text has to stay on its label and on the page, at the widths of Helvetica, Arial or Liberation Sans. That's tested on the same layouts, and with long names on 500 narrow or full boards.
 

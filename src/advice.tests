@@ -33,7 +33,7 @@ test "the advice agrees with trying everything" {
     advice = advice_for(bench, u64(seed), fit.standard_work) else continue
     if not model.is_quick(stocked, 50_000) { continue }
     if model.fewest_mirrors(stocked, bench.beams.size) is some(fewest) {
-      expect advice == :fits_with(fewest)
+      expect advice == :fits_with(fewest, fewest)
       counts[fewest - owned] += 1
     } else {
       expect advice == :no_way
@@ -55,7 +55,7 @@ test "on a large plan, the advised number is the first that gets a picture" {
     enough = made.layout.mirrors().size + made.bench.reflector_count()
     bench = Bench { ..made.bench, mirrors_owned: max(enough - 4, 0) }
     match advice_for(bench, seed, work) else continue {
-      :fits_with(mirrors) => {
+      :fits_with(mirrors, _) => {
         expect bench.mirrors_owned < mirrors <= bench.mirrors_owned + 4
         for tried in bench.mirrors_owned..=mirrors {
           expect gets_picture(bench, tried, seed, work) == (tried == mirrors)
@@ -76,7 +76,7 @@ test "the advised number is never more than a plan may have" {
   bench = plan.parse("board 2 x 1\nmirrors 9999\nsource a\nscreen b\nbeam a -> b")
   no_fit = NoFit { beam: 0, is_certain: false }
   expect advise(Bench { ..bench, mirrors_owned: 9998 }, no_fit, 0, fit.standard_work)
-    == :fits_with(9999)
+    == :fits_with(9999, 0)
   expect advise(bench, no_fit, 0, fit.standard_work) == :gave_up
 }
 
@@ -84,7 +84,7 @@ test "one more mirror is advised even if the search with four more gets lost" {
   work = 16_000_000
   bench = Bench { ..real_exhibit(105, :roomy).bench, mirrors_owned: 6 }
   expect try_with(bench, 10, 0, work / 2) == :undecided
-  expect advice_for(bench, 0, work) == :fits_with(7)
+  expect advice_for(bench, 0, work) is some(:fits_with(7, _))
 }
 
 test "a beam that more mirrors can't save is enough, however many layouts the others have" {

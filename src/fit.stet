@@ -11,7 +11,18 @@ pub const standard_work = 4_000_000_000
 // is false the search gave up, and a layout may still exist.
 pub data NoFit { beam: Int, is_certain: Bool }
 
+// The same, before any beam has been blamed.
+pub data NoLayout { is_certain: Bool }
+
 pub fn fit(bench: Bench, seed: u64, work: Int) -> Checked fails NoFit {
+  claim if succeeds { identical(result.bench, bench) }
+  claim succeeds == (try_to_fit(bench, seed, work) is :found(_))
+
+  lay_out(bench, seed, work) catch e { fail blame(bench, e.is_certain, seed, work / 4) }
+}
+
+// Returns the layout that a run draws, without looking for a beam to blame if there's none.
+pub fn lay_out(bench: Bench, seed: u64, work: Int) -> Checked fails NoLayout {
   claim if succeeds { identical(result.bench, bench) }
   claim succeeds == (try_to_fit(bench, seed, work) is :found(_))
 
@@ -23,8 +34,8 @@ pub fn fit(bench: Bench, seed: u64, work: Int) -> Checked fails NoFit {
       layout = solver.tidy(frugal, work / 10)
       rules.check_layout(bench, layout) catch flaw { panic("the search broke a rule: {flaw}") }
     }
-    :impossible => fail blame(bench, true, seed, work / 4)
-    :undecided => fail blame(bench, false, seed, work / 4)
+    :impossible => fail NoLayout { is_certain: true }
+    :undecided => fail NoLayout { is_certain: false }
   }
 }
 

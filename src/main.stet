@@ -86,10 +86,11 @@ fn explain_no_fit(bench: Bench, no_fit: NoFit) -> Text {
 fn explain_advice(bench: Bench, given: Advice) -> Text {
   extra = "up to {advice.max_extra_mirrors} more mirrors"
   match given {
-    :fits_with(count) => {
+    :fits_with(count, used) => {
       // The count is written as in a plan, so it can't have the commas that with_noun adds.
       noun = if count == 1 { "mirror" } else { "mirrors" }
-      "it would fit with {count} {noun}, {count - bench.mirrors_owned} more than you own"
+      ending: Text = if used < count { ", but that picture uses only {used}" } else { "" }
+      "it would fit with {count} {noun}, {count - bench.mirrors_owned} more than you own{ending}"
     }
     :no_way => "there's no way with {extra} either"
     :gave_up => "gave up trying with {extra}. A higher --effort may find a way"

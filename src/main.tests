@@ -315,8 +315,10 @@ test "advice that gave up doesn't say that there's no way" {
 
 test "the advised number is written as a plan has it, with no comma" {
   bench = plan.parse(telescope.replace("mirrors 1", "mirrors 998"))
-  expect explain_advice(bench, :fits_with(1000))
+  expect explain_advice(bench, :fits_with(1000, 1000))
     == "it would fit with 1000 mirrors, 2 more than you own"
+  expect explain_advice(bench, :fits_with(1001, 1000))
+    == "it would fit with 1001 mirrors, 3 more than you own, but that picture uses only 1000"
 }
 
 test "a rule after a comment or a title that ends in a carriage return is kept" with scenarios {
@@ -449,33 +451,30 @@ test "a plan that's saved to --out at any time until the search ends is kept" wi
   })
 }
 
-// With so little work the search often gives up on mirrors that would have been enough.
+// A search seldom gives up on mirrors that are enough, so each plan stands for one where it did.
 test "the advice says what its picture uses, exactly when that's fewer mirrors" {
   set_time_limit(240s)
-  work = 1_000_000
+  work = 3_000_000
   var with_spare = 0, with_none = 0
   for index in 0..300 {
     seed = u64(index)
     made = real_exhibit(seed, Fit.all[index % 3])
-    owned = max(rules.mirrors_used(made.bench, made.layout) - index % 2, 0)
+    owned = max(rules.mirrors_used(made.bench, made.layout) - index % 4, 0)
     bench = Bench { ..made.bench, mirrors_owned: owned }
-    _ = fit.fit(bench, seed, work) catch no_fit {
-      line = explain_advice(bench, advice.advise(bench, no_fit, seed, work))
-      rest = line.strip_prefix("it would fit with ") else continue
-      advised = rest.cut(' ').0.to_int() else panic("{line} has no number")
-      picture = drawing.svg(fit.fit(Bench { ..bench, mirrors_owned: advised }, seed, work))
-      used = read_picture(picture).mounts.count((_, optic) => optic.look is :mirror)
-      if used < advised {
-        expect line.ends_with(" more than you own, but that picture uses only {used}")
-        with_spare += 1
-      } else {
-        expect line.ends_with(" more than you own")
-        with_none += 1
-      }
-
-      continue
+    no_fit = NoFit { beam: 0, is_certain: false }
+    line = explain_advice(bench, advice.advise(bench, no_fit, seed, work))
+    rest = line.strip_prefix("it would fit with ") else continue
+    advised = rest.cut(' ').0.to_int() else panic("{line} has no number")
+    picture = drawing.svg(fit.fit(Bench { ..bench, mirrors_owned: advised }, seed, work))
+    used = read_picture(picture).mounts.count((_, optic) => optic.look is :mirror)
+    if used < advised {
+      expect line.ends_with(" more than you own, but that picture uses only {used}")
+      with_spare += 1
+    } else {
+      expect line.ends_with(" more than you own")
+      with_none += 1
     }
   }
 
-  expect with_spare >= 10 and with_none >= 10  // Both endings are well tried.
+  expect with_spare >= 30 and with_none >= 30  // Both endings are well tried.
 }
