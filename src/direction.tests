@@ -11,8 +11,9 @@ fn class_of(c: Char) -> Class {
   match c {
     'A'..='Z' | 'a'..='z' | 'ß' | 'а'..='я' | '光' | '\u{200e}' => :left
     '(' | ')' => :left  // Brackets go with what's in them, which is always an English word.
-    'א'..='ת' | '\u{7ca}'..='\u{7ea}' | '\u{1e900}'..='\u{1e943}' => :right  // Hebrew, N'Ko, Adlam
-    '\u{621}'..='\u{64a}' => :arabic
+    '\u{5d0}'..='\u{5ea}' | '\u{fb20}'..='\u{fb28}' => :right  // These are Hebrew.
+    '\u{7ca}' | '\u{10900}' | '\u{1e900}' => :right  // These are N'Ko, Phoenician and Adlam.
+    '\u{621}'..='\u{64a}' | '\u{8a0}' | '\u{fdf2}' | '\u{fefb}' => :arabic
     '0'..='9' | '\u{6f0}'..='\u{6f9}' => :digit
     '\u{660}'..='\u{669}' => :arabic_digit
     '+' | '-' => :sign

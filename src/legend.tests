@@ -1,7 +1,12 @@
+import random
+import ./bulk { bulky_exhibit }
 import ./direction { as_seen, backward }
+import ./exhibits { Exhibit, Fit, real_exhibit }
 import ./fit
 import ./marks { read_marks }
 import ./plan
+import ./rules
+import ./spelling { spell }
 
 // Returns the headings and the rows of all the lists, as they're written in the picture.
 fn written_rows(checked: Checked) -> List<Text> {
@@ -30,4 +35,67 @@ test "with Hebrew names, a beam still points from its source to its screen" {
     "Spacings",
     "{backward(source)} → {backward(screen)}: 6",
   ]
+}
+
+const left_to_right_pieces: List<Text> = ["a", "lens", "луч", "光", "7", "42", "_", "-"]
+
+// Arabic's digits run left to right, but draw their neighbors along as its letters do.
+const right_to_left_pieces: List<Text> = [
+  "מסך",
+  "ليزر",
+  "\u{5d0}\u{5b8}",
+  "\u{628}\u{64e}",
+  "\u{661}\u{662}",
+  "\u{6f3}",
+  "\u{7ca}",
+  "\u{8a0}",
+  "\u{fb20}",
+  "\u{fdf2}",
+  "\u{fefb}",
+  "\u{10900}",
+  "\u{1e900}",
+]
+
+fn rows_with_names(made: Exhibit, names: [Text], seed: u64) -> List<Text> {
+  var bench = copy made.bench
+  for index, name in names { bench.parts[index].name = name }
+  written_rows(rules.check_layout(spell(bench, seed).bench, made.layout))
+}
+
+// Names an exhibit's parts from the pieces. Returns its rows as they're written, and as they should
+// be seen: in the order that they have with Latin names, and with each name as it is on its label.
+fn rows_and_expected(seed: u64, pieces: [Text]) -> (List<Text>, List<Text>) {
+  kind = Fit.all[Int(seed % 3)]
+  made = if seed % 2 == 0 { real_exhibit(seed, kind) } else { bulky_exhibit(seed, kind) }
+  var rng = random.new(seed), names = List<Text>()
+  while names.size < made.bench.parts.size {
+    names.push_unique(rng.sample(pieces, rng.between(1, 3)).join(""))
+  }
+
+  latin = List.filled_by(names.size, part => "P{part}P")
+  var expected = rows_with_names(made, latin, seed)
+  for edit row in expected {
+    for part, name in names { row = row.replace(latin[part], as_seen(name)) }
+  }
+
+  (rows_with_names(made, names, seed), expected)
+}
+
+test "every row is seen in the same order, whatever scripts and digits its names mix" {
+  set_time_limit(120s)
+  var headings = Set<Text>()
+  for seed in 0..200 {
+    (rows, expected) = rows_and_expected(u64(seed), left_to_right_pieces + right_to_left_pieces)
+    expect rows.map(row => as_seen(row)) == expected
+    headings.extend(rows.filter(row => row is "Beams" | "Matched paths" | "Spacings"))
+  }
+
+  expect headings.size == 3  // Every list is tried.
+}
+
+test "rows whose names all run left to right are written just as they're seen" {
+  for seed in 0..20 {
+    (rows, expected) = rows_and_expected(u64(seed), left_to_right_pieces)
+    expect rows == expected
+  }
 }
