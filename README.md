@@ -67,6 +67,8 @@ Each of these numbers is from 0 to 9,999. The words after a name go in any order
 
 Bodies are pale blue, blocked holes are hatched, and clear room isn't drawn. The list of mounts gives each body's top left and bottom right corners.
 
+Every row of the lists reads from left to right, even with Hebrew or Arabic names, and each name looks as it does on its label.
+
 Each straight stretch is labeled with its steps. `7 of 9` is a 7-step stretch of a folded beam that's 9 steps in all. If a board is too crowded for its labels, its holes are drawn further apart, so long names make a larger picture.
 
 ## When it doesn't fit
@@ -122,5 +124,6 @@ It's only tested that the advised number then gives a picture, that the line is 
 - The advice on more mirrors. It's compared with the search that tries everything, on about 700 small plans. On 300 large benches that are at most four mirrors short, it may give up but never says "no way", and each number that it advises is tried. On 300 more, the line's ending is compared with the mirrors that are drawn in the advised number's picture.
 - That the picture shows what you asked for, on 1,000 large layouts, 300 with bodies and some hundreds that the search found. A test reads each mount from its drawn shape and each hole from the numbered dots, shines light through them, and follows every beam to the part and face that the plan names. It also checks the holes under each body, the clear room, and the arrows, stops, blocked holes, colors and lists.
 - That the picture can be read. Each name and length has to be plainly by its own mount or stretch, and hide no mount, arrow, other beam or other label. A name may lie only on its own part's body, and a length only on one that its stretch enters. Text has to stay on its label and on the page, at the widths of Helvetica, Arial or Liberation Sans. That's tested on the same layouts, and with long names on 500 narrow or full boards.
+- That the lists' rows keep their order. That's tested on 200 large layouts whose names mix scripts and digits, against a model of Unicode's rules for the direction of text, and not in a real viewer.
 
-**Not tested.** How text looks in a viewer that has none of those fonts, or in letters other than Latin, Greek and Cyrillic. Wider letters could run off their label.
+**Not tested.** How text looks in a viewer that has none of those fonts, or how wide it is in letters other than Latin, Greek and Cyrillic. Wider letters could run off their label.

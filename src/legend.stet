@@ -73,6 +73,23 @@ fn sections(checked: Checked, colors: [Text]) -> List<Section> {
 
 fn arrows(path: Str) -> Text { path.replace("->", "→") }
 
+// A viewer would draw the arrows and numbers that follow a Hebrew or Arabic name from right to left
+// too. An invisible left-to-right mark after each such word stops that.
+fn keep_in_order(row: Str) -> Text {
+  row.split(' ')
+    .map(word => if word.char_list().any(is_right_to_left) { "{word}\u{200e}" } else { "{word}" })
+    .join(" ")
+}
+
+// These are the ranges that Unicode sets aside for right-to-left scripts, with their digits.
+fn is_right_to_left(c: Char) -> Bool {
+  match c {
+    '\u{590}'..='\u{8ff}' | '\u{fb1d}'..='\u{fdff}' | '\u{fe70}'..='\u{feff}' => true
+    '\u{10800}'..='\u{10fff}' | '\u{1e800}'..='\u{1efff}' => true
+    else => false
+  }
+}
+
 fn Row.indent(self) -> Int {
   if @color is none { 0 } else { indent }
 }
@@ -95,7 +112,7 @@ fn Section.picture(self, x: Int, top: Int) -> Html {
       lines.push("<path d='M{x} {y - 4}h{indent - 7}' stroke='{color}' stroke-width='3'/>")
     }
 
-    lines.push("<text x='{x + row.indent()}' y='{y}'>{row.text}</text>\n")
+    lines.push("<text x='{x + row.indent()}' y='{y}'>{keep_in_order(row.text)}</text>\n")
   }
 
   "{lines}"
