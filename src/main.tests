@@ -478,3 +478,56 @@ test "the advice says what its picture uses, exactly when that's fewer mirrors" 
 
   expect with_spare >= 30 and with_none >= 30  // Both endings are well tried.
 }
+
+const divided = """
+  board 20 x 12
+  mirrors 8
+  blocked 10,1 to 10,12
+  source laser at 1,1
+  screen wall at 20,12
+  beam laser -> wall
+  """
+
+test "a divider with no gap is no way, however many mirrors there are" with scenarios {
+  with_tool(() => {
+    count = each(8, 0, 9999)
+    expect run_command("", input: divided.replace("mirrors 8", "mirrors {count}")) == refusal(
+      1,
+      "line 6: there's no way to fit the beam laser -> wall on a 20 x 12 board with {count.with_commas()} mirrors\nbeambench: {no_way_either}",
+    )
+  })
+}
+
+test "so are two that meet at a corner, and the beam that has to cross is named" with scenarios {
+  stepped = """
+    board 20 x 12
+    mirrors 8
+    blocked 10,1 to 10,6
+    blocked 11,7 to 11,12
+    source laser at 1,1
+    lens focus
+    screen wall at 20,12
+    beam laser -> focus -> wall
+    """
+  with_tool(() => {
+    expect_no_way(stepped, "focus -> wall")
+    expect_advice(stepped, no_way_either)
+  })
+}
+
+test "a gap of one hole in a divider is enough" with scenarios {
+  gapped = divided.replace("10,1 to 10,12", "10,1 to 10,5\nblocked 10,7 to 10,12")
+  with_tool(
+    () => expect_advice(
+      gapped.replace("mirrors 8", "mirrors 0"),
+      "it would fit with 2 mirrors, 2 more than you own",
+    )
+  )
+}
+
+test "unconnected demonstrations fit on either side of a divider" with scenarios {
+  beams = "screen card at 1,12\nsource lamp at 20,1\nbeam laser -> card\nbeam lamp -> wall"
+  with_tool(() => {
+    _ = saved_picture(divided.replace("beam laser -> wall", beams))
+  })
+}
