@@ -1,7 +1,7 @@
 import ./bulk { bulky_exhibit }
 import ./exhibits { Fit, real_exhibit }
 import ./model
-import ./samples { bulky_near_miss, bulky_sample, near_miss_plan, sample_plan }
+import ./samples { bulky_near_miss, bulky_sample, near_miss_plan, sample_plan, walled_sample }
 
 // Returns none if the bench fits as it is.
 fn advice_for(bench: Bench, seed: u64, work: Int) -> Advice? {
@@ -105,4 +105,24 @@ test "a beam that more mirrors can't save is enough, however many layouts the ot
   work = 16_000_000
   expect try_with(bench, 4, 0, work) == :undecided
   expect advice_for(bench, 0, work) == :no_way
+}
+
+test "fixed parts that are walled off get no way twice, with any mirrors and hardly any work" {
+  set_time_limit(120s)
+  work = 100_000
+  var walled_off = 0
+  for seed in 0..1000 {
+    bench = Bench { ..walled_sample(u64(seed), 24), mirrors_owned: [0, 8, 9999][seed % 3] }
+    if not model.is_walled_off(bench, bench.beams.size) { continue }
+    _ = fit.fit(bench, u64(seed), work) catch no_fit {
+      expect no_fit.is_certain and not model.is_walled_off(bench, no_fit.beam)
+      expect advise(bench, no_fit, u64(seed), work) == :no_way
+      walled_off += 1
+      continue
+    }
+
+    panic("no beam can cross a wall")
+  }
+
+  expect walled_off >= 150
 }

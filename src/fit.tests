@@ -5,7 +5,7 @@ import ./drawing
 import ./exhibits { Fit, real_exhibit }
 import ./model
 import ./plan
-import ./samples { bulky_near_miss, bulky_sample, near_miss_plan, sample_plan }
+import ./samples { bulky_near_miss, bulky_sample, near_miss_plan, sample_plan, walled_sample }
 import ./spelling { spell }
 
 const test_work = 100_000_000
@@ -126,6 +126,19 @@ test "they agree on benches of any shape whose bodies only just fit, or only jus
   }
 
   expect fitted >= 300 and refused >= 300
+}
+
+test "they agree on boards with walls, whether or not those cut a beam off" {
+  set_time_limit(240s)
+  var fitted = 0, walled_off = 0
+  for seed in 0..1000 {
+    bench = walled_sample(u64(seed), 6)
+    if not model.is_quick(bench, 50_000) { continue }
+    if compare_with_model(bench) { fitted += 1 }
+    if model.is_walled_off(bench, bench.beams.size) { walled_off += 1 }
+  }
+
+  expect fitted >= 100 and walled_off >= 50
 }
 
 test "a screen that faces off the board is certain not to fit" {

@@ -1,5 +1,6 @@
 // A slow and obvious search to compare the real one with. It walks each beam a hole at a time, in
 // the plan's order, and calls none of the program's geometry, pruning or checks.
+import graph
 import ./bench { BeamPath, Bench, Body, Face }
 import ./grid { Heading }
 import ./layout { Layout }
@@ -69,6 +70,28 @@ pub fn has_room(bench: Bench, layout: Layout) -> Bool {
   }
 
   not model.lacks_room()
+}
+
+// Returns true if the bench's first beams join two fixed parts, directly or through others, and
+// there's no walk between their holes that keeps off the blocked ones.
+pub fn is_walled_off(bench: Bench, beam_count: Int) -> Bool {
+  empty = Model { bench, beam_count }
+  links = bench.beams[..beam_count].flat_map(
+    beam => [(beam.from.part, beam.to.part), (beam.to.part, beam.from.part)]
+  )
+  for index, part in bench.parts {
+    start = part.at else continue
+    joined = graph.reachable([index], near => links.filter(link => link.0 == near).map(link => link.1))
+    reached = graph.reachable(
+      [(start.column, start.row)],
+      at => directions.map(way => (at.0 + way.0, at.1 + way.1)).filter(next => empty.is_open(next)),
+    )
+    if joined.any(other => bench.parts[other].at is some(at) and not reached.has((at.column, at.row))) {
+      return true
+    }
+  }
+
+  false
 }
 
 fn back(way: Pair) -> Pair { (-way.0, -way.1) }

@@ -97,6 +97,37 @@ pub fn bulky_sample(seed: u64, max_side: Int) -> Bench {
 
 fn any_reach(edit rng: random.Rng) -> Reach { [0, 0, 0, 0, 1, 1, 1, 2][rng.below(8)] }
 
+// Puts up walls and blocks at random, and then fixes each part whose random hole is still free.
+pub fn walled_sample(seed: u64, max_side: Int) -> Bench {
+  var rng = random.stream(seed, 8), bench = plan.parse(sample_plan(seed, max_side))
+  (bench.spacings, bench.matches) = ([], [])
+  for _ in 0..rng.between(1, max_side / 2) {
+    corner = any_hole(edit rng, bench.board)
+    (across, down) = (rng.below(max_side), [0, 0, 0, 1][rng.below(4)])
+    (wide, tall) = if rng.chance(0.5) { (across, down) } else { (down, across) }
+    bench.blocked.push(Area {
+      left: max(corner.column - wide / 2, 1),
+      top: max(corner.row - tall / 2, 1),
+      right: min(corner.column + (wide + 1) / 2, bench.board.right),
+      bottom: min(corner.row + (tall + 1) / 2, bench.board.bottom),
+    })
+  }
+
+  for edit part in bench.parts { part.at = none }
+  for part in 0..bench.parts.size {
+    hole = any_hole(edit rng, bench.board)
+    if bench.is_usable(hole) and bench.parts.all(other => other.at != hole) {
+      bench.parts[part].at = hole
+    }
+  }
+
+  bench
+}
+
+fn any_hole(edit rng: random.Rng, board: Area) -> Hole {
+  Hole { column: rng.between(1, board.right), row: rng.between(1, board.bottom) }
+}
+
 // Takes a small exhibit of any shape, and makes a change or two that may or may not spoil it.
 pub fn near_miss_plan(seed: u64) -> Text {
   var rng = random.stream(seed, 2)
@@ -121,7 +152,7 @@ pub fn bulky_near_miss(seed: u64) -> Bench {
 }
 
 fn tamper(edit bench: Bench, edit rng: random.Rng) {
-  hole = Hole { column: rng.between(1, bench.board.right), row: rng.between(1, bench.board.bottom) }
+  hole = any_hole(edit rng, bench.board)
   is_free = bench.is_usable(hole) and bench.parts.all(part => part.at != hole)
   part = rng.below(bench.parts.size)
   match rng.below(6) {
