@@ -79,6 +79,8 @@ Each straight stretch is labeled with its steps. `7 of 9` is a 7-step stretch of
 
 "There's no way" means that the search ruled out every layout. If it says that it "gave up", a layout may still exist, and a higher `--effort` or another `--seed` may find it. A plan of a dozen parts usually takes under a second, or a second or two with bodies, and giving up takes about ten.
 
+If beams join two parts that have `at`, directly or through other parts, and the blocked holes leave no route between them, both lines say "no way", however many mirrors you own. Look for a divider that lacks its gap.
+
 The second line is about the whole plan, with up to four more mirrors and nothing else changed. It says one of three things:
 - `it would fit with 3 mirrors, 1 more than you own`. Write the first number on your `mirrors` line, and the same options give a picture. It's the smallest number that does with those options, though a higher `--effort` may manage with fewer. If that picture uses fewer mirrors than the number, the line ends with how many, as in `, but that picture uses only 2`. Those are all that you need to build it.
 - `there's no way with up to 4 more mirrors either`. The search ruled out every layout.
@@ -120,6 +122,7 @@ It's only tested that the advised number then gives a picture, that the line is 
 **Only tested.** The large benches here have up to about 30 parts, on up to 30 x 20 holes. Each is grown from a layout, so it's known to fit. Those with bodies and clear room have about a dozen parts, on up to 44 x 29 holes.
 - Reading the plan. 600 large benches, and 300 with bodies, are written out in varied spellings, and each has to read back the same. So do 300 with mixed line breaks. Mistakes in a plan are tested by examples.
 - That "no way" is true, and that the right beam is named. These are compared with a search that tries everything, on about 2,900 plans of up to eight parts, and 2,300 more with bodies and clear room. None of 1,200 large benches or 900 with bodies may be ruled out, and 100 that are given one impossible spacing have to name its beam.
+- That blocked holes leave no route between two fixed parts (src/walls.stet). That's compared with a walk from hole to hole, on 5,000 boards with random walls.
 - That a layout is found, with the fewest mirrors possible. That holds on those small plans. On a large one the search may give up, or use more mirrors than it needs.
 - The advice on more mirrors. It's compared with the search that tries everything, on about 700 small plans. On 300 large benches that are at most four mirrors short, it may give up but never says "no way", and each number that it advises is tried. On 300 more, the line's ending is compared with the mirrors that are drawn in the advised number's picture.
 - That the picture shows what you asked for, on 1,000 large layouts, 300 with bodies and some hundreds that the search found. A test reads each mount from its drawn shape and each hole from the numbered dots, shines light through them, and follows every beam to the part and face that the plan names. It also checks the holes under each body, the clear room, and the arrows, stops, blocked holes, colors and lists.

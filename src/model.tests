@@ -76,17 +76,21 @@ pub fn has_room(bench: Bench, layout: Layout) -> Bool {
 // there's no walk between their holes that keeps off the blocked ones.
 pub fn is_walled_off(bench: Bench, beam_count: Int) -> Bool {
   empty = Model { bench, beam_count }
-  links = bench.beams[..beam_count].flat_map(
-    beam => [(beam.from.part, beam.to.part), (beam.to.part, beam.from.part)]
-  )
+  links = bench.beams[..beam_count].flat_map(beam => [
+    (beam.from.part, beam.to.part),
+    (beam.to.part, beam.from.part),
+  ])
   for index, part in bench.parts {
     start = part.at else continue
-    joined = graph.reachable([index], near => links.filter(link => link.0 == near).map(link => link.1))
+    joined =
+      graph.reachable([index], near => links.filter(link => link.0 == near).map(link => link.1))
     reached = graph.reachable(
       [(start.column, start.row)],
       at => directions.map(way => (at.0 + way.0, at.1 + way.1)).filter(next => empty.is_open(next)),
     )
-    if joined.any(other => bench.parts[other].at is some(at) and not reached.has((at.column, at.row))) {
+    if joined.any(
+      other => bench.parts[other].at is some(at) and not reached.has((at.column, at.row))
+    ) {
       return true
     }
   }

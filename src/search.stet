@@ -9,11 +9,17 @@ import ./lengths { Equations, Lengths, Span }
 import ./margins
 import ./outward { outward }
 import ./turns { Goal }
+import ./walls
 import ./wiring { Link, Wiring }
 import ./workspace { Mount, Workspace, floating_origin }
 
 // A bench, with what every attempt needs to know about it.
-pub type Problem { pub readonly bench: Bench, equations: Equations, wiring: Wiring }
+pub type Problem {
+  pub readonly bench: Bench,
+  pub readonly is_walled_off: Bool,  // If so, no number of mirrors gives a layout.
+  equations: Equations,
+  wiring: Wiring,
+}
 
 pub data Tactics {
   mirrors: Int,  // This is the most that the attempt may add.
@@ -69,7 +75,8 @@ type Tip {
 pub fn Problem.of(take bench: Bench) -> Problem {
   equations = Equations.of(bench)
   wiring = Wiring.of(bench, equations)
-  Problem { bench, equations, wiring }
+  is_walled_off = walls.separate_joined_parts(bench)
+  Problem { bench, is_walled_off, equations, wiring }
 }
 
 // Returns roughly the work that it takes to lay every beam once, with no backtracking.

@@ -21,6 +21,7 @@ pub fn Solver.new(problem: Problem, seed: u64) -> Solver {
 
 // Looks for any layout that adds at most `ceiling` mirrors, and gives up after about `work`.
 pub fn Solver.find(edit self, ceiling: Int, work: Int) -> Outcome {
+  if @problem.is_walled_off { return :impossible }
   deadline = @work_done + work
   var round_work = @short_work()
   while @floor <= ceiling and @work_done < deadline {

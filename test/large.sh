@@ -106,6 +106,16 @@ screen wall at 9999,9999 heading west
 beam laser -> wall
 PLAN
 
+# Prints a plan with a divider from corner to corner, of this many single holes.
+diagonal() {
+  printf 'board 9999 x 9999\nmirrors 9999\nsource a at 1,1\nscreen b at 9999,9999\nbeam a -> b\n'
+  seq 1 "$1" | awk '{ print "blocked " $1 "," 10000 - $1 }'
+}
+
+diagonal 9998 | expect_picture 'uses 1 of 9,999 mirrors'
+diagonal 9999 | expect_advice "there's no way with up to 4 more mirrors either"
+grep -qF 'no way to fit the beam a -> b' err
+
 # Prints a plan for a thousand reflectors, with this many mirrors.
 reflectors() {
   printf 'board 9999 x 9999\nmirrors %s\n' "$1"
