@@ -1,7 +1,7 @@
 # Notes
 
 ## Open questions about the spec
-- What should the second line say when the search with more mirrors gives up? The ticket has only "it would fit" and "there's no way", and either could be false then. Rule 7 outranks it, so the line is `gave up trying with up to 4 more mirrors. A higher --effort may find a way`.
+None.
 
 ## Rules that must always hold
 1. Every beam that I list gets from its component to the next, and turns only at a mirror or a splitter.

@@ -86,7 +86,7 @@ The second line is about the whole plan, with up to four more mirrors and nothin
 - `there's no way with up to 4 more mirrors either`. The search ruled out every layout.
 - `gave up trying with up to 4 more mirrors`. A layout may still exist, and a higher `--effort` may settle it.
 
-It usually adds under a second, and up to about five if it gives up. Once it has found a layout, each smaller number that's hard to settle can add about ten.
+It usually adds a second or less, which includes laying out the picture that it advises, and up to about five if it gives up. Once it has found a layout, each smaller number that's hard to settle can add about ten.
 
 ## What's proved, checked and tested
 
