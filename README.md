@@ -82,7 +82,7 @@ Each straight stretch is labeled with its steps. `7 of 9` is a 7-step stretch of
 If beams join two parts that have `at`, directly or through other parts, and the blocked holes leave no route between them, both lines say "no way", however many mirrors you own. Look for a divider that lacks its gap.
 
 The second line is about the whole plan, with up to four more mirrors and nothing else changed. It says one of three things:
-- `it would fit with 3 mirrors, 1 more than you own`. Write the first number on your `mirrors` line, and the same options give a picture. It's the smallest number that does with those options, though a higher `--effort` may manage with fewer. If that picture uses fewer mirrors than the number, the line ends with how many, as in `, but that picture uses only 2`. Those are all that you need to build it.
+- `it would fit with 3 mirrors, 1 more than you own`. Write the first number on your `mirrors` line, and the same options give a picture. It's the smallest number that does with those options, though a higher `--effort` may manage with fewer. If that picture uses fewer mirrors than the number, the line ends with how many, as in `it would fit with 10 mirrors, 1 more than you own, but that picture uses only 9`. Those are all that you need to build it.
 - `there's no way with up to 4 more mirrors either`. The search ruled out every layout.
 - `gave up trying with up to 4 more mirrors`. A layout may still exist, and a higher `--effort` may settle it.
 
@@ -124,7 +124,7 @@ It's only tested that the advised number then gives a picture, that the line is 
 - That "no way" is true, and that the right beam is named. These are compared with a search that tries everything, on about 2,900 plans of up to eight parts, and 2,300 more with bodies and clear room. None of 1,200 large benches or 900 with bodies may be ruled out, and 100 that are given one impossible spacing have to name its beam.
 - That blocked holes leave no route between two fixed parts (src/walls.stet). That's compared with a walk from hole to hole, on 5,000 boards with random walls.
 - That a layout is found, with the fewest mirrors possible. That holds on those small plans. On a large one the search may give up, or use more mirrors than it needs.
-- The advice on more mirrors. It's compared with the search that tries everything, on about 700 small plans. On 300 large benches that are at most four mirrors short, it may give up but never says "no way", and each number that it advises is tried. On 300 more, the line's ending is compared with the mirrors that are drawn in the advised number's picture.
+- The advice on more mirrors. It's compared with the search that tries everything, on about 700 small plans. On 300 large benches that are at most four mirrors short, it may give up but never says "no way", and each number that it advises is tried. For about 150 more pieces of advice, the line's ending is compared with the mirrors that are drawn in the advised number's picture.
 - That the picture shows what you asked for, on 1,000 large layouts, 300 with bodies and some hundreds that the search found. A test reads each mount from its drawn shape and each hole from the numbered dots, shines light through them, and follows every beam to the part and face that the plan names. It also checks the holes under each body, the clear room, and the arrows, stops, blocked holes, colors and lists.
 - That the picture can be read. Each name and length has to be plainly by its own mount or stretch, and hide no mount, arrow, other beam or other label. A name may lie only on its own part's body, and a length only on one that its stretch enters. Text has to stay on its label and on the page, at the widths of Helvetica, Arial or Liberation Sans. That's tested on the same layouts, and with long names on 500 narrow or full boards.
 - That the lists' rows keep their order. That's tested on 200 large layouts whose names mix scripts and digits, against a model of Unicode's rules for the direction of text, and not in a real viewer.
