@@ -134,10 +134,12 @@ fn saved_picture(text: Str) -> Text {
   picture
 }
 
-fn expect_no_way(text: Str, beam: Str) {
+fn expect_no_way(text: Str, beam: Str, line: Int) {
   refused = run_command("", input: text)
   expect refused.exit_code == 1 and refused.stdout == ""
-  expect refused.stderr.contains("no way to fit the beam {beam} ")
+  expect refused.stderr.starts_with(
+    "beambench: line {line}: there's no way to fit the beam {beam} "
+  )
 }
 
 test "bodies may fill the board, but not overhang it" with scenarios {
@@ -154,7 +156,7 @@ test "bodies may fill the board, but not overhang it" with scenarios {
     expect picture.contains(">laser (source) at 4,2, covers 1,1 to 5,3<")
     expect picture.contains(">focus (lens) at 6,2<")
     expect picture.contains(">wall (screen) at 7,2, covers 7,1 to 8,3<")
-    expect_no_way(row.replace("8 x 3", "7 x 3"), "focus -> wall")
+    expect_no_way(row.replace("8 x 3", "7 x 3"), "focus -> wall", line: 6)
   })
 }
 
@@ -172,7 +174,7 @@ test "a beam may cross another part's clear room, but not its body" with scenari
     """
   with_tool(() => {
     _ = saved_picture(crossing)
-    expect_no_way(crossing.replace("clear 2", "clear 0 before 1"), "red -> wall")
+    expect_no_way(crossing.replace("clear 2", "clear 0 before 1"), "red -> wall", line: 9)
   })
 }
 
@@ -187,6 +189,7 @@ test "a beam can't come back across its own laser" with scenarios {
         beam laser -> wall
         """,
       "laser -> wall",
+      line: 5,
     )
   )
 }
@@ -204,6 +207,7 @@ test "added mirrors need the clearance too" with scenarios {
         spacing laser -> wall 4
         """,
       "laser -> wall",
+      line: 6,
     )
   )
 }
@@ -510,7 +514,7 @@ test "so are two that meet at a corner, and the beam that has to cross is named"
     beam laser -> focus -> wall
     """
   with_tool(() => {
-    expect_no_way(stepped, "focus -> wall")
+    expect_no_way(stepped, "focus -> wall", line: 8)
     expect_advice(stepped, no_way_either)
   })
 }
@@ -529,5 +533,117 @@ test "unconnected demonstrations fit on either side of a divider" with scenarios
   beams = "screen card at 1,12\nsource lamp at 20,1\nbeam laser -> card\nbeam lamp -> wall"
   with_tool(() => {
     _ = saved_picture(divided.replace("beam laser -> wall", beams))
+  })
+}
+
+const ring = """
+  board 5 x 5
+  mirrors 3
+  source laser
+  splitter cube
+  screen wall
+  beam laser -> cube.through -> cube.reflect
+  beam cube.side -> wall
+  """
+
+test "--seed and --effort give a ring the layout that they always have" with scenarios {
+  with_tool(() => {
+    write_file("plan", ring)
+    expect run_command("plan --seed 1 --effort 2 --out bench.svg") == CommandResult {}
+    picture = read_file("bench.svg") else panic("the picture was saved")
+    expect picture.contains("uses 3 of 3 mirrors")
+    expect ["5,3", "5,1", "3,1"].all(hole => picture.contains(">mirror at {hole}<"))
+    expect picture.contains(">laser (source) at 1,3<")
+    expect picture.contains(">cube (splitter) at 3,3<")
+    expect picture.contains(">wall (screen) at 3,5<")
+  })
+}
+
+test "a ring that's two mirrors short is told so, with a seed too" with scenarios {
+  with_tool(() => {
+    write_file("plan", ring.replace("mirrors 3", "mirrors 1"))
+    refused = run_command("plan --seed 1")
+    expect refused.exit_code == 1 and refused.stdout == ""
+    expect refused.stderr.ends_with(
+      "\nbeambench: it would fit with 3 mirrors, 2 more than you own\n"
+    )
+  })
+}
+
+test "paths can match across a divider" with scenarios {
+  apart = """
+    board 9 x 3
+    mirrors 0
+    blocked 5,1 to 5,3
+    source red at 1,2
+    screen card at 4,2
+    source green at 9,2
+    screen wall at 6,2
+    beam red -> card
+    beam green -> wall
+    spacing red -> card 2..
+    match red -> card = green -> wall
+    """
+  with_tool(() => {
+    expect run_command("- -o bench.svg", input: apart) == CommandResult {}
+    picture = read_file("bench.svg") else panic("the picture was saved")
+    expect picture.contains("uses 0 of 0 mirrors")
+    expect picture.contains(">red → card: 3<") and picture.contains(">green → wall: 3<")
+  })
+}
+
+test "spacings that contradict a match are no way" with scenarios {
+  clash = """
+    board 12 x 8
+    mirrors 6
+    source laser
+    splitter cube
+    screen near
+    screen far
+    beam laser -> cube.through -> near
+    beam cube.reflect -> far
+    spacing cube -> near 2..3
+    spacing cube -> far 4..
+    match cube -> near = cube -> far
+    """
+  with_tool(
+    () => expect run_command("", input: clash) == refusal(
+      1,
+      "line 8: there's no way to fit the beam cube.reflect -> far along with the beams before it, on a 12 x 8 board with 6 mirrors\nbeambench: {no_way_either}",
+    )
+  )
+}
+
+test "a body that's wider than the board is no way, however many mirrors there are" with scenarios {
+  oversized = """
+    board 30 x 20
+    mirrors 9999
+    source laser
+    lens focus
+    screen wall beside 15
+    beam laser -> focus
+    beam focus -> wall
+    """
+  with_tool(() => expect_no_way(oversized, "focus -> wall", line: 7))
+}
+
+test "two parts in one hole are a mistake, and so is light that ends at a lens" with scenarios {
+  stacked = "source laser at 2,2 heading east\nscreen wall at 2,2 heading east\nbeam laser -> wall"
+  spilled = "source laser\nlens focus\nbeam laser -> focus"
+  with_tool(() => {
+    expect run_command("", input: "board 6 x 3\nmirrors 0\n{stacked}")
+      == refusal(2, "line 4: 'laser' is already at 2,2")
+    expect run_command("", input: "board 6 x 3\nmirrors 0\n{spilled}")
+      == refusal(2, "the light from 'focus' needs somewhere to end")
+  })
+}
+
+test "--out doesn't make a missing folder" with scenarios {
+  row = "board 5 x 1\nmirrors 0\nsource laser at 1,1\nscreen wall at 5,1\nbeam laser -> wall"
+  with_tool(() => {
+    unwritten = run_command("--out missing/bench.svg", input: row)
+    expect unwritten.exit_code == 3 and unwritten.stdout == ""
+    expect unwritten.stderr.contains("couldn't write the picture")
+    expect run_command("missing") == refusal(2, "\"missing\": no such file or folder")
   })
 }

@@ -1,0 +1,38 @@
+import codec
+import sha256
+import ./advice
+import ./bench { Bench }
+import ./bulk { bulky_exhibit }
+import ./exhibits { Fit, real_exhibit }
+import ./fit
+
+// Returns the layout that a run would draw, or else the blame and the advice.
+fn answer(bench: Bench, seed: u64, work: Int) -> Text {
+  checked = fit.fit(bench, seed, work) catch no_fit {
+    advised: Text = match advice.advise(bench, no_fit, seed, work) {
+      :fits_with(count, used) => "{used} of {count}"
+      :no_way => "ruled_out"
+      :gave_up => "gave_up"
+    }
+
+    return "{no_fit.beam} {if no_fit.is_certain { "ruled_out" } else { "gave_up" }} {advised}"
+  }
+
+  "{checked.layout}"
+}
+
+// This can't say that an answer is right, only that it has changed. If you meant to change which
+// layouts are found, or changed how exhibits are made, write the new digest here.
+test "the search gives the same answers as when it was last tuned" {
+  set_time_limit(240s)
+  var answers = ""
+  for index in 0..120 {
+    (seed, kind) = (u64(index), Fit.all[index % 3])
+    made = if index % 2 == 0 { real_exhibit(seed, kind) } else { bulky_exhibit(seed, kind) }
+    owned = max(made.bench.mirrors_owned - index % 5 / 2, 0)
+    answers += "{answer(Bench { ..made.bench, mirrors_owned: owned }, seed, 8_000_000)}\n"
+  }
+
+  expect codec.hex(sha256.sha256(answers))
+    == "e93d7441d2ec2f96fcb39ba38e8ae959a50d44850a6dffa206d748332f24a74f"
+}
