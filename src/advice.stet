@@ -4,6 +4,7 @@ import ./fit { NoFit }
 import ./plan
 import ./rules
 import ./search { Outcome }
+import ./tuning
 
 // The builder would buy up to this many.
 pub const max_extra_mirrors = 4
@@ -52,14 +53,16 @@ pub fn advise(bench: Bench, no_fit: NoFit, seed: u64, work: Int) -> Advice {
 fn scout(bench: Bench, no_fit: NoFit, most: Int, seed: u64, work: Int) -> Outcome {
   // The beams up to the blamed one can be far easier to rule out than the whole plan.
   blamed = fit.first_beams(bench, no_fit.beam + 1)
-  if try_with(blamed, most, seed, work / 16) is :impossible { return :impossible }
+  if try_with(blamed, most, seed, tuning.work_to_glance(work)) is :impossible { return :impossible }
 
-  outcome = try_with(bench, most, seed, work / 4)
+  outcome = try_with(bench, most, seed, tuning.work_to_scout(work))
   if outcome is not :undecided { return outcome }
 
   // Mirrors to spare give a search more ways to go wrong, so it may do better with fewer.
   for mirrors in bench.mirrors_owned + 1..most {
-    if try_with(bench, mirrors, seed, work / 16) is :found(layout) { return :found(layout) }
+    if try_with(bench, mirrors, seed, tuning.work_to_glance(work)) is :found(layout) {
+      return :found(layout)
+    }
   }
 
   :undecided

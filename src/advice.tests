@@ -30,7 +30,7 @@ test "the advice agrees with trying everything" {
     owned = seed / 4 % 2
     bench = Bench { ..small_bench(u64(seed)), mirrors_owned: owned }
     stocked = Bench { ..bench, mirrors_owned: owned + 4 }
-    advice = advice_for(bench, u64(seed), fit.standard_work) else continue
+    advice = advice_for(bench, u64(seed), tuning.standard_work) else continue
     if not model.is_quick(stocked, 50_000) { continue }
     if model.fewest_mirrors(stocked, bench.beams.size) is some(fewest) {
       expect advice == :fits_with(fewest, fewest)
@@ -75,9 +75,9 @@ test "the advised number is never more than a plan may have" {
   // This fits with any number, and stands for a plan that the search gave up on by bad luck.
   bench = plan.parse("board 2 x 1\nmirrors 9999\nsource a\nscreen b\nbeam a -> b")
   no_fit = NoFit { beam: 0, is_certain: false }
-  expect advise(Bench { ..bench, mirrors_owned: 9998 }, no_fit, 0, fit.standard_work)
+  expect advise(Bench { ..bench, mirrors_owned: 9998 }, no_fit, 0, tuning.standard_work)
     == :fits_with(9999, 0)
-  expect advise(bench, no_fit, 0, fit.standard_work) == :gave_up
+  expect advise(bench, no_fit, 0, tuning.standard_work) == :gave_up
 }
 
 test "one more mirror is advised even if the search with four more gets lost" {

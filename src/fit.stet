@@ -3,9 +3,7 @@ import ./bench { Beam, Bench, End }
 import ./rules { Checked }
 import ./search { Outcome, Problem }
 import ./solver { Solver }
-
-// The first search gets this much work at an effort of 1, which takes a few seconds.
-pub const standard_work = 4_000_000_000
+import ./tuning
 
 // The beams before `beam` aren't known to be a problem, but adding it to them is. If `is_certain`
 // is false the search gave up, and a layout may still exist.
@@ -18,7 +16,9 @@ pub fn fit(bench: Bench, seed: u64, work: Int) -> Checked fails NoFit {
   claim if succeeds { identical(result.bench, bench) }
   claim succeeds == (try_to_fit(bench, seed, work) is :found(_))
 
-  lay_out(bench, seed, work) catch e { fail blame(bench, e.is_certain, seed, work / 4) }
+  lay_out(bench, seed, work) catch e {
+    fail blame(bench, e.is_certain, seed, tuning.work_to_blame(work))
+  }
 }
 
 // Returns the layout that a run draws, without looking for a beam to blame if there's none.
@@ -30,8 +30,8 @@ pub fn lay_out(bench: Bench, seed: u64, work: Int) -> Checked fails NoLayout {
   var solver = Solver(problem, seed)
   match solver.find(spare_mirrors(bench), work) {
     :found(first) => {
-      frugal = solver.economize(first, work / 20)
-      layout = solver.tidy(frugal, work / 10)
+      frugal = solver.economize(first, tuning.work_to_economize(work))
+      layout = solver.tidy(frugal, tuning.work_to_tidy(work))
       rules.check_layout(bench, layout) catch flaw { panic("the search broke a rule: {flaw}") }
     }
     :impossible => fail NoLayout { is_certain: true }

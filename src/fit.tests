@@ -71,7 +71,7 @@ test "a search that gives up says so" {
 // Returns true if the plan has a layout.
 fn compare_with_model(bench: Bench) -> Bool {
   fewest = model.fewest_mirrors(bench, bench.beams.size)
-  checked = fit(bench, 0, standard_work) catch no_fit {
+  checked = fit(bench, 0, tuning.standard_work) catch no_fit {
     expect no_fit.is_certain and fewest is none
     expect model.fewest_mirrors(bench, no_fit.beam) is not none
     expect model.fewest_mirrors(bench, no_fit.beam + 1) is none

@@ -9,6 +9,7 @@ import ./bench { Bench }
 import ./drawing
 import ./fit { NoFit }
 import ./plan { PlanError }
+import ./tuning
 
 type Effort = Int where 1 <= it <= 1_000_000
 
@@ -104,7 +105,7 @@ fn run(options: Options) {
   bench = parse_bench(input)
   check_output(output)  // A refusal needn't wait for the search.
 
-  work = options.effort * fit.standard_work
+  work = options.effort * tuning.standard_work
   checked = fit.fit(bench, options.seed, work) catch no_fit {
     _ = report_error(1, explain_no_fit(bench, no_fit))  // This needn't wait for the advice.
     fail Failure.no_fit(explain_advice(bench, advice.advise(bench, no_fit, options.seed, work)))

@@ -1,5 +1,7 @@
 // One backtracking attempt at a layout. It puts down a part, and then lays beams from the parts
 // that are down, a leg at a time, placing each mirror and part where a leg ends.
+//
+// Moving a charge or a random draw can change the pictures. See tuning.stet.
 import random
 import ./bench { Bench, End, Part }
 import ./bounds
@@ -8,6 +10,7 @@ import ./layout { Layout, Pose, Route }
 import ./lengths { Equations, Lengths, Span }
 import ./margins
 import ./outward { outward }
+import ./tuning
 import ./turns { Goal }
 import ./walls
 import ./wiring { Link, Wiring }
@@ -23,10 +26,10 @@ pub type Problem {
 
 pub data Tactics {
   mirrors: Int,  // This is the most that the attempt may add.
-  work: Int,     // The attempt stops after this much. A unit is about one look at one mount.
+  work: Int,     // The attempt stops after this much.
   seed: u64 = 0,
-  stride: Int = 3,         // This is the length of leg to try first.
-  breadth: Int? = none,    // If there's one, only this many lengths of each leg are followed up.
+  stride: Int = tuning.usual_stride,  // This is the length of leg to try first.
+  breadth: Int? = none,  // If there's one, only this many lengths of each leg are followed up.
   is_frugal: Bool = true,  // If so, each beam tries its fewest mirrors first.
 }
 
@@ -79,10 +82,10 @@ pub fn Problem.of(take bench: Bench) -> Problem {
   Problem { bench, is_walled_off, equations, wiring }
 }
 
-// Returns roughly the work that it takes to lay every beam once, with no backtracking.
-pub fn Problem.work_to_lay(self, mirrors: Int) -> Int {
+// Returns enough work to lay every beam a good many times over, with this many mirrors.
+pub fn Problem.short_work(self, mirrors: Int) -> Int {
   legs = @bench.beams.size + mirrors
-  legs * (200 + 8 * legs + 2 * @bench.blocked.size + 12 * @equations.term_count())
+  tuning.work_of_short_attempt(legs, @bench.blocked.size, @equations.term_count())
 }
 
 pub fn Problem.attempt(self, tactics: Tactics) -> Attempt {
@@ -94,7 +97,7 @@ pub fn Problem.attempt(self, tactics: Tactics) -> Attempt {
     poses: List.filled(@bench.parts.size, none),
     legs: List.filled(@bench.beams.size, List<Leg>()),
     is_backward: List.filled(@bench.beams.size, false),
-    work: 200 + 20 * (@bench.beams.size + @equations.term_count()),
+    work: tuning.cost_to_start(@bench.beams.size, @equations.term_count()),
   }
 
   lengths = Lengths.of(@bench, @equations)
@@ -138,7 +141,7 @@ fn Search.has_oversized_part(edit self) -> Bool {
   bench = @problem.bench
   for index, part in bench.parts {
     if not bench.is_bulky(part) { continue }
-    @work += 100
+    @work += tuning.cost_to_measure_part
     poses = @poses_at(index, floating_origin)
     if not poses.any(pose => bench.board.could_hold(@least_area(index, pose))) { return true }
   }
@@ -171,7 +174,7 @@ fn Search.mount(self, part: Int, at: Hole, heading: Heading) -> Mount {
 // The part's own hole has to be empty, or else reserved for it.
 fn Search.has_room_for(edit self, part: Int, at: Hole, heading: Heading) -> Bool {
   if not @problem.bench.is_bulky(@part(part)) { return true }
-  @work += 16 + @space.item_count()
+  @work += tuning.cost_to_scan(@space.item_count())
   @space.has_room_for(@mount(part, at, heading))
 }
 
@@ -186,7 +189,12 @@ fn Search.complete(edit self, lengths: Lengths, mirrors: Int) -> Bool fails OutO
 
   budget = run.fewest_mirrors + spare
   fewest = if run.beam_count == 1 { run.fewest_mirrors } else { 0 }
-  preferred = if @tactics.is_frugal { 0 } else { @fair_share(budget, run.beam_count) }
+  preferred = if @tactics.is_frugal {
+    0
+  } else {
+    tuning.draw_fair_share(edit @rng, budget, run.beam_count)
+  }
+
   @is_backward[run.link.beam] = run.link.near != @problem.bench.beams[run.link.beam].from
   for turn_count in outward(preferred, fewest, budget) {
     tip = Tip {
@@ -198,21 +206,11 @@ fn Search.complete(edit self, lengths: Lengths, mirrors: Int) -> Bool fails OutO
       mirrors_after: mirrors - turn_count,
     }
 
-    @spend(8)
+    @spend(tuning.cost_to_try)
     if can_arrive(run, tip) and @lay_leg(run, tip, lengths) { return true }
   }
 
   false
-}
-
-// Returns this beam's part of the mirrors, were they dealt at random among a few beams.
-fn Search.fair_share(edit self, mirrors: Int, beam_count: Int) -> Int {
-  var share = 0
-  for _ in 0..mirrors {
-    if @rng.below(beam_count + 1) == 0 { share += 1 }
-  }
-
-  share
 }
 
 // Returns a run for each free face of the parts that are down, newest first. Returns none if one of
@@ -232,7 +230,9 @@ fn Search.open_runs(edit self, lengths: Lengths) -> List<Run>? fails OutOfWork {
         continue
       }
 
-      @spend(40 + @space.item_count() + links.size * (4 + @problem.equations.term_count()))
+      @spend(
+        tuning.cost_to_size_up(@space.item_count(), links.size, @problem.equations.term_count())
+      )
       runs.push(try @size_up(links, lengths))
     }
   }
@@ -333,7 +333,7 @@ fn Search.lay_leg(edit self, run: Run, tip: Tip, lengths: Lengths) -> Bool
     fails OutOfWork | TooDeep {
   max_depth 4000
 
-  @spend(16 + @space.item_count())
+  @spend(tuning.cost_to_scan(@space.item_count()))
   board = @problem.bench.board
   view = @space.view(tip.at, tip.heading)
   if tip.turns_left == 0 and run.beam_count == 1 and run.goal is some(goal) {
@@ -352,17 +352,17 @@ fn Search.lay_leg(edit self, run: Run, tip: Tip, lengths: Lengths) -> Bool
   preferred =
     max(shortest - 1 + @tactics.stride, run_left.least / (tip.turns_left + run.beam_count))
   var followed = 0
-  for steps in outward(preferred + @rng.below(5) / 4, span.least, span.most) {
+  for steps in outward(preferred + tuning.draw_extra_step(edit @rng), span.least, span.most) {
     if followed == @tactics.breadth {
       @has_skipped = true
       break
     }
 
-    @spend(8)
+    @spend(tuning.cost_to_try)
     leg = Leg { start: tip.at, heading: tip.heading, steps }
     tips = tips_after(tip, leg, @some_hands()).filter(next => can_arrive(run, next))
     if tips.is_empty() { continue }
-    @spend(16 + @space.item_count())
+    @spend(tuning.cost_to_scan(@space.item_count()))
     if not @has_room_after(run.link, tip, leg) { continue }
     followed += 1
     if tip.turns_left == 0 {
@@ -413,7 +413,7 @@ fn Search.leg_span(self, run: Run, tip: Tip, lengths: Lengths) -> Span {
 }
 
 fn Search.some_hands(edit self) -> [Hand; 2] {
-  if @rng.below(2) == 0 { [:left, :right] } else { [:right, :left] }
+  if tuning.toss_coin(edit @rng) { [:left, :right] } else { [:right, :left] }
 }
 
 // Returns the ways that the run could go on from the end of the leg.
@@ -447,7 +447,7 @@ fn Search.turn_beam(edit self, run: Run, leg: Leg, tips: [Tip], lengths: Lengths
 fn Search.end_beam(edit self, run: Run, tip: Tip, leg: Leg, lengths: Lengths) -> Bool
     fails OutOfWork | TooDeep {
   Link { beam, far, .. } = run.link
-  @spend(60 + @legs.size + 8 * @problem.equations.term_count())
+  @spend(tuning.cost_to_end_beam(@legs.size, @problem.equations.term_count()))
   narrowed = lengths.with_fixed(beam, tip.steps + leg.steps, @problem.equations) else return false
   mark = @space.mark()
   @space.add_leg(leg)
@@ -512,7 +512,7 @@ fn Search.start_island(edit self, lengths: Lengths, mirrors: Int) -> Bool
   area = @space.allowed()
   for row in outward(@rng.between(area.top, area.bottom), area.top, area.bottom) {
     for column in outward(@rng.between(area.left, area.right), area.left, area.right) {
-      @spend(16 + @space.item_count())
+      @spend(tuning.cost_to_scan(@space.item_count()))
       at = Hole { column, row }
       if @space.is_empty_at(at, 0) and @start_at(part, at, lengths, mirrors) { return true }
     }

@@ -1,12 +1,13 @@
 // Decides which attempts to make. A backtracking search that starts badly can take ages to undo its
 // first choices, so most of the work goes on short attempts that each start differently. The rest
 // goes on exhaustive ones, since only those can show that there's no layout.
+//
+// Moving a random draw can change the pictures. See tuning.stet.
 import random
 import ./layout { Layout }
 import ./looks
 import ./search { Outcome, Problem, Tactics }
-
-const max_tidy_attempts = 2000
+import ./tuning
 
 pub type Solver {
   problem: read Problem,
@@ -23,18 +24,18 @@ pub fn Solver.new(problem: Problem, seed: u64) -> Solver {
 pub fn Solver.find(edit self, ceiling: Int, work: Int) -> Outcome {
   if @problem.is_walled_off { return :impossible }
   deadline = @work_done + work
-  var round_work = @short_work()
+  var round_work = @problem.short_work(@floor)
   while @floor <= ceiling and @work_done < deadline {
     if @raise_floor(ceiling, min(@work_done + round_work, deadline)) is some(layout) {
       return :found(layout)
     }
 
-    round_end = min(@work_done + 2 * round_work, deadline)
+    round_end = min(@work_done + tuning.work_of_random_attempts(round_work), deadline)
     while @floor <= ceiling and @work_done < round_end {
       if @attempt(@random_tactics(ceiling, deadline)) is some(layout) { return :found(layout) }
     }
 
-    round_work *= 2
+    round_work = tuning.work_of_next_round(round_work)
   }
 
   if @floor > ceiling { :impossible } else { :undecided }
@@ -51,12 +52,12 @@ pub fn Solver.economize(edit self, take first: Layout, work: Int) -> Layout {
 pub fn Solver.tidy(edit self, take first: Layout, work: Int) -> Layout {
   deadline = @work_done + work
   var best = first, best_score = @score(best)
-  for _ in 0..max_tidy_attempts {
+  for _ in 0..tuning.max_tidy_attempts {
     if @work_done >= deadline { break }
     tactics = Tactics {
       ..@random_tactics(@floor, deadline),
       mirrors: best_score.0,
-      stride: @rng.between(2, 4),
+      stride: tuning.draw_tidy_stride(edit @rng),
     }
 
     layout = @attempt(tactics) else continue
@@ -83,31 +84,16 @@ fn Solver.raise_floor(edit self, ceiling: Int, deadline: Int) -> Layout? {
 }
 
 fn Solver.random_tactics(edit self, ceiling: Int, deadline: Int) -> Tactics {
-  // Most plans need few mirrors, but one that needs many has to get its turn too.
-  extra = @rng.below(min(ceiling - @floor + 1, 2 << (@rng.below(4) * @rng.below(5))))
+  short_work = @problem.short_work(@floor)
   Tactics {
-    mirrors: @floor + extra,
-    work: min(@short_work() << (@rng.below(3) * @rng.below(3)), deadline - @work_done),
+    mirrors: @floor + tuning.draw_extra_mirrors(edit @rng, ceiling - @floor),
+    work: min(tuning.draw_work(edit @rng, short_work), deadline - @work_done),
     seed: @rng.next(),
-    stride: @random_stride(),
-    breadth: @rng.between(1, 4),
-    is_frugal: @rng.below(2) == 0,
+    stride: tuning.draw_stride(edit @rng, @problem.bench.board),
+    breadth: tuning.draw_breadth(edit @rng),
+    is_frugal: tuning.toss_coin(edit @rng),
   }
 }
-
-// Short legs suit most plans, but it takes long ones to get round a large blocked area.
-fn Solver.random_stride(edit self) -> Int {
-  board = @problem.bench.board
-  longest = max(board.columns(), board.rows())
-  match @rng.below(8) {
-    0 => longest
-    1 => @rng.between(1, longest)
-    else => @rng.between(1, 3)
-  }
-}
-
-// This is enough to lay every beam a good many times over.
-fn Solver.short_work(self) -> Int { 50 * @problem.work_to_lay(@floor) }
 
 fn Solver.attempt(edit self, tactics: Tactics) -> Layout? {
   attempt = @problem.attempt(tactics)

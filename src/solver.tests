@@ -61,7 +61,7 @@ test "a large plan doesn't overrun the work that it's given" {
   for index in 0..80 { text += "beam part{index} -> part{index + 1}\n" }
   problem = Problem.of(plan.parse("{text}blocked 15,1 to 15,30"))
   var solver = Solver(problem, 0)
-  work = solver.short_work() + 100_000
+  work = problem.short_work(0) + 100_000
   _ = solver.find(2, work)
   expect solver.work_done < work + 10_000
 }
