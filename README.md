@@ -103,7 +103,7 @@ It usually adds a second or less, which includes laying out the picture that it 
 That proof starts at the plan as it was read, and stops at the layout. It says nothing about the plan's text or the picture. So it's only tested that a plan can't turn a beam at a lens or a filter.
 
 **Proved about "no way".** These shortcuts in the search are proved never to rule out something that could work, on a board of any size:
-- The turns that a beam needs to reach a hole or to gain some length, and the test of whether it can still arrive with the steps and turns that it has left (src/turns.stet, and `can_arrive` in src/search.stet).
+- The turns that a beam needs to reach a hole or to gain some length, and the test of whether it can still arrive with the steps and turns that it has left (src/turns.stet, and `can_arrive` in src/search/legs.stet).
 - The fewest steps that a stretch or a beam needs to clear the bodies and clear room at its ends (src/proofs/margins.stet).
 - The range of lengths that those minimums, the spacings and the matches leave for each beam (src/lengths.stet). That proof takes it as given that no beam has more than two steps for each hole on the board.
 

@@ -1,7 +1,8 @@
 // Lays out a bench, or finds the beam that's to blame.
 import ./bench { Beam, Bench, End }
+import ./problem { Problem }
 import ./rules { Checked }
-import ./search { Outcome, Problem }
+import ./search { Outcome }
 import ./solver { Solver }
 import ./tuning
 

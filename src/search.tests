@@ -28,7 +28,7 @@ const two_arms = """
 fn fewest_mirrors(lines: Str) -> Int? {
   problem = Problem.of(plan.parse("mirrors 6\n{lines}"))
   for mirrors in 0..=6 {
-    match problem.attempt(Tactics { mirrors, work: 100_000_000 }).outcome {
+    match attempt(problem, Tactics { mirrors, work: 100_000_000 }).outcome {
       :found(layout) => {
         _ = rules.check_layout(problem.bench, layout)
         return layout.mirrors().size
@@ -70,14 +70,14 @@ test "two separate exhibits share a board" {
 
 test "an attempt that's cut short doesn't call the plan impossible" {
   problem = Problem.of(plan.parse("board 9 x 9\nmirrors 2\n{ring}"))
-  expect problem.attempt(Tactics { mirrors: 3, work: 10 }).outcome == :undecided
+  expect attempt(problem, Tactics { mirrors: 3, work: 10 }).outcome == :undecided
 }
 
 // The solver's other attempts could hide a slip by finding another layout, so this makes just one,
 // with no mirror to spare. Returns true if it finds a layout, and false if it runs out of work.
 fn attempt_known_fit(made: Exhibit, seed: u64) -> Bool {
   tactics = Tactics { mirrors: made.layout.mirrors().size, work: 3_000_000, seed }
-  match Problem.of(made.bench).attempt(tactics).outcome {
+  match attempt(Problem.of(made.bench), tactics).outcome {
     :found(layout) => {
       expect rules.check_layout(made.bench, layout) succeeds
       true

@@ -6,7 +6,8 @@
 import random
 import ./layout { Layout }
 import ./looks
-import ./search { Outcome, Problem, Tactics }
+import ./problem { Problem }
+import ./search { Outcome, Tactics }
 import ./tuning
 
 pub type Solver {
@@ -96,7 +97,7 @@ fn Solver.random_tactics(edit self, ceiling: Int, deadline: Int) -> Tactics {
 }
 
 fn Solver.attempt(edit self, tactics: Tactics) -> Layout? {
-  attempt = @problem.attempt(tactics)
+  attempt = search.attempt(@problem, tactics)
   @work_done += attempt.work
   match attempt.outcome {
     :found(layout) => return layout

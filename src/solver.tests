@@ -47,7 +47,7 @@ test "running out of work isn't the same as there being no layout" {
 test "tidying spreads the parts out if there's room" {
   line = "board 9 x 9\nmirrors 3\nsource a\nlens b\nscreen c\nbeam a -> b -> c"
   problem = Problem.of(plan.parse(line))
-  :found(cramped) = problem.attempt(Tactics { mirrors: 0, work: plenty, stride: 1 }).outcome
+  :found(cramped) = search.attempt(problem, Tactics { mirrors: 0, work: plenty, stride: 1 }).outcome
     else panic("it has a layout")
   var solver = Solver(problem, 0)
   layout = solver.tidy(cramped, plenty)

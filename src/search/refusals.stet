@@ -1,0 +1,44 @@
+// Quick checks that rule out a hopeless bench, which the search would be slow to do.
+part of search
+
+// Returns true if a fixed part can't be turned so that all its beams get out. The search would only
+// find that out if it began at that part.
+fn Search.has_walled_in_part(edit self) -> Bool {
+  bench = @problem.bench
+  for index, part in bench.parts {
+    at = part.at else continue
+    links = @problem.wiring.links[index]
+    can_get_out = @poses_at(index, at).any(
+      pose => links.all(link => bench.is_usable(at.moved(pose.outward(link.near.face), 1)))
+        and @has_room_for(index, pose.at, pose.heading)
+    )
+    if not can_get_out { return true }
+  }
+
+  false
+}
+
+// Returns true if even an empty board is too small for a part, with the mounts that its beams lead
+// to. The search would find that out anew for each layout of the parts before it.
+fn Search.has_oversized_part(edit self) -> Bool {
+  bench = @problem.bench
+  for index, part in bench.parts {
+    if not bench.is_bulky(part) { continue }
+    @work += tuning.cost_to_measure_part
+    poses = @poses_at(index, floating_origin)
+    if not poses.any(pose => bench.board.could_hold(@least_area(index, pose))) { return true }
+  }
+
+  false
+}
+
+// Returns the area around the part's body, and the nearest hole where each of its legs could end.
+fn Search.least_area(self, part: Int, pose: Pose) -> Area {
+  var area = @part(part).body.area(pose.at, pose.heading)
+  for link in @problem.wiring.links[part] {
+    steps = margins.at_end(@problem.bench, link.near).steps_out()
+    area = area.including(pose.at.moved(pose.outward(link.near.face), steps))
+  }
+
+  area
+}
