@@ -4,13 +4,16 @@ import ./model
 import ./samples { bulky_near_miss, bulky_sample, near_miss_plan, sample_plan, walled_sample }
 
 // Returns none if the bench fits as it is.
-fn advice_for(bench: Bench, seed: u64, work: Int) -> Advice? {
-  _ = fit.fit(bench, seed, work) catch no_fit { return advise(bench, no_fit, seed, work) }
+fn advice_for(bench: Bench, seed: u64, work: Int) -> Advice? fails NoLayout {
+  _ = fit.find_best_layout(bench, seed, work) catch reason {
+    return advise(bench, fit.blame(bench, reason, seed, work).beam, seed, work)
+  }
+
   none
 }
 
 fn gets_picture(bench: Bench, mirrors_owned: Int, seed: u64, work: Int) -> Bool {
-  _ = fit.fit(Bench { ..bench, mirrors_owned }, seed, work) catch _ { return false }
+  _ = fit.find_best_layout(bench.with_mirrors(mirrors_owned), seed, work) catch _ { return false }
   true
 }
 
@@ -29,16 +32,19 @@ test "the advice agrees with trying everything" {
   for seed in 0..1200 {
     owned = seed / 4 % 2
     bench = Bench { ..small_bench(u64(seed)), mirrors_owned: owned }
-    stocked = Bench { ..bench, mirrors_owned: owned + 4 }
-    advice = advice_for(bench, u64(seed), tuning.standard_work) else continue
-    if not model.is_quick(stocked, 50_000) { continue }
-    if model.fewest_mirrors(stocked, bench.beams.size) is some(fewest) {
-      expect advice == :fits_with(fewest, fewest)
-      counts[fewest - owned] += 1
-    } else {
-      expect advice == :no_way
+    stocked = bench.with_mirrors(owned + 4)
+    given = advice_for(bench, u64(seed), tuning.standard_work) catch reason {
+      if not model.is_quick(stocked, 50_000) { continue }
+      expect reason == :ruled_out and model.fewest_mirrors(stocked, bench.beams.size) is none
       counts[0] += 1
+      continue
     }
+
+    advice = given else continue
+    if not model.is_quick(stocked, 50_000) { continue }
+    fewest = model.fewest_mirrors(stocked, bench.beams.size) else panic("the model has no layout")
+    expect advice == Advice { count: fewest, used: fewest }
+    counts[fewest - owned] += 1
   }
 
   expect counts.all(count => count >= 5)  // Every answer is well tried.
@@ -54,18 +60,19 @@ test "on a large plan, the advised number is the first that gets a picture" {
     made = if index % 2 == 0 { real_exhibit(seed, kind) } else { bulky_exhibit(seed, kind) }
     enough = made.layout.mirrors().size + made.bench.reflector_count()
     bench = Bench { ..made.bench, mirrors_owned: max(enough - 4, 0) }
-    match advice_for(bench, seed, work) else continue {
-      :fits_with(mirrors, _) => {
-        expect bench.mirrors_owned < mirrors <= bench.mirrors_owned + 4
-        for tried in bench.mirrors_owned..=mirrors {
-          expect gets_picture(bench, tried, seed, work) == (tried == mirrors)
-        }
-
-        advised += 1
-      }
-      :gave_up => given_up += 1
-      :no_way => panic("the exhibit's own layout needs at most 4 more mirrors")
+    given = advice_for(bench, seed, work) catch reason {
+      expect reason == :gave_up  // The exhibit's own layout needs at most 4 more mirrors.
+      given_up += 1
+      continue
     }
+
+    mirrors = given?.count else continue
+    expect bench.mirrors_owned < mirrors <= bench.mirrors_owned + 4
+    for tried in bench.mirrors_owned..=mirrors {
+      expect gets_picture(bench, tried, seed, work) == (tried == mirrors)
+    }
+
+    advised += 1
   }
 
   expect advised >= 100 and given_up >= 10
@@ -74,17 +81,16 @@ test "on a large plan, the advised number is the first that gets a picture" {
 test "the advised number is never more than a plan may have" {
   // This fits with any number, and stands for a plan that the search gave up on by bad luck.
   bench = plan.parse("board 2 x 1\nmirrors 9999\nsource a\nscreen b\nbeam a -> b")
-  no_fit = NoFit { beam: 0, is_certain: false }
-  expect advise(Bench { ..bench, mirrors_owned: 9998 }, no_fit, 0, tuning.standard_work)
-    == :fits_with(9999, 0)
-  expect advise(bench, no_fit, 0, tuning.standard_work) == :gave_up
+  expect advise(bench.with_mirrors(9998), 0, 0, tuning.standard_work)
+    == Advice { count: 9999, used: 0 }
+  expect advise(bench, 0, 0, tuning.standard_work) fails :gave_up
 }
 
 test "one more mirror is advised even if the search with four more gets lost" {
   work = 16_000_000
   bench = Bench { ..real_exhibit(105, :roomy).bench, mirrors_owned: 6 }
-  expect try_with(bench, 10, 0, work / 2) == :undecided
-  expect advice_for(bench, 0, work) is some(:fits_with(7, _))
+  expect fit.find_any_layout(bench.with_mirrors(10), 0, work / 2) fails :gave_up
+  expect advice_for(bench, 0, work)?.count == 7
 }
 
 test "a beam that more mirrors can't save is enough, however many layouts the others have" {
@@ -103,8 +109,8 @@ test "a beam that more mirrors can't save is enough, however many layouts the ot
     beam lamp -> first -> second -> third -> card
     """)
   work = 16_000_000
-  expect try_with(bench, 4, 0, work) == :undecided
-  expect advice_for(bench, 0, work) == :no_way
+  expect fit.find_any_layout(bench.with_mirrors(4), 0, work) fails :gave_up
+  expect advice_for(bench, 0, work) fails :ruled_out
 }
 
 test "fixed parts that are walled off get no way twice, with any mirrors and hardly any work" {
@@ -114,9 +120,10 @@ test "fixed parts that are walled off get no way twice, with any mirrors and har
   for seed in 0..1000 {
     bench = Bench { ..walled_sample(u64(seed), 24), mirrors_owned: [0, 8, 9999][seed % 3] }
     if not model.is_walled_off(bench, bench.beams.size) { continue }
-    _ = fit.fit(bench, u64(seed), work) catch no_fit {
-      expect no_fit.is_certain and not model.is_walled_off(bench, no_fit.beam)
-      expect advise(bench, no_fit, u64(seed), work) == :no_way
+    _ = fit.find_best_layout(bench, u64(seed), work) catch reason {
+      blamed = fit.blame(bench, reason, u64(seed), work)
+      expect blamed.reason == :ruled_out and not model.is_walled_off(bench, blamed.beam)
+      expect advise(bench, blamed.beam, u64(seed), work) fails :ruled_out
       walled_off += 1
       continue
     }

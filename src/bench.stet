@@ -95,6 +95,9 @@ pub fn Bench.has_beam_at(self, end: End) -> Bool {
   @beams.any(beam => beam.from == end or beam.to == end)
 }
 
+// Returns the bench that the plan would give, with this number on its `mirrors` line.
+pub fn Bench.with_mirrors(self, mirrors_owned: Int) -> Bench { Bench { ..self, mirrors_owned } }
+
 pub fn Bench.reflector_count(self) -> Int { @parts.count(part => part.kind is :reflector) }
 
 // Other mounts and bodies have to be more than this many holes from the part and its body.

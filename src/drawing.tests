@@ -17,7 +17,7 @@ test "the picture of a small plan shows what the plan asks for" {
   var drawn_count = 0
   for seed in 0..500 {
     bench = plan.parse(sample_plan(u64(seed), 9))
-    checked = fit.fit(bench, u64(seed), 1_000_000) catch _ { continue }
+    checked = fit.find_best_layout(bench, u64(seed), 1_000_000) catch _ { continue }
     expect_shows(svg(checked), bench)
     drawn_count += 1
   }
@@ -78,7 +78,7 @@ test "long names find a place between bodies, however narrow or full the board" 
 // "join" once stood beside the wedge's mount, with nothing to say that it wasn't the wedge's name.
 test "on a tight board, each name is still plainly by its own mount" {
   bench = plan.parse(mach_zehnder.utf8_lossy().replace("12 x 8", each("6 x 4", "4 x 4", "5 x 3")))
-  expect_shows(svg(fit.fit(bench, 0, 200_000_000)), bench)
+  expect_shows(svg(fit.find_best_layout(bench, 0, 200_000_000)), bench)
 }
 
 test "a name doesn't hide the mount next to its own" {
@@ -95,7 +95,7 @@ test "a name doesn't hide the mount next to its own" {
     beam cube.reflect -> reference_arm
     beam cube.side -> eyepiece -> viewing_screen
     """)
-  shown = read_picture(svg(fit.fit(bench, 0, 10_000_000)))
+  shown = read_picture(svg(fit.find_best_layout(bench, 0, 10_000_000)))
   for index, mark in shown.marks {
     if mark.get("class") != "name" { continue }
     paper = shown.marks[index - 1]
@@ -113,7 +113,7 @@ test "a title in capitals isn't cut off" {
     screen card
     beam laser -> card
     """)
-  drawn = read_picture(svg(fit.fit(bench, 0, 1_000_000))).marks
+  drawn = read_picture(svg(fit.find_best_layout(bench, 0, 1_000_000))).marks
   title = drawn.first_where(mark => mark.tag == "text") else panic("it has a title")
   expect title.middle().x + 779 <= drawn[0].high().x
 }
@@ -158,7 +158,7 @@ test "the title is escaped, and the lists say where things go and how long they 
     spacing laser -> cube -> card 2..
     match cube -> card = cube -> end
     """)
-  picture = svg(fit.fit(bench, 0, 10_000_000))
+  picture = svg(fit.find_best_layout(bench, 0, 10_000_000))
   words = each(
     "&lt;Smoke&gt; &amp; mirrors",
     "6 × 4 holes · uses 2 of 3 mirrors · lengths are in grid steps",

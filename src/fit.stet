@@ -1,70 +1,64 @@
 // Lays out a bench, or finds the beam that's to blame.
 import ./bench { Beam, Bench, End }
+import ./layout { Layout }
 import ./problem { Problem }
 import ./rules { Checked }
-import ./search { Outcome }
+import ./search { NoLayout }
 import ./solver { Solver }
 import ./tuning
 
-// The beams before `beam` aren't known to be a problem, but adding it to them is. If `is_certain`
-// is false the search gave up, and a layout may still exist.
-pub data NoFit { beam: Int, is_certain: Bool }
+// The first layout that was found, and the solver that can go on to improve it.
+pub type Draft { layout: Layout, solver: Solver }
 
-// The same, before any beam has been blamed.
-pub data NoLayout { is_certain: Bool }
+// The beams before `beam` aren't known to be a problem, but adding it to them is.
+pub data Blame { beam: Int, reason: NoLayout }
 
-pub fn fit(bench: Bench, seed: u64, work: Int) -> Checked fails NoFit {
+// Every search starts here, and this alone decides whether there's a picture.
+pub fn find_any_layout(take bench: Bench, seed: u64, work: Int) -> Draft fails NoLayout {
+  // This is negative if the builder has listed more reflectors than she owns.
+  spare_mirrors = bench.mirrors_owned - bench.reflector_count()
+  var solver = Solver(Problem.of(bench), seed)
+  layout = solver.find(spare_mirrors, work)
+  Draft { layout, solver }
+}
+
+pub spec fn finds_a_layout(bench: Bench, seed: u64, work: Int) -> Bool {
+  _ = find_any_layout(bench, seed, work) catch _ { return false }
+  true
+}
+
+// Returns the layout that a run draws. It has the fewest mirrors that could be found, and then the
+// least clutter.
+pub fn find_best_layout(bench: Bench, seed: u64, work: Int) -> Checked fails NoLayout {
   claim if succeeds { identical(result.bench, bench) }
-  claim succeeds == (try_to_fit(bench, seed, work) is :found(_))
+  claim succeeds == finds_a_layout(bench, seed, work)
 
-  lay_out(bench, seed, work) catch e {
-    fail blame(bench, e.is_certain, seed, tuning.work_to_blame(work))
-  }
+  var draft = find_any_layout(bench, seed, work)
+  frugal = draft.solver.economize(draft.layout, tuning.work_to_economize(work))
+  layout = draft.solver.tidy(frugal, tuning.work_to_tidy(work))
+  rules.check_layout(bench, layout) catch flaw { panic("the search broke a rule: {flaw}") }
 }
 
-// Returns the layout that a run draws, without looking for a beam to blame if there's none.
-pub fn lay_out(bench: Bench, seed: u64, work: Int) -> Checked fails NoLayout {
-  claim if succeeds { identical(result.bench, bench) }
-  claim succeeds == (try_to_fit(bench, seed, work) is :found(_))
-
-  problem = Problem.of(bench)
-  var solver = Solver(problem, seed)
-  match solver.find(spare_mirrors(bench), work) {
-    :found(first) => {
-      frugal = solver.economize(first, tuning.work_to_economize(work))
-      layout = solver.tidy(frugal, tuning.work_to_tidy(work))
-      rules.check_layout(bench, layout) catch flaw { panic("the search broke a rule: {flaw}") }
+// Finds the first beam, in the plan's order, that doesn't fit with those before it. The arguments
+// are those of the search that failed, and its reason.
+//
+// Leaving beams out can only make a layout easier, so it bisects. Once some beams have been ruled
+// out, it only moves the blame to an earlier one if that's ruled out too.
+pub fn blame(bench: Bench, reason: NoLayout, seed: u64, work: Int) -> Blame {
+  var cleared = 0, blamed = Blame { beam: bench.beams.size - 1, reason }
+  while cleared < blamed.beam {
+    beam = (cleared + blamed.beam) / 2
+    _ = find_any_layout(first_beams(bench, beam + 1), seed, tuning.work_to_blame(work)) catch why {
+      if why is :ruled_out or blamed.reason is :gave_up {
+        blamed = Blame { beam, reason: why }
+        continue
+      }
     }
-    :impossible => fail NoLayout { is_certain: true }
-    :undecided => fail NoLayout { is_certain: false }
-  }
-}
 
-// This is negative if the builder has listed more reflectors than she owns.
-fn spare_mirrors(bench: Bench) -> Int { bench.mirrors_owned - bench.reflector_count() }
-
-// Finds the first beam, in the plan's order, that doesn't fit with those before it. Leaving beams
-// out can only make a layout easier, so it bisects. Once some beams are known to be impossible, it
-// only moves the blame to an earlier one if that's certain too.
-fn blame(bench: Bench, is_certain: Bool, seed: u64, work: Int) -> NoFit {
-  var cleared = 0, verdict = NoFit { beam: bench.beams.size - 1, is_certain }
-  while cleared < verdict.beam {
-    beam = (cleared + verdict.beam) / 2
-    match try_to_fit(first_beams(bench, beam + 1), seed, work) {
-      :impossible => verdict = NoFit { beam, is_certain: true }
-      :undecided if not verdict.is_certain => verdict = NoFit { beam, is_certain: false }
-      :undecided | :found(_) => cleared = beam + 1
-    }
+    cleared = beam + 1
   }
 
-  verdict
-}
-
-// Makes the search that `fit` begins with, which decides whether there's a picture.
-pub fn try_to_fit(take bench: Bench, seed: u64, work: Int) -> Outcome {
-  problem = Problem.of(bench)
-  var solver = Solver(problem, seed)
-  solver.find(spare_mirrors(problem.bench), work)
+  blamed
 }
 
 // Returns a bench with only the first beams, their parts, and the rules that involve no others.

@@ -20,14 +20,18 @@ const two_arms = """
   beam split.reflect -> join.through -> wall
   """
 
-fn fit_text(text: Str) -> Checked { fit(plan.parse(text), 0, test_work) }
+fn lay_out_or_blame(bench: Bench, seed: u64, work: Int) -> Checked fails Blame {
+  find_best_layout(bench, seed, work) catch reason { fail blame(bench, reason, seed, work) }
+}
+
+fn fit_text(text: Str) -> Checked { lay_out_or_blame(plan.parse(text), 0, test_work) }
 
 test "the blame falls on the first beam that doesn't fit with those before it" {
-  expect fit_text("board 1 x 1\nmirrors 2\n{two_arms}") fails NoFit { beam: 0, is_certain: true }
-  expect fit_text("board 6 x 6\nmirrors 1\n{two_arms}") fails NoFit { beam: 2, is_certain: true }
-  expect fit_text("board 6 x 6\nmirrors 2\n{two_arms}\nspacing join -> wall 30") fails NoFit {
+  expect fit_text("board 1 x 1\nmirrors 2\n{two_arms}") fails Blame { beam: 0, reason: :ruled_out }
+  expect fit_text("board 6 x 6\nmirrors 1\n{two_arms}") fails Blame { beam: 2, reason: :ruled_out }
+  expect fit_text("board 6 x 6\nmirrors 2\n{two_arms}\nspacing join -> wall 30") fails Blame {
     beam: 3,
-    is_certain: true,
+    reason: :ruled_out,
   }
 }
 
@@ -37,9 +41,9 @@ test "a match that contradicts the spacings is blamed on its last beam" {
     spacing split.reflect -> join 6
     match split.through -> join = split.reflect -> join
     """
-  expect fit_text("board 40 x 40\nmirrors 9999\n{two_arms}\n{clash}") fails NoFit {
+  expect fit_text("board 40 x 40\nmirrors 9999\n{two_arms}\n{clash}") fails Blame {
     beam: 2,
-    is_certain: true,
+    reason: :ruled_out,
   }
 }
 
@@ -54,10 +58,10 @@ test "reflectors come out of the mirrors that the builder owns" {
     beam cube.reflect -> far
     """
   expect fit_text("{michelson}\nmirrors 2").layout.mirrors().is_empty()
-  expect fit_text("{michelson}\nmirrors 1") fails NoFit { beam: 2, is_certain: true }
-  expect fit_text("{michelson}\nmirrors 2\nspacing cube -> far 8") fails NoFit {
+  expect fit_text("{michelson}\nmirrors 1") fails Blame { beam: 2, reason: :ruled_out }
+  expect fit_text("{michelson}\nmirrors 2\nspacing cube -> far 8") fails Blame {
     beam: 2,
-    is_certain: true,
+    reason: :ruled_out,
   }
 }
 
@@ -65,16 +69,16 @@ test "a search that gives up says so" {
   // Two routes between the same holes can't differ by an odd number, but the search can't see that.
   odd = "spacing split.through -> join 20\nspacing split.reflect -> join 21"
   bench = plan.parse("board 30 x 30\nmirrors 12\n{two_arms}\n{odd}")
-  expect fit(bench, 0, 10_000_000) fails NoFit { beam: 2, is_certain: false }
+  expect lay_out_or_blame(bench, 0, 10_000_000) fails Blame { beam: 2, reason: :gave_up }
 }
 
 // Returns true if the plan has a layout.
 fn compare_with_model(bench: Bench) -> Bool {
   fewest = model.fewest_mirrors(bench, bench.beams.size)
-  checked = fit(bench, 0, tuning.standard_work) catch no_fit {
-    expect no_fit.is_certain and fewest is none
-    expect model.fewest_mirrors(bench, no_fit.beam) is not none
-    expect model.fewest_mirrors(bench, no_fit.beam + 1) is none
+  checked = lay_out_or_blame(bench, 0, tuning.standard_work) catch blamed {
+    expect blamed.reason == :ruled_out and fewest is none
+    expect model.fewest_mirrors(bench, blamed.beam) is not none
+    expect model.fewest_mirrors(bench, blamed.beam + 1) is none
     return false
   }
 
@@ -144,13 +148,19 @@ test "they agree on boards with walls, whether or not those cut a beam off" {
 test "a screen that faces off the board is certain not to fit" {
   ends = "source laser at 1,1 heading east\nscreen wall at 30,20 heading west"
   bench = plan.parse("board 30 x 20\nmirrors 9999\n{ends}\nbeam laser -> wall")
-  expect fit(bench, each(0, 1, 2, 3), test_work) fails NoFit { beam: 0, is_certain: true }
+  expect lay_out_or_blame(bench, each(0, 1, 2, 3), test_work) fails Blame {
+    beam: 0,
+    reason: :ruled_out,
+  }
 }
 
 test "a part that can't have its room is certain not to fit, and counts from its first beam" {
   wall = each("beside 15", "clear 30", "at 1,1 beside 1", "before 3\nspacing join -> wall 3")
   lines = two_arms.replace("screen wall", "screen wall {wall}")
-  expect fit_text("board 30 x 20\nmirrors 9999\n{lines}") fails NoFit { beam: 3, is_certain: true }
+  expect fit_text("board 30 x 20\nmirrors 9999\n{lines}") fails Blame {
+    beam: 3,
+    reason: :ruled_out,
+  }
 }
 
 test "a plan with bodies that's known to fit is drawn, or else the search admits that it gave up" {
@@ -159,8 +169,8 @@ test "a plan with bodies that's known to fit is drawn, or else the search admits
   for seed in 0..90 {
     spelled = spell(bulky_exhibit(u64(seed), Fit.all[seed % 3]).bench, u64(seed))
     bench = plan.parse(spelled.text)
-    checked = fit(bench, u64(seed), 20_000_000) catch no_fit {
-      expect not no_fit.is_certain
+    checked = lay_out_or_blame(bench, u64(seed), 20_000_000) catch blamed {
+      expect blamed.reason == :gave_up
       continue
     }
 
@@ -179,8 +189,8 @@ test "a large plan that's known to fit is drawn, or else the search admits that 
   for seed in 0..150 {
     spelled = spell(real_exhibit(u64(seed), Fit.all[seed % 3]).bench, u64(seed))
     bench = plan.parse(spelled.text)
-    checked = fit(bench, u64(seed), 20_000_000) catch no_fit {
-      expect not no_fit.is_certain
+    checked = lay_out_or_blame(bench, u64(seed), 20_000_000) catch blamed {
+      expect blamed.reason == :gave_up
       continue
     }
 
@@ -198,8 +208,8 @@ test "one impossible spacing in a large plan is blamed on its own beam" {
     beam = seed * 7 % bench.beams.size
     path = BeamPath { beams: [beam], text: "" }
     bench.spacings.push(Spacing { path, least: 9999, most: none })
-    _ = fit(bench, u64(seed), 4_000_000) catch no_fit {
-      expect no_fit == NoFit { beam, is_certain: true }
+    _ = lay_out_or_blame(bench, u64(seed), 4_000_000) catch blamed {
+      expect blamed == Blame { beam, reason: :ruled_out }
       continue
     }
 

@@ -5,7 +5,7 @@ const examples = embed "../examples/"
 
 test "in the examples, no label covers a mount or another label" {
   (_, text) = examples[each(0..examples.size)]
-  checked = fit.fit(plan.parse(text.utf8_lossy()), each(0, 1), 200_000_000)
+  checked = fit.find_best_layout(plan.parse(text.utf8_lossy()), each(0, 1), 200_000_000)
   (scale, labels) = place_labels(checked)
   patches = labels.map(label => patch_at(label.at, label.width))
   mounts = checked.layout.mounts().map(hole => dot_at(scale.center(hole)).grown(mount_reach))
@@ -22,7 +22,7 @@ test "a folded beam shows each leg, and its total on the longest" {
     screen card at 6,3
     beam laser -> card
     """)
-  (_, labels) = place_labels(fit.fit(bench, 0, 1_000_000))
+  (_, labels) = place_labels(fit.find_best_layout(bench, 0, 1_000_000))
   expect labels.map(label => label.text) == ["5 of 7", "2", "laser", "card"]
 }
 
@@ -35,6 +35,6 @@ test "a name of any length has a place, even on the largest board" {
     screen card at 9999,9999
     beam {name} -> card
     """)
-  (_, labels) = place_labels(fit.fit(bench, 0, 1_000_000))
+  (_, labels) = place_labels(fit.find_best_layout(bench, 0, 1_000_000))
   expect labels.any(label => label.text == name)
 }

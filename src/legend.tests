@@ -25,7 +25,7 @@ test "with Hebrew names, a beam still points from its source to its screen" {
     beam {source} -> {screen}
     spacing {source} -> {screen} 6
     """)
-  expect written_rows(fit.fit(bench, 0, 1_000_000)).map(row => as_seen(row)) == [
+  expect written_rows(fit.find_best_layout(bench, 0, 1_000_000)).map(row => as_seen(row)) == [
     "Mounts (column,row)",
     "{backward(source)} (source) at 1,1",
     "{backward(screen)} (screen) at 5,3",

@@ -7,8 +7,9 @@ import system
 import ./advice { Advice }
 import ./bench { Bench }
 import ./drawing
-import ./fit { NoFit }
+import ./fit { Blame }
 import ./plan { PlanError }
+import ./search { NoLayout }
 import ./tuning
 
 type Effort = Int where 1 <= it <= 1_000_000
@@ -28,14 +29,14 @@ type Failure = no_fit(Text) | bad_input(Text) | write_failed(Text)
 
 // Nothing is written unless there's a layout, and never to a file that was found to hold a plan.
 claim before io.save_or_print(out, _) {
-  fit.fit returned _ and if out is some(to) { holds_a_plan(to) returned false }
+  fit.find_best_layout returned _ and if out is some(to) { holds_a_plan(to) returned false }
 }
 
 // A plan may be saved there at any time, so the look that counts comes after all the slow work.
 claim before io.save_or_print(out, _) {
   if out is some(to) {
     last holds_a_plan(to) returned false
-      and (after fit.fit returned _ { holds_a_plan(to) returned false })
+      and (after fit.find_best_layout returned _ { holds_a_plan(to) returned false })
       and (after drawing.svg returned _ { holds_a_plan(to) returned false })
   }
 }
@@ -74,26 +75,32 @@ fn explain_mistake(error: PlanError) -> Text {
   if error.line is some(line) { "line {line}: {error.message}" } else { error.message }
 }
 
-fn explain_no_fit(bench: Bench, no_fit: NoFit) -> Text {
-  beam = bench.beams[no_fit.beam]
-  company = if no_fit.beam > 0 { " along with the beams before it," } else { "" }
+fn explain_blame(bench: Bench, blamed: Blame) -> Text {
+  beam = bench.beams[blamed.beam]
+  company = if blamed.beam > 0 { " along with the beams before it," } else { "" }
   size = "{bench.board.columns()} x {bench.board.rows()}"
   mirrors = bench.mirrors_owned.with_noun("mirror", "mirrors")
   subject = "the beam {bench.beam_text(beam)}{company} on a {size} board with {mirrors}"
-  if no_fit.is_certain { return "line {beam.line}: there's no way to fit {subject}" }
-  "line {beam.line}: gave up trying to fit {subject}. A higher --effort may find a way"
+  match blamed.reason {
+    :ruled_out => "line {beam.line}: there's no way to fit {subject}"
+    :gave_up =>
+      "line {beam.line}: gave up trying to fit {subject}. A higher --effort may find a way"
+  }
 }
 
 fn explain_advice(bench: Bench, given: Advice) -> Text {
+  Advice { count, used } = given
+
+  // The count is written as in a plan, so it can't have the commas that with_noun adds.
+  noun = if count == 1 { "mirror" } else { "mirrors" }
+  ending: Text = if used < count { ", but that picture uses only {used}" } else { "" }
+  "it would fit with {count} {noun}, {count - bench.mirrors_owned} more than you own{ending}"
+}
+
+fn explain_no_advice(reason: NoLayout) -> Text {
   extra = "up to {advice.max_extra_mirrors} more mirrors"
-  match given {
-    :fits_with(count, used) => {
-      // The count is written as in a plan, so it can't have the commas that with_noun adds.
-      noun = if count == 1 { "mirror" } else { "mirrors" }
-      ending: Text = if used < count { ", but that picture uses only {used}" } else { "" }
-      "it would fit with {count} {noun}, {count - bench.mirrors_owned} more than you own{ending}"
-    }
-    :no_way => "there's no way with {extra} either"
+  match reason {
+    :ruled_out => "there's no way with {extra} either"
     :gave_up => "gave up trying with {extra}. A higher --effort may find a way"
   }
 }
@@ -106,9 +113,14 @@ fn run(options: Options) {
   check_output(output)  // A refusal needn't wait for the search.
 
   work = options.effort * tuning.standard_work
-  checked = fit.fit(bench, options.seed, work) catch no_fit {
-    _ = report_error(1, explain_no_fit(bench, no_fit))  // This needn't wait for the advice.
-    fail Failure.no_fit(explain_advice(bench, advice.advise(bench, no_fit, options.seed, work)))
+  checked = fit.find_best_layout(bench, options.seed, work) catch reason {
+    blamed = fit.blame(bench, reason, options.seed, work)
+    _ = report_error(1, explain_blame(bench, blamed))  // This needn't wait for the advice.
+    given = advice.advise(bench, blamed.beam, options.seed, work) catch why {
+      fail Failure.no_fit(explain_no_advice(why))
+    }
+
+    fail Failure.no_fit(explain_advice(bench, given))
   }
 
   picture = drawing.svg(checked)

@@ -88,7 +88,7 @@ test "a picture can be saved over an earlier one, even if its words are a plan's
 }
 
 test "a search that gave up doesn't say that there's no way" {
-  expect explain_no_fit(plan.parse(telescope), NoFit { beam: 0, is_certain: false })
+  expect explain_blame(plan.parse(telescope), Blame { beam: 0, reason: :gave_up })
     == "line 6: gave up trying to fit the beam laser -> objective on a 6 x 4 board with 1 mirror. A higher --effort may find a way"
 }
 
@@ -114,7 +114,11 @@ test "a damaged plan is refused or laid out, and never crashes" (position: u16, 
   index = Int(position) % input.size
   if new_byte is some(byte) { input[index] = byte } else { input.truncate(index) }
   bench = plan.parse(input.utf8_lossy()) catch _ { return }
-  checked = fit.fit(bench, 0, 20_000_000) catch _ { return }
+  checked = fit.find_best_layout(bench, 0, 20_000_000) catch reason {
+    _ = fit.blame(bench, reason, 0, 20_000_000)
+    return
+  }
+
   expect drawing.svg(checked).ends_with("</svg>\n")
 }
 
@@ -313,15 +317,15 @@ test "the extra mirrors need the clearance, and can't get a beam past a body" wi
 }
 
 test "advice that gave up doesn't say that there's no way" {
-  expect explain_advice(plan.parse(telescope), :gave_up)
+  expect explain_no_advice(:gave_up)
     == "gave up trying with up to 4 more mirrors. A higher --effort may find a way"
 }
 
 test "the advised number is written as a plan has it, with no comma" {
   bench = plan.parse(telescope.replace("mirrors 1", "mirrors 998"))
-  expect explain_advice(bench, :fits_with(1000, 1000))
+  expect explain_advice(bench, Advice { count: 1000, used: 1000 })
     == "it would fit with 1000 mirrors, 2 more than you own"
-  expect explain_advice(bench, :fits_with(1001, 1000))
+  expect explain_advice(bench, Advice { count: 1001, used: 1000 })
     == "it would fit with 1001 mirrors, 3 more than you own, but that picture uses only 1000"
 }
 
@@ -465,11 +469,11 @@ test "the advice says what its picture uses, exactly when that's fewer mirrors" 
     made = real_exhibit(seed, Fit.all[index % 3])
     owned = max(rules.mirrors_used(made.bench, made.layout) - index % 4, 0)
     bench = Bench { ..made.bench, mirrors_owned: owned }
-    no_fit = NoFit { beam: 0, is_certain: false }
-    line = explain_advice(bench, advice.advise(bench, no_fit, seed, work))
-    rest = line.strip_prefix("it would fit with ") else continue
+    given = advice.advise(bench, 0, seed, work) catch _ { continue }
+    line = explain_advice(bench, given)
+    rest = line.strip_prefix("it would fit with ") else panic("{line} isn't advice")
     advised = rest.cut(' ').0.to_int() else panic("{line} has no number")
-    picture = drawing.svg(fit.fit(Bench { ..bench, mirrors_owned: advised }, seed, work))
+    picture = drawing.svg(fit.find_best_layout(bench.with_mirrors(advised), seed, work))
     used = read_picture(picture).mounts.count((_, optic) => optic.look is :mirror)
     if used < advised {
       expect line.ends_with(" more than you own, but that picture uses only {used}")

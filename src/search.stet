@@ -28,14 +28,13 @@ pub data Tactics {
   is_frugal: Bool = true,  // If so, each beam tries its fewest mirrors first.
 }
 
-// `impossible` means that no layout at all has so few mirrors.
-pub type Outcome = found(Layout) | impossible | undecided
-
-pub data Attempt { outcome: Outcome, work: Int }
+// Why a search has no layout, at every level from one attempt up to the advice. `ruled_out` means
+// that no layout at all has so few mirrors. After `gave_up`, one may still exist.
+pub type NoLayout = ruled_out | gave_up
 
 type OutOfWork {}
 
-type Search {
+pub type Search {
   problem: read Problem,
   tactics: Tactics,
   rng: random.Rng,
@@ -44,13 +43,13 @@ type Search {
   placed: List<Int> = [],   // These are the parts that have poses, oldest first.
   legs: List<List<Leg>>,    // These are each beam's legs so far, in the order that they were laid.
   is_backward: List<Bool>,  // This is true for each beam that's laid against the light.
-  work: Int,
+  pub readonly work_done: Int,
   has_skipped: Bool = false,
 }
 
-pub fn attempt(problem: Problem, tactics: Tactics) -> Attempt {
+pub fn Search.new(problem: Problem, tactics: Tactics) -> Search {
   bench = problem.bench
-  var search = Search {
+  Search {
     problem,
     tactics,
     rng: random.new(tactics.seed),
@@ -58,30 +57,26 @@ pub fn attempt(problem: Problem, tactics: Tactics) -> Attempt {
     poses: List.filled(bench.parts.size, none),
     legs: List.filled(bench.beams.size, List<Leg>()),
     is_backward: List.filled(bench.beams.size, false),
-    work: tuning.cost_to_start(bench.beams.size, problem.equations.term_count()),
+    work_done: tuning.cost_to_start(bench.beams.size, problem.equations.term_count()),
+  }
+}
+
+// Each Search is good for one attempt.
+pub fn Search.attempt(edit self) -> Layout fails NoLayout {
+  lengths = Lengths.of(@problem.bench, @problem.equations) else fail NoLayout.ruled_out
+  if @has_walled_in_part() or @has_oversized_part() { fail NoLayout.ruled_out }
+
+  is_found = @complete(lengths, @tactics.mirrors) catch _ {
+    fail NoLayout.gave_up  // It ran out of work, or had more legs than the stack should hold.
   }
 
-  lengths = Lengths.of(bench, problem.equations)
-    else return Attempt { outcome: :impossible, work: search.work }
-  if search.has_walled_in_part() or search.has_oversized_part() {
-    return Attempt { outcome: :impossible, work: search.work }
-  }
-
-  is_found = search.complete(lengths, tactics.mirrors) catch _ {
-    // It ran out of work, or had more legs than the stack should hold.
-    return Attempt { outcome: :undecided, work: search.work }
-  }
-
-  if is_found {
-    return Attempt { outcome: :found(search.layout()), work: search.work }
-  }
-
-  Attempt { outcome: if search.has_skipped { :undecided } else { :impossible }, work: search.work }
+  if is_found { return @layout() }
+  fail if @has_skipped { NoLayout.gave_up } else { NoLayout.ruled_out }
 }
 
 fn Search.spend(edit self, work: Int) {
-  @work += work
-  if @work > @tactics.work { fail OutOfWork {} }
+  @work_done += work
+  if @work_done > @tactics.work { fail OutOfWork {} }
 }
 
 fn Search.part(self, index: Int) -> read Part { @problem.bench.parts[index] }

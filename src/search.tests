@@ -24,18 +24,23 @@ const two_arms = """
   match split -> join = split -> glass -> join
   """
 
+fn attempt(bench: Bench, tactics: Tactics) -> Layout fails NoLayout {
+  problem = Problem.of(bench)
+  var search = Search(problem, tactics)
+  search.attempt()
+}
+
 // Returns the fewest mirrors that the plan can be laid out with, or none if 6 aren't enough.
 fn fewest_mirrors(lines: Str) -> Int? {
-  problem = Problem.of(plan.parse("mirrors 6\n{lines}"))
+  bench = plan.parse("mirrors 6\n{lines}")
   for mirrors in 0..=6 {
-    match attempt(problem, Tactics { mirrors, work: 100_000_000 }).outcome {
-      :found(layout) => {
-        _ = rules.check_layout(problem.bench, layout)
-        return layout.mirrors().size
-      }
-      :impossible => {}
-      :undecided => panic("the plan is small enough to settle")
+    layout = attempt(bench, Tactics { mirrors, work: 100_000_000 }) catch reason {
+      expect reason == :ruled_out  // The plan is small enough to settle.
+      continue
     }
+
+    _ = rules.check_layout(bench, layout)
+    return layout.mirrors().size
   }
 
   none
@@ -69,22 +74,21 @@ test "two separate exhibits share a board" {
 }
 
 test "an attempt that's cut short doesn't call the plan impossible" {
-  problem = Problem.of(plan.parse("board 9 x 9\nmirrors 2\n{ring}"))
-  expect attempt(problem, Tactics { mirrors: 3, work: 10 }).outcome == :undecided
+  bench = plan.parse("board 9 x 9\nmirrors 2\n{ring}")
+  expect attempt(bench, Tactics { mirrors: 3, work: 10 }) fails :gave_up
 }
 
 // The solver's other attempts could hide a slip by finding another layout, so this makes just one,
 // with no mirror to spare. Returns true if it finds a layout, and false if it runs out of work.
 fn attempt_known_fit(made: Exhibit, seed: u64) -> Bool {
   tactics = Tactics { mirrors: made.layout.mirrors().size, work: 3_000_000, seed }
-  match attempt(Problem.of(made.bench), tactics).outcome {
-    :found(layout) => {
-      expect rules.check_layout(made.bench, layout) succeeds
-      true
-    }
-    :undecided => false
-    :impossible => panic("the exhibit from seed {seed} was ruled out")
+  layout = attempt(made.bench, tactics) catch reason {
+    if reason is :ruled_out { panic("the exhibit from seed {seed} was ruled out") }
+    return false
   }
+
+  expect rules.check_layout(made.bench, layout) succeeds
+  true
 }
 
 test "an exhaustive attempt never rules out a large bench that's known to fit" {

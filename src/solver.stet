@@ -7,46 +7,47 @@ import random
 import ./layout { Layout }
 import ./looks
 import ./problem { Problem }
-import ./search { Outcome, Tactics }
+import ./search { NoLayout, Search, Tactics }
 import ./tuning
 
 pub type Solver {
-  problem: read Problem,
+  problem: Problem,
   rng: random.Rng,
   floor: Int = 0,  // It's been shown that no layout adds fewer mirrors than this.
   work_done: Int = 0,
 }
 
-pub fn Solver.new(problem: Problem, seed: u64) -> Solver {
+pub fn Solver.new(take problem: Problem, seed: u64) -> Solver {
   Solver { problem, rng: random.new(seed) }
 }
 
 // Looks for any layout that adds at most `ceiling` mirrors, and gives up after about `work`.
-pub fn Solver.find(edit self, ceiling: Int, work: Int) -> Outcome {
-  if @problem.is_walled_off { return :impossible }
+pub fn Solver.find(edit self, ceiling: Int, work: Int) -> Layout fails NoLayout {
+  if @problem.is_walled_off { fail NoLayout.ruled_out }
   deadline = @work_done + work
   var round_work = @problem.short_work(@floor)
   while @floor <= ceiling and @work_done < deadline {
     if @raise_floor(ceiling, min(@work_done + round_work, deadline)) is some(layout) {
-      return :found(layout)
+      return layout
     }
 
     round_end = min(@work_done + tuning.work_of_random_attempts(round_work), deadline)
     while @floor <= ceiling and @work_done < round_end {
-      if @attempt(@random_tactics(ceiling, deadline)) is some(layout) { return :found(layout) }
+      if @attempt(@random_tactics(ceiling, deadline)) is some(layout) { return layout }
     }
 
     round_work = tuning.work_of_next_round(round_work)
   }
 
-  if @floor > ceiling { :impossible } else { :undecided }
+  fail if @floor > ceiling { NoLayout.ruled_out } else { NoLayout.gave_up }
 }
 
 // Returns the layout with the fewest mirrors that it can find, starting from one that works.
 pub fn Solver.economize(edit self, take first: Layout, work: Int) -> Layout {
   var best = first
-  while @find(best.mirrors().size - 1, work) is :found(better) { best = better }
-  best
+  loop {
+    best = @find(best.mirrors().size - 1, work) catch _ { return best }
+  }
 }
 
 // Returns the least cluttered layout that it can find with no more mirrors than the first has.
@@ -97,13 +98,12 @@ fn Solver.random_tactics(edit self, ceiling: Int, deadline: Int) -> Tactics {
 }
 
 fn Solver.attempt(edit self, tactics: Tactics) -> Layout? {
-  attempt = search.attempt(@problem, tactics)
-  @work_done += attempt.work
-  match attempt.outcome {
-    :found(layout) => return layout
-    :impossible => @floor = max(@floor, tactics.mirrors + 1)
-    :undecided => {}
+  var search = Search(@problem, tactics)
+  layout: Layout? = search.attempt() catch reason {
+    if reason is :ruled_out { @floor = max(@floor, tactics.mirrors + 1) }
+    none
   }
 
-  none
+  @work_done += search.work_done
+  layout
 }

@@ -7,7 +7,7 @@ const plenty = 400_000_000
 fn mirrors_for(text: Str, seed: u64) -> Int {
   problem = Problem.of(plan.parse(text))
   var solver = Solver(problem, seed)
-  :found(first) = solver.find(problem.bench.mirrors_owned, plenty) else panic("it has a layout")
+  first = solver.find(problem.bench.mirrors_owned, plenty)
   checked = rules.check_layout(problem.bench, solver.economize(first, plenty / 100))
   checked.layout.mirrors().size
 }
@@ -39,16 +39,16 @@ test "running out of work isn't the same as there being no layout" {
   ring = "board 9 x 9\nmirrors 3\nsource a\nsplitter s\nbeam a -> s.through -> s.reflect"
   problem = Problem.of(plan.parse(ring))
   var solver = Solver(problem, 0)
-  expect solver.find(3, 1) == :undecided
-  expect solver.find(2, plenty) == :impossible
-  expect solver.find(3, plenty) is :found(_)
+  expect solver.find(3, 1) fails :gave_up
+  expect solver.find(2, plenty) fails :ruled_out
+  expect solver.find(3, plenty) succeeds
 }
 
 test "tidying spreads the parts out if there's room" {
   line = "board 9 x 9\nmirrors 3\nsource a\nlens b\nscreen c\nbeam a -> b -> c"
   problem = Problem.of(plan.parse(line))
-  :found(cramped) = search.attempt(problem, Tactics { mirrors: 0, work: plenty, stride: 1 }).outcome
-    else panic("it has a layout")
+  var search = Search(problem, Tactics { mirrors: 0, work: plenty, stride: 1 })
+  cramped = search.attempt()
   var solver = Solver(problem, 0)
   layout = solver.tidy(cramped, plenty)
   expect layout.routes.map(route => route.steps()) == [3, 3]
@@ -62,7 +62,7 @@ test "a large plan doesn't overrun the work that it's given" {
   problem = Problem.of(plan.parse("{text}blocked 15,1 to 15,30"))
   var solver = Solver(problem, 0)
   work = problem.short_work(0) + 100_000
-  _ = solver.find(2, work)
+  _ = solver.find(2, work) catch _ {}
   expect solver.work_done < work + 10_000
 }
 

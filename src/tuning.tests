@@ -8,14 +8,11 @@ import ./fit
 
 // Returns the layout that a run would draw, or else the blame and the advice.
 fn answer(bench: Bench, seed: u64, work: Int) -> Text {
-  checked = fit.fit(bench, seed, work) catch no_fit {
-    advised: Text = match advice.advise(bench, no_fit, seed, work) {
-      :fits_with(count, used) => "{used} of {count}"
-      :no_way => "ruled_out"
-      :gave_up => "gave_up"
-    }
-
-    return "{no_fit.beam} {if no_fit.is_certain { "ruled_out" } else { "gave_up" }} {advised}"
+  checked = fit.find_best_layout(bench, seed, work) catch reason {
+    blamed = fit.blame(bench, reason, seed, work)
+    first = "{blamed.beam} {blamed.reason.name}"
+    given = advice.advise(bench, blamed.beam, seed, work) catch why { return "{first} {why.name}" }
+    return "{first} {given.used} of {given.count}"
   }
 
   "{checked.layout}"

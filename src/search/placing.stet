@@ -8,7 +8,7 @@ fn Search.mount(self, part: Int, at: Hole, heading: Heading) -> Mount {
 // The part's own hole has to be empty, or else reserved for it.
 fn Search.has_room_for(edit self, part: Int, at: Hole, heading: Heading) -> Bool {
   if not @problem.bench.is_bulky(@part(part)) { return true }
-  @work += tuning.cost_to_scan(@space.item_count())
+  @work_done += tuning.cost_to_scan(@space.item_count())
   @space.has_room_for(@mount(part, at, heading))
 }
 

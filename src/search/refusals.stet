@@ -24,7 +24,7 @@ fn Search.has_oversized_part(edit self) -> Bool {
   bench = @problem.bench
   for index, part in bench.parts {
     if not bench.is_bulky(part) { continue }
-    @work += tuning.cost_to_measure_part
+    @work_done += tuning.cost_to_measure_part
     poses = @poses_at(index, floating_origin)
     if not poses.any(pose => bench.board.could_hold(@least_area(index, pose))) { return true }
   }
