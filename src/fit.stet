@@ -15,6 +15,8 @@ pub data Blame { beam: Int, reason: NoLayout }
 
 // Every search starts here, and this alone decides whether there's a picture.
 pub fn find_any_layout(take bench: Bench, seed: u64, work: Int) -> Draft fails NoLayout {
+  if search.is_refused_outright(bench) { fail NoLayout.ruled_out }
+
   // This is negative if the builder has listed more reflectors than she owns.
   spare_mirrors = bench.mirrors_owned - bench.reflector_count()
   var solver = Solver(Problem.of(bench), seed)

@@ -2,12 +2,10 @@
 import ./bench { Bench }
 import ./lengths { Equations }
 import ./tuning
-import ./walls
 import ./wiring { Wiring }
 
 pub type Problem {
   pub readonly bench: Bench,
-  pub readonly is_walled_off: Bool,  // If so, no number of mirrors gives a layout.
   pub readonly equations: Equations,
   pub readonly wiring: Wiring,
 }
@@ -15,8 +13,7 @@ pub type Problem {
 pub fn Problem.of(take bench: Bench) -> Problem {
   equations = Equations.of(bench)
   wiring = Wiring.of(bench, equations)
-  is_walled_off = walls.separate_joined_parts(bench)
-  Problem { bench, is_walled_off, equations, wiring }
+  Problem { bench, equations, wiring }
 }
 
 // Returns enough work to lay every beam a good many times over, with this many mirrors.

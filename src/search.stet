@@ -16,6 +16,7 @@ import ./outward { outward }
 import ./problem { Problem }
 import ./tuning
 import ./turns { Goal }
+import ./walls
 import ./wiring { Link }
 import ./workspace { Mount, Workspace, floating_origin }
 
@@ -63,9 +64,7 @@ pub fn Search.new(problem: Problem, tactics: Tactics) -> Search {
 
 // Each Search is good for one attempt.
 pub fn Search.attempt(edit self) -> Layout fails NoLayout {
-  lengths = Lengths.of(@problem.bench, @problem.equations) else fail NoLayout.ruled_out
-  if @has_walled_in_part() or @has_oversized_part() { fail NoLayout.ruled_out }
-
+  lengths = @lengths_unless_refused() else fail NoLayout.ruled_out
   is_found = @complete(lengths, @tactics.mirrors) catch _ {
     fail NoLayout.gave_up  // It ran out of work, or had more legs than the stack should hold.
   }

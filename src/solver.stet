@@ -23,7 +23,6 @@ pub fn Solver.new(take problem: Problem, seed: u64) -> Solver {
 
 // Looks for any layout that adds at most `ceiling` mirrors, and gives up after about `work`.
 pub fn Solver.find(edit self, ceiling: Int, work: Int) -> Layout fails NoLayout {
-  if @problem.is_walled_off { fail NoLayout.ruled_out }
   deadline = @work_done + work
   var round_work = @problem.short_work(@floor)
   while @floor <= ceiling and @work_done < deadline {

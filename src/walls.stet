@@ -17,7 +17,7 @@ type Sweep {
 
 // Returns true if beams join two fixed parts, directly or through others, and the blocked holes
 // leave no route between them.
-pub fn separate_joined_parts(bench: Bench) -> Bool {
+pub fn is_walled_off(bench: Bench) -> Bool {
   pairs = joined_fixed_parts(bench)
   if pairs.is_empty() { return false }
   regions = regions_of_parts(bench)

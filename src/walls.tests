@@ -7,7 +7,7 @@ test "parts are separated exactly when no walk from hole to hole joins them" {
   var separated = 0
   for seed in 0..5000 {
     bench = walled_sample(u64(seed), [5, 12, 24][seed % 3])
-    is_separated = separate_joined_parts(bench)
+    is_separated = is_walled_off(bench)
     expect is_separated == model.is_walled_off(bench, bench.beams.size)
     if is_separated { separated += 1 }
   }
@@ -29,12 +29,12 @@ test "a route may wind back up the board, and it takes every wall to cut it" {
     screen wall at 5000,9999
     beam laser -> wall
     """
-  expect not separate_joined_parts(plan.parse(boxed))
-  expect separate_joined_parts(plan.parse("{boxed}\nblocked 5000,{each(99, 100, 101)}"))
+  expect not is_walled_off(plan.parse(boxed))
+  expect is_walled_off(plan.parse("{boxed}\nblocked 5000,{each(99, 100, 101)}"))
 }
 
 test "two sources that only meet at a splitter are joined" {
-  expect separate_joined_parts(plan.parse("""
+  expect is_walled_off(plan.parse("""
     board 9 x 9
     mirrors 4
     blocked 1,5 to 9,5

@@ -1,9 +1,23 @@
-// Quick checks that rule out a hopeless bench, which the search would be slow to do.
+// All the quick checks that rule a bench out, however many mirrors it has. Without them the search
+// would get no wrong answer, but it would often give up first.
 part of search
+
+// This is asked once, before any attempt, and counts as no work.
+pub fn is_refused_outright(bench: Bench) -> Bool { walls.is_walled_off(bench) }
+
+// Each attempt begins with these. Returns the lengths that the beams may have, or none if the bench
+// is refused.
+//
+// The answer is the same each time, but the checks are charged to the attempt and draw from its
+// random numbers. So making them just once would change the pictures.
+fn Search.lengths_unless_refused(edit self) -> Lengths? {
+  lengths = try Lengths.of(@problem.bench, @problem.equations)
+  if @has_trapped_part() or @has_oversized_part() { none } else { lengths }
+}
 
 // Returns true if a fixed part can't be turned so that all its beams get out. The search would only
 // find that out if it began at that part.
-fn Search.has_walled_in_part(edit self) -> Bool {
+fn Search.has_trapped_part(edit self) -> Bool {
   bench = @problem.bench
   for index, part in bench.parts {
     at = part.at else continue
