@@ -4,10 +4,12 @@
 import cli
 import io
 import system
-import ./advice { Advice }
+import ./advice
 import ./bench { Bench }
 import ./drawing
-import ./fit { Blame }
+import ./fit
+import ./messages
+import ./overwrite
 import ./plan { PlanError }
 import ./search { NoLayout }
 import ./tuning
@@ -24,45 +26,27 @@ data Options {
 
 Options is cli.Cli { plan as "PLAN", out as "-o --out" }
 
-// The ways that a run can fail. Each one holds the message for the user.
-type Failure = no_fit(Text) | bad_input(Text) | write_failed(Text)
+// What can go wrong besides a plan that doesn't fit. Each case holds the message for the user.
+type Failure = bad_input(Text) | write_failed(Text)
 
-// Nothing is written unless there's a layout, and never to a file that was found to hold a plan.
-claim before io.save_or_print(out, _) {
-  fit.find_best_layout returned _ and if out is some(to) { holds_a_plan(to) returned false }
-}
+// Nothing is written unless there's a layout.
+claim before io.save_or_print(_, _) { fit.find_best_layout returned _ }
 
-// A plan may be saved there at any time, so the look that counts comes after all the slow work.
+// Nothing is written to a file that was found to hold a plan. One may be saved there at any time,
+// so the look that counts comes after all the slow work.
 claim before io.save_or_print(out, _) {
   if out is some(to) {
-    last holds_a_plan(to) returned false
-      and (after fit.find_best_layout returned _ { holds_a_plan(to) returned false })
-      and (after drawing.svg returned _ { holds_a_plan(to) returned false })
+    last overwrite.holds_a_plan(to) returned false
+      and (after fit.find_best_layout returned _ { overwrite.holds_a_plan(to) returned false })
+      and (after drawing.svg returned _ { overwrite.holds_a_plan(to) returned false })
   }
 }
 
 claim never uses files except [files.read, io.save_or_print]
 
-// This goes by what's in the file, since there's no telling which file a pipe's text came from.
-fn holds_a_plan(output: Path) -> Bool {
-  if io.stat(output)?.kind != :file { return false }
-  bytes = io.read(output)
-  plan.has_statement(bytes.utf8_lossy())
-    or (decode_utf16(bytes) is some(text) and plan.has_statement(text))
-}
-
-// Returns none unless the bytes begin with UTF-16's byte order mark.
-fn decode_utf16(bytes: [u8]) -> Text? {
-  match try bytes.be16(0) {
-    0xfeff => Text.from_utf16(bytes.chunks(2).filter_map(unit => unit.be16(0)))
-    0xfffe => Text.from_utf16(bytes.chunks(2).filter_map(unit => unit.le16(0)))
-    else => none
-  }
-}
-
 fn check_output(output: Path?) {
   to = output else return
-  is_plan = holds_a_plan(to) catch e { fail Failure.write_failed("{e}") }
+  is_plan = overwrite.holds_a_plan(to) catch e { fail Failure.write_failed("{e}") }
   if is_plan { fail Failure.bad_input("--out would overwrite a plan") }
 }
 
@@ -75,37 +59,19 @@ fn explain_mistake(error: PlanError) -> Text {
   if error.line is some(line) { "line {line}: {error.message}" } else { error.message }
 }
 
-fn explain_blame(bench: Bench, blamed: Blame) -> Text {
-  beam = bench.beams[blamed.beam]
-  company = if blamed.beam > 0 { " along with the beams before it," } else { "" }
-  size = "{bench.board.columns()} x {bench.board.rows()}"
-  mirrors = bench.mirrors_owned.with_noun("mirror", "mirrors")
-  subject = "the beam {bench.beam_text(beam)}{company} on a {size} board with {mirrors}"
-  match blamed.reason {
-    :ruled_out => "line {beam.line}: there's no way to fit {subject}"
-    :gave_up =>
-      "line {beam.line}: gave up trying to fit {subject}. A higher --effort may find a way"
+// Prints both lines for a plan that doesn't fit, and returns the exit code.
+fn report_no_fit(bench: Bench, reason: NoLayout, seed: u64, work: Int) -> u8 {
+  blamed = fit.blame(bench, reason, seed, work)
+  _ = report_error(1, messages.explain_blame(bench, blamed))  // This needn't wait for the advice.
+  given = advice.advise(bench, blamed.beam, seed, work) catch why {
+    return report_error(1, messages.explain_no_advice(why))
   }
+
+  report_error(1, messages.explain_advice(bench, given))
 }
 
-fn explain_advice(bench: Bench, given: Advice) -> Text {
-  Advice { count, used } = given
-
-  // The count is written as in a plan, so it can't have the commas that with_noun adds.
-  noun = if count == 1 { "mirror" } else { "mirrors" }
-  ending: Text = if used < count { ", but that picture uses only {used}" } else { "" }
-  "it would fit with {count} {noun}, {count - bench.mirrors_owned} more than you own{ending}"
-}
-
-fn explain_no_advice(reason: NoLayout) -> Text {
-  extra = "up to {advice.max_extra_mirrors} more mirrors"
-  match reason {
-    :ruled_out => "there's no way with {extra} either"
-    :gave_up => "gave up trying with {extra}. A higher --effort may find a way"
-  }
-}
-
-fn run(options: Options) {
+// Returns the exit code.
+fn run(options: Options) -> u8 fails Failure {
   path = if options.plan is some(named) { named.path() } else { none }
   output = options.out?.path()
   input = io.reader_or_stdin(path).read_all() catch e { fail Failure.bad_input("{e}") }
@@ -114,13 +80,7 @@ fn run(options: Options) {
 
   work = options.effort * tuning.standard_work
   checked = fit.find_best_layout(bench, options.seed, work) catch reason {
-    blamed = fit.blame(bench, reason, options.seed, work)
-    _ = report_error(1, explain_blame(bench, blamed))  // This needn't wait for the advice.
-    given = advice.advise(bench, blamed.beam, options.seed, work) catch why {
-      fail Failure.no_fit(explain_no_advice(why))
-    }
-
-    fail Failure.no_fit(explain_advice(bench, given))
+    return report_no_fit(bench, reason, options.seed, work)
   }
 
   picture = drawing.svg(checked)
@@ -128,6 +88,8 @@ fn run(options: Options) {
   io.save_or_print(output, add => add(picture)) catch e {
     fail Failure.write_failed("couldn't write the picture: {e}")
   }
+
+  0
 }
 
 // Prints the message on standard error, with any control characters escaped, and returns the code.
@@ -138,12 +100,9 @@ fn report_error(exit_code: u8, message: Str) -> u8 {
 fn main() -> u8 {
   options = cli.read<Options>("beambench") catch e { return cli.report(e) }
   run(options) catch failure {
-    return match failure {
-      :no_fit(message) => report_error(1, message)
+    match failure {
       :bad_input(message) => report_error(2, message)
       :write_failed(message) => report_error(3, message)
     }
   }
-
-  0
 }

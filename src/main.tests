@@ -5,8 +5,6 @@ import server/scenarios {
 import sim
 import ./audit
 import ./exhibits { Fit, real_exhibit }
-import ./picture { read_picture }
-import ./rules
 import ./spelling { spell, with_mixed_breaks }
 
 const telescope = """
@@ -85,11 +83,6 @@ test "a picture can be saved over an earlier one, even if its words are a plan's
       expect run_command("--out new.svg", input: wordy) == CommandResult {}
     }
   })
-}
-
-test "a search that gave up doesn't say that there's no way" {
-  expect explain_blame(plan.parse(telescope), Blame { beam: 0, reason: :gave_up })
-    == "line 6: gave up trying to fit the beam laser -> objective on a 6 x 4 board with 1 mirror. A higher --effort may find a way"
 }
 
 test "bad input and lost output have their own exit codes" with scenarios {
@@ -316,19 +309,6 @@ test "the extra mirrors need the clearance, and can't get a beam past a body" wi
   with_tool(() => expect_advice(each(cramped, cut_off), no_way_either))
 }
 
-test "advice that gave up doesn't say that there's no way" {
-  expect explain_no_advice(:gave_up)
-    == "gave up trying with up to 4 more mirrors. A higher --effort may find a way"
-}
-
-test "the advised number is written as a plan has it, with no comma" {
-  bench = plan.parse(telescope.replace("mirrors 1", "mirrors 998"))
-  expect explain_advice(bench, Advice { count: 1000, used: 1000 })
-    == "it would fit with 1000 mirrors, 2 more than you own"
-  expect explain_advice(bench, Advice { count: 1001, used: 1000 })
-    == "it would fit with 1001 mirrors, 3 more than you own, but that picture uses only 1000"
-}
-
 test "a rule after a comment or a title that ends in a carriage return is kept" with scenarios {
   row = "board 5 x 1\nmirrors 0\nsource laser at 1,1\nscreen wall at 5,1\nbeam laser -> wall"
   with_tool(() => {
@@ -457,34 +437,6 @@ test "a plan that's saved to --out at any time until the search ends is kept" wi
 
     panic("the search never began")
   })
-}
-
-// A search seldom gives up on mirrors that are enough, so each plan stands for one where it did.
-test "the advice says what its picture uses, exactly when that's fewer mirrors" {
-  set_time_limit(240s)
-  work = 3_000_000
-  var with_spare = 0, with_none = 0
-  for index in 0..300 {
-    seed = u64(index)
-    made = real_exhibit(seed, Fit.all[index % 3])
-    owned = max(rules.mirrors_used(made.bench, made.layout) - index % 4, 0)
-    bench = Bench { ..made.bench, mirrors_owned: owned }
-    given = advice.advise(bench, 0, seed, work) catch _ { continue }
-    line = explain_advice(bench, given)
-    rest = line.strip_prefix("it would fit with ") else panic("{line} isn't advice")
-    advised = rest.cut(' ').0.to_int() else panic("{line} has no number")
-    picture = drawing.svg(fit.find_best_layout(bench.with_mirrors(advised), seed, work))
-    used = read_picture(picture).mounts.count((_, optic) => optic.look is :mirror)
-    if used < advised {
-      expect line.ends_with(" more than you own, but that picture uses only {used}")
-      with_spare += 1
-    } else {
-      expect line.ends_with(" more than you own")
-      with_none += 1
-    }
-  }
-
-  expect with_spare >= 30 and with_none >= 30  // Both endings are well tried.
 }
 
 const divided = """
