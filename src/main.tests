@@ -1,13 +1,9 @@
-// These tests run the real main on a simulated machine.
-import server/scenarios {
-  CommandResult, read_file, read_file_bytes, run_command, start_command, write_file,
-}
-import sim
+// These tests run the real main on a simulated machine. Those on what --out may replace are in
+// overwrite.tests.
+import server/scenarios { CommandResult, read_file, run_command, start_command, write_file }
 import ./audit
-import ./exhibits { Fit, real_exhibit }
-import ./spelling { spell, with_mixed_breaks }
 
-const telescope = """
+pub const telescope = """
   board 6 x 4
   mirrors 1
   source laser
@@ -18,109 +14,53 @@ const telescope = """
   spacing objective -> card 7
   """
 
+pub const equal_arms = """
+  # Two equal arms
+  board 14 x 7
+  mirrors 2
+  source laser
+  splitter cube
+  reflector a
+  reflector b
+  beam laser -> cube.through -> a
+  beam cube.reflect -> b
+  spacing cube -> a 5
+  match cube -> a = cube -> b
+
+  """
+
+const ring = """
+  board 5 x 5
+  mirrors 3
+  source laser
+  splitter cube
+  screen wall
+  beam laser -> cube.through -> cube.reflect
+  beam cube.side -> wall
+  """
+
+const divided = """
+  board 20 x 12
+  mirrors 8
+  blocked 10,1 to 10,12
+  source laser at 1,1
+  screen wall at 20,12
+  beam laser -> wall
+  """
+
 const michelson: [u8] = embed "../examples/michelson.txt"
 
 const real_michelson: [u8] = embed "../examples/michelson-real.txt"
 
-fn with_tool(scene: fn()) {
+const no_way_either = "there's no way with up to 4 more mirrors either"
+
+// The machine has the telescope in the file `plan`, and something else in old.svg.
+pub fn with_tool(scene: fn()) {
   scenarios.run(main, autostart: false, files: [("plan", telescope), ("old.svg", "old")], scene)
 }
 
-fn refusal(exit_code: u8, message: Str) -> CommandResult {
+pub fn refusal(exit_code: u8, message: Str) -> CommandResult {
   CommandResult { exit_code, stderr: "beambench: {message}\n" }
-}
-
-test "the same picture is printed or saved, from a file or standard input" with scenarios {
-  with_tool(() => {
-    printed = run_command("plan")
-    expect printed.exit_code == 0 and printed.stderr == ""
-    expect printed.stdout.starts_with("<svg ") and printed.stdout.ends_with("</svg>\n")
-    expect run_command(each("", "-"), input: telescope) == printed
-    expect run_command("plan --out old.svg") == CommandResult {}
-    expect read_file("old.svg") == printed.stdout
-  })
-}
-
-test "a plan that doesn't fit names its beam, and leaves the old picture alone" with scenarios {
-  with_tool(() => {
-    expect run_command("--out old.svg", input: telescope.replace("mirrors 1", "mirrors 0"))
-      == refusal(
-        1,
-        "line 7: there's no way to fit the beam objective -> card along with the beams before it, on a 6 x 4 board with 0 mirrors\nbeambench: it would fit with 1 mirror, 1 more than you own",
-      )
-    expect read_file("old.svg") == "old"
-  })
-}
-
-test "a plan that comes through a pipe isn't overwritten by its picture" with scenarios {
-  with_tool(() => {
-    expect run_command("--out plan", input: telescope).exit_code == 2
-    expect read_file("plan") == telescope
-  })
-}
-
-// The plan that's read may have been edited on its way in, or put together from several files.
-test "no plan or part of one is ever overwritten, wherever the input comes from" with scenarios {
-  with_tool(() => {
-    for seed in 0..20 {
-      whole = spell(real_exhibit(u64(seed), Fit.all[seed % 3]).bench, u64(seed)).text
-      beams = whole.lines().filter(line => line.trim().starts_with("beam")).join("\n")
-      for text in [whole, beams, "a mistake\n{whole}"] {
-        write_file("kept", text)
-        for source in ["", "-", "plan", "kept"] {
-          expect run_command("{source} --out kept", input: telescope).exit_code == 2
-          expect read_file("kept") == text
-        }
-      }
-    }
-  })
-}
-
-test "a picture can be saved over an earlier one, even if its words are a plan's" with scenarios {
-  with_tool(() => {
-    wordy = "title beam a -> b\n{telescope.replace("card", "beam")}"
-    for _ in 0..2 {
-      expect run_command("--out new.svg", input: wordy) == CommandResult {}
-    }
-  })
-}
-
-test "bad input and lost output have their own exit codes" with scenarios {
-  with_tool(() => {
-    expect run_command("x") == refusal(2, "\"x\": no such file or folder")
-    expect run_command("", input: "\nprism p")
-      == refusal(2, "line 2: a line can't begin with 'prism'")
-    expect run_command("plan --out plan") == refusal(2, "--out would overwrite a plan")
-    expect run_command("plan --effort 0").exit_code == 2
-    unwritten = run_command("plan --out missing/new.svg")
-    expect unwritten.exit_code == 3 and unwritten.stderr.lines().size == 1
-    expect run_command("--help").stdout.contains("usage")
-  })
-}
-
-// Changes one byte of a plan that has every kind of line, or cuts it off there.
-test "a damaged plan is refused or laid out, and never crashes" (position: u16, new_byte: u8?) {
-  var input = concat([
-    michelson,
-    "blocked 1,1 to 2,1\nsource lamp at 3,1\nscreen s before 1 after 1 beside 1 clear 1\nclearance 0\nbeam lamp->s",
-  ])
-  index = Int(position) % input.size
-  if new_byte is some(byte) { input[index] = byte } else { input.truncate(index) }
-  bench = plan.parse(input.utf8_lossy()) catch _ { return }
-  checked = fit.find_best_layout(bench, 0, 20_000_000) catch reason {
-    _ = fit.blame(bench, reason, 0, 20_000_000)
-    return
-  }
-
-  expect drawing.svg(checked).ends_with("</svg>\n")
-}
-
-test "a reader that goes away ends the tool with 141" with scenarios {
-  with_tool(() => {
-    process = start_command("plan")
-    process.close_output()
-    expect process.wait_for_exit(1m) == 141
-  })
 }
 
 // Returns the plan's picture, once it has been audited.
@@ -139,6 +79,137 @@ fn expect_no_way(text: Str, beam: Str, line: Int) {
   )
 }
 
+// The run has to fail with two lines, of which this is the second, and leave --out alone.
+fn expect_advice(text: Str, message: Str) {
+  for options in ["", "--out old.svg", "--out new.svg"] {
+    refused = run_command(options, input: text)
+    expect refused.exit_code == 1 and refused.stdout == ""
+    [first, second] = refused.stderr.lines() else panic("there are two lines")
+    expect first.contains(": there's no way to fit the beam ")
+    expect second == "beambench: {message}"
+  }
+
+  expect read_file("old.svg") == "old" and read_file("new.svg") is none
+}
+
+// Options, files and exit codes.
+
+test "the same picture is printed or saved, from a file or standard input" with scenarios {
+  with_tool(() => {
+    printed = run_command("plan")
+    expect printed.exit_code == 0 and printed.stderr == ""
+    expect printed.stdout.starts_with("<svg ") and printed.stdout.ends_with("</svg>\n")
+    expect run_command(each("", "-"), input: telescope) == printed
+    expect run_command("plan --out old.svg") == CommandResult {}
+    expect read_file("old.svg") == printed.stdout
+  })
+}
+
+test "--seed and --effort give a ring the layout that they always have" with scenarios {
+  with_tool(() => {
+    write_file("plan", ring)
+    expect run_command("plan --seed 1 --effort 2 --out bench.svg") == CommandResult {}
+    picture = read_file("bench.svg") else panic("the picture was saved")
+    expect picture.contains("uses 3 of 3 mirrors")
+    expect ["5,3", "5,1", "3,1"].all(hole => picture.contains(">mirror at {hole}<"))
+    expect picture.contains(">laser (source) at 1,3<")
+    expect picture.contains(">cube (splitter) at 3,3<")
+    expect picture.contains(">wall (screen) at 3,5<")
+  })
+}
+
+test "bad input and lost output have their own exit codes" with scenarios {
+  with_tool(() => {
+    expect run_command("x") == refusal(2, "\"x\": no such file or folder")
+    expect run_command("", input: "\nprism p")
+      == refusal(2, "line 2: a line can't begin with 'prism'")
+    expect run_command("plan --out plan") == refusal(2, "--out would overwrite a plan")
+    expect run_command("plan --effort 0").exit_code == 2
+    unwritten = run_command("plan --out missing/new.svg")
+    expect unwritten.exit_code == 3 and unwritten.stderr.lines().size == 1
+    expect run_command("--help").stdout.contains("usage")
+  })
+}
+
+test "--out doesn't make a missing folder" with scenarios {
+  row = "board 5 x 1\nmirrors 0\nsource laser at 1,1\nscreen wall at 5,1\nbeam laser -> wall"
+  with_tool(() => {
+    unwritten = run_command("--out missing/bench.svg", input: row)
+    expect unwritten.exit_code == 3 and unwritten.stdout == ""
+    expect unwritten.stderr.contains("couldn't write the picture")
+    expect run_command("missing") == refusal(2, "\"missing\": no such file or folder")
+  })
+}
+
+test "a reader that goes away ends the tool with 141" with scenarios {
+  with_tool(() => {
+    process = start_command("plan")
+    process.close_output()
+    expect process.wait_for_exit(1m) == 141
+  })
+}
+
+// Reading a plan: its line breaks and its mistakes.
+
+test "a plan whose lines all end in carriage returns is laid out" with scenarios {
+  with_tool(() => {
+    picture = saved_picture(equal_arms.replace("\n", "\r"))
+    expect picture.contains(">cube → a: 5<") and picture.contains(">= cube → b: 5<")
+  })
+}
+
+test "a rule after a comment or a title that ends in a carriage return is kept" with scenarios {
+  row = "board 5 x 1\nmirrors 0\nsource laser at 1,1\nscreen wall at 5,1\nbeam laser -> wall"
+  with_tool(() => {
+    remark = each("# the focal length", "title Bench")
+    refused = run_command("--out bench.svg", input: "{row}\n{remark}\rspacing laser -> wall 3\n")
+    expect refused.exit_code == 1 and refused.stdout == ""
+    expect refused.stderr.contains("line 5: there's no way to fit the beam laser -> wall")
+  })
+}
+
+test "each kind of line break counts once in a line's number" with scenarios {
+  mixed = "title Bench\u{2028}board 5 x 1\r\nmirrors 0 # none\u{85}source laser # red\u{2029}"
+    + "screen wall # white\u{b}beam laser -> wall # straight\u{c}# one more\rprism glass\n"
+  with_tool(() => {
+    expect run_command("--out bench.svg", input: mixed)
+      == refusal(2, "line 8: a line can't begin with 'prism'")
+  })
+}
+
+test "two parts in one hole are a mistake, and so is light that ends at a lens" with scenarios {
+  stacked = "source laser at 2,2 heading east\nscreen wall at 2,2 heading east\nbeam laser -> wall"
+  spilled = "source laser\nlens focus\nbeam laser -> focus"
+  with_tool(() => {
+    expect run_command("", input: "board 6 x 3\nmirrors 0\n{stacked}")
+      == refusal(2, "line 4: 'laser' is already at 2,2")
+    expect run_command("", input: "board 6 x 3\nmirrors 0\n{spilled}")
+      == refusal(2, "the light from 'focus' needs somewhere to end")
+  })
+}
+
+test "fixed parts that stand too close are a mistake, on the later one's line" with scenarios {
+  crowded = """
+    board 9 x 6
+    mirrors 4
+    clearance 1
+    source laser at 3,2 heading east before 2 after 1 clear 0
+    screen wall at 5,3 heading south
+    beam laser -> wall
+    """
+  with_tool(() => {
+    expect run_command("", input: crowded)
+      == refusal(2, "line 5: 'laser' and 'wall' are too close, and need 1 clear hole between them")
+  })
+}
+
+// Bodies and clear room.
+
+test "a Michelson interferometer fits with its real parts" with scenarios {
+  set_time_limit(120s)
+  with_tool(() => { _ = saved_picture(real_michelson.utf8_lossy()) })
+}
+
 test "bodies may fill the board, but not overhang it" with scenarios {
   row = """
     board 8 x 3
@@ -155,6 +226,19 @@ test "bodies may fill the board, but not overhang it" with scenarios {
     expect picture.contains(">wall (screen) at 7,2, covers 7,1 to 8,3<")
     expect_no_way(row.replace("8 x 3", "7 x 3"), "focus -> wall", line: 6)
   })
+}
+
+test "a body that's wider than the board is no way, however many mirrors there are" with scenarios {
+  oversized = """
+    board 30 x 20
+    mirrors 9999
+    source laser
+    lens focus
+    screen wall beside 15
+    beam laser -> focus
+    beam focus -> wall
+    """
+  with_tool(() => expect_no_way(oversized, "focus -> wall", line: 7))
 }
 
 test "a beam may cross another part's clear room, but not its body" with scenarios {
@@ -209,39 +293,108 @@ test "added mirrors need the clearance too" with scenarios {
   )
 }
 
-test "fixed parts that stand too close are a mistake, on the later one's line" with scenarios {
-  crowded = """
-    board 9 x 6
-    mirrors 4
-    clearance 1
-    source laser at 3,2 heading east before 2 after 1 clear 0
-    screen wall at 5,3 heading south
-    beam laser -> wall
-    """
+// Dividers.
+
+test "a divider with no gap is no way, however many mirrors there are" with scenarios {
   with_tool(() => {
-    expect run_command("", input: crowded)
-      == refusal(2, "line 5: 'laser' and 'wall' are too close, and need 1 clear hole between them")
+    count = each(8, 0, 9999)
+    expect run_command("", input: divided.replace("mirrors 8", "mirrors {count}")) == refusal(
+      1,
+      "line 6: there's no way to fit the beam laser -> wall on a 20 x 12 board with {count.with_commas()} mirrors\nbeambench: {no_way_either}",
+    )
   })
 }
 
-test "a Michelson interferometer fits with its real parts" with scenarios {
-  set_time_limit(120s)
-  with_tool(() => { _ = saved_picture(real_michelson.utf8_lossy()) })
+test "two dividers that meet at a corner are no way, and the crossing beam is named"
+    with scenarios {
+  stepped = """
+    board 20 x 12
+    mirrors 8
+    blocked 10,1 to 10,6
+    blocked 11,7 to 11,12
+    source laser at 1,1
+    lens focus
+    screen wall at 20,12
+    beam laser -> focus -> wall
+    """
+  with_tool(() => {
+    expect_no_way(stepped, "focus -> wall", line: 8)
+    expect_advice(stepped, no_way_either)
+  })
 }
 
-const no_way_either = "there's no way with up to 4 more mirrors either"
+test "a gap of one hole in a divider is enough" with scenarios {
+  gapped = divided.replace("10,1 to 10,12", "10,1 to 10,5\nblocked 10,7 to 10,12")
+  with_tool(
+    () => expect_advice(
+      gapped.replace("mirrors 8", "mirrors 0"),
+      "it would fit with 2 mirrors, 2 more than you own",
+    )
+  )
+}
 
-// The run has to fail with two lines, of which this is the second, and leave --out alone.
-fn expect_advice(text: Str, message: Str) {
-  for options in ["", "--out old.svg", "--out new.svg"] {
-    refused = run_command(options, input: text)
-    expect refused.exit_code == 1 and refused.stdout == ""
-    [first, second] = refused.stderr.lines() else panic("there are two lines")
-    expect first.contains(": there's no way to fit the beam ")
-    expect second == "beambench: {message}"
-  }
+test "unconnected demonstrations fit on either side of a divider" with scenarios {
+  beams = "screen card at 1,12\nsource lamp at 20,1\nbeam laser -> card\nbeam lamp -> wall"
+  with_tool(() => {
+    _ = saved_picture(divided.replace("beam laser -> wall", beams))
+  })
+}
 
-  expect read_file("old.svg") == "old" and read_file("new.svg") is none
+test "paths can match across a divider" with scenarios {
+  apart = """
+    board 9 x 3
+    mirrors 0
+    blocked 5,1 to 5,3
+    source red at 1,2
+    screen card at 4,2
+    source green at 9,2
+    screen wall at 6,2
+    beam red -> card
+    beam green -> wall
+    spacing red -> card 2..
+    match red -> card = green -> wall
+    """
+  with_tool(() => {
+    expect run_command("- -o bench.svg", input: apart) == CommandResult {}
+    picture = read_file("bench.svg") else panic("the picture was saved")
+    expect picture.contains("uses 0 of 0 mirrors")
+    expect picture.contains(">red → card: 3<") and picture.contains(">green → wall: 3<")
+  })
+}
+
+// The two lines for a plan that doesn't fit: the beam to blame, and the advice on more mirrors.
+
+test "a plan that doesn't fit names its beam, and leaves the old picture alone" with scenarios {
+  with_tool(() => {
+    expect run_command("--out old.svg", input: telescope.replace("mirrors 1", "mirrors 0"))
+      == refusal(
+        1,
+        "line 7: there's no way to fit the beam objective -> card along with the beams before it, on a 6 x 4 board with 0 mirrors\nbeambench: it would fit with 1 mirror, 1 more than you own",
+      )
+    expect read_file("old.svg") == "old"
+  })
+}
+
+test "spacings that contradict a match are no way" with scenarios {
+  clash = """
+    board 12 x 8
+    mirrors 6
+    source laser
+    splitter cube
+    screen near
+    screen far
+    beam laser -> cube.through -> near
+    beam cube.reflect -> far
+    spacing cube -> near 2..3
+    spacing cube -> far 4..
+    match cube -> near = cube -> far
+    """
+  with_tool(
+    () => expect run_command("", input: clash) == refusal(
+      1,
+      "line 8: there's no way to fit the beam cube.reflect -> far along with the beams before it, on a 12 x 8 board with 6 mirrors\nbeambench: {no_way_either}",
+    )
+  )
 }
 
 test "a plan that's a mirror short is told so, counting its reflectors" with scenarios {
@@ -253,6 +406,17 @@ test "a plan that's a mirror short is told so, counting its reflectors" with sce
     expect_advice(
       "board 4 x 1\nmirrors 0\nsource laser\nreflector back\nbeam laser -> back",
       "it would fit with 1 mirror, 1 more than you own",
+    )
+  })
+}
+
+test "a ring that's two mirrors short is told so, with a seed too" with scenarios {
+  with_tool(() => {
+    write_file("plan", ring.replace("mirrors 3", "mirrors 1"))
+    refused = run_command("plan --seed 1")
+    expect refused.exit_code == 1 and refused.stdout == ""
+    expect refused.stderr.ends_with(
+      "\nbeambench: it would fit with 3 mirrors, 2 more than you own\n"
     )
   })
 }
@@ -307,299 +471,4 @@ test "the extra mirrors need the clearance, and can't get a beam past a body" wi
     beam laser -> wall
     """
   with_tool(() => expect_advice(each(cramped, cut_off), no_way_either))
-}
-
-test "a rule after a comment or a title that ends in a carriage return is kept" with scenarios {
-  row = "board 5 x 1\nmirrors 0\nsource laser at 1,1\nscreen wall at 5,1\nbeam laser -> wall"
-  with_tool(() => {
-    remark = each("# the focal length", "title Bench")
-    refused = run_command("--out bench.svg", input: "{row}\n{remark}\rspacing laser -> wall 3\n")
-    expect refused.exit_code == 1 and refused.stdout == ""
-    expect refused.stderr.contains("line 5: there's no way to fit the beam laser -> wall")
-  })
-}
-
-test "each kind of line break counts once in a line's number" with scenarios {
-  mixed = "title Bench\u{2028}board 5 x 1\r\nmirrors 0 # none\u{85}source laser # red\u{2029}"
-    + "screen wall # white\u{b}beam laser -> wall # straight\u{c}# one more\rprism glass\n"
-  with_tool(() => {
-    expect run_command("--out bench.svg", input: mixed)
-      == refusal(2, "line 8: a line can't begin with 'prism'")
-  })
-}
-
-const equal_arms = """
-  # Two equal arms
-  board 14 x 7
-  mirrors 2
-  source laser
-  splitter cube
-  reflector a
-  reflector b
-  beam laser -> cube.through -> a
-  beam cube.reflect -> b
-  spacing cube -> a 5
-  match cube -> a = cube -> b
-
-  """
-
-test "a plan whose lines all end in carriage returns is laid out" with scenarios {
-  with_tool(() => {
-    picture = saved_picture(equal_arms.replace("\n", "\r"))
-    expect picture.contains(">cube → a: 5<") and picture.contains(">= cube → b: 5<")
-  })
-}
-
-fn expect_not_overwritten(contents: [u8]) {
-  write_file("kept", contents)
-  expect run_command("plan --out kept") == refusal(2, "--out would overwrite a plan")
-  expect read_file_bytes("kept") is some(after) and after == contents
-}
-
-test "a plan whose lines all end in carriage returns isn't overwritten" with scenarios {
-  with_tool(() => expect_not_overwritten(equal_arms.replace("\n", "\r")))
-}
-
-// Returns the text in UTF-16, after a byte order mark.
-fn utf16(text: Str, is_big_endian: Bool) -> List<u8> {
-  var units = List<u16>(), bytes = List<u8>()
-  units.extend_utf16("\u{feff}{text.trim_prefix("\u{feff}")}")
-  for unit in units {
-    if is_big_endian { bytes.put_be16(unit) } else { bytes.put_le16(unit) }
-  }
-
-  bytes
-}
-
-test "a plan in UTF-16 isn't overwritten, though it's refused as input" with scenarios {
-  with_tool(() => {
-    expect_not_overwritten(utf16(telescope, each(false, true)))
-    expect run_command("kept") == refusal(2, "the plan isn't UTF-8 text")
-  })
-}
-
-test "no plan or line of one is overwritten, whatever its encoding and line breaks" with scenarios {
-  with_tool(() => {
-    for seed in 0..40 {
-      whole = spell(real_exhibit(u64(seed), Fit.all[seed % 3]).bench, u64(seed)).text
-      lines = whole.lines().filter(line => not line.cut('#').0.is_blank())
-      line = lines[seed % lines.size]
-      for source in [whole, line, "a mistake, 💡\n# לייזר\n{line}"] {
-        text = with_mixed_breaks(source, u64(seed))
-        expect_not_overwritten(text)
-        for is_big_endian in [false, true] {
-          bytes = utf16(text, is_big_endian)
-          expect_not_overwritten(bytes)
-          expect_not_overwritten(bytes[..bytes.size - 1])  // It's cut off inside its last break.
-        }
-      }
-    }
-  })
-}
-
-test "a file in UTF-16 that holds no plan is overwritten" with scenarios {
-  with_tool(() => {
-    picture = run_command("plan").stdout
-    write_file("old.svg", utf16(each("", picture), each(false, true)))
-    expect run_command("plan --out old.svg") == CommandResult {}
-    expect read_file("old.svg") == picture
-  })
-}
-
-// Saves a plan to `out` just before one of the run's file operations, counting from 1. Returns none
-// if the run ends before that one.
-fn run_while_saving(plan_file: Str, out: Str, operation: Int) -> CommandResult? {
-  (ran, saved) = sim.pause_at_file_operation(
-    operation,
-    1m,
-    () => run_command("{plan_file} --out {out}"),
-    _ => write_file(out, equal_arms),
-  )
-  if saved is none { none } else { ran }
-}
-
-test "a plan that's saved to --out at any time until the search ends is kept" with scenarios {
-  with_tool(() => {
-    write_file("short", telescope.replace("mirrors 1", "mirrors 0"))
-    is_new = each(true, false)
-    for operation in 1..100 {
-      (out, other) = ("{operation}.svg", "other{operation}.svg")
-      if not is_new {
-        for name in [out, other] { write_file(name, "old") }
-      }
-
-      expect run_while_saving("plan", out, operation) == refusal(2, "--out would overwrite a plan")
-      expect read_file(out) == equal_arms
-
-      // A plan that doesn't fit makes the same operations until its search, and none after it.
-      if run_while_saving("short", other, operation) is none { return }
-    }
-
-    panic("the search never began")
-  })
-}
-
-const divided = """
-  board 20 x 12
-  mirrors 8
-  blocked 10,1 to 10,12
-  source laser at 1,1
-  screen wall at 20,12
-  beam laser -> wall
-  """
-
-test "a divider with no gap is no way, however many mirrors there are" with scenarios {
-  with_tool(() => {
-    count = each(8, 0, 9999)
-    expect run_command("", input: divided.replace("mirrors 8", "mirrors {count}")) == refusal(
-      1,
-      "line 6: there's no way to fit the beam laser -> wall on a 20 x 12 board with {count.with_commas()} mirrors\nbeambench: {no_way_either}",
-    )
-  })
-}
-
-test "so are two that meet at a corner, and the beam that has to cross is named" with scenarios {
-  stepped = """
-    board 20 x 12
-    mirrors 8
-    blocked 10,1 to 10,6
-    blocked 11,7 to 11,12
-    source laser at 1,1
-    lens focus
-    screen wall at 20,12
-    beam laser -> focus -> wall
-    """
-  with_tool(() => {
-    expect_no_way(stepped, "focus -> wall", line: 8)
-    expect_advice(stepped, no_way_either)
-  })
-}
-
-test "a gap of one hole in a divider is enough" with scenarios {
-  gapped = divided.replace("10,1 to 10,12", "10,1 to 10,5\nblocked 10,7 to 10,12")
-  with_tool(
-    () => expect_advice(
-      gapped.replace("mirrors 8", "mirrors 0"),
-      "it would fit with 2 mirrors, 2 more than you own",
-    )
-  )
-}
-
-test "unconnected demonstrations fit on either side of a divider" with scenarios {
-  beams = "screen card at 1,12\nsource lamp at 20,1\nbeam laser -> card\nbeam lamp -> wall"
-  with_tool(() => {
-    _ = saved_picture(divided.replace("beam laser -> wall", beams))
-  })
-}
-
-const ring = """
-  board 5 x 5
-  mirrors 3
-  source laser
-  splitter cube
-  screen wall
-  beam laser -> cube.through -> cube.reflect
-  beam cube.side -> wall
-  """
-
-test "--seed and --effort give a ring the layout that they always have" with scenarios {
-  with_tool(() => {
-    write_file("plan", ring)
-    expect run_command("plan --seed 1 --effort 2 --out bench.svg") == CommandResult {}
-    picture = read_file("bench.svg") else panic("the picture was saved")
-    expect picture.contains("uses 3 of 3 mirrors")
-    expect ["5,3", "5,1", "3,1"].all(hole => picture.contains(">mirror at {hole}<"))
-    expect picture.contains(">laser (source) at 1,3<")
-    expect picture.contains(">cube (splitter) at 3,3<")
-    expect picture.contains(">wall (screen) at 3,5<")
-  })
-}
-
-test "a ring that's two mirrors short is told so, with a seed too" with scenarios {
-  with_tool(() => {
-    write_file("plan", ring.replace("mirrors 3", "mirrors 1"))
-    refused = run_command("plan --seed 1")
-    expect refused.exit_code == 1 and refused.stdout == ""
-    expect refused.stderr.ends_with(
-      "\nbeambench: it would fit with 3 mirrors, 2 more than you own\n"
-    )
-  })
-}
-
-test "paths can match across a divider" with scenarios {
-  apart = """
-    board 9 x 3
-    mirrors 0
-    blocked 5,1 to 5,3
-    source red at 1,2
-    screen card at 4,2
-    source green at 9,2
-    screen wall at 6,2
-    beam red -> card
-    beam green -> wall
-    spacing red -> card 2..
-    match red -> card = green -> wall
-    """
-  with_tool(() => {
-    expect run_command("- -o bench.svg", input: apart) == CommandResult {}
-    picture = read_file("bench.svg") else panic("the picture was saved")
-    expect picture.contains("uses 0 of 0 mirrors")
-    expect picture.contains(">red → card: 3<") and picture.contains(">green → wall: 3<")
-  })
-}
-
-test "spacings that contradict a match are no way" with scenarios {
-  clash = """
-    board 12 x 8
-    mirrors 6
-    source laser
-    splitter cube
-    screen near
-    screen far
-    beam laser -> cube.through -> near
-    beam cube.reflect -> far
-    spacing cube -> near 2..3
-    spacing cube -> far 4..
-    match cube -> near = cube -> far
-    """
-  with_tool(
-    () => expect run_command("", input: clash) == refusal(
-      1,
-      "line 8: there's no way to fit the beam cube.reflect -> far along with the beams before it, on a 12 x 8 board with 6 mirrors\nbeambench: {no_way_either}",
-    )
-  )
-}
-
-test "a body that's wider than the board is no way, however many mirrors there are" with scenarios {
-  oversized = """
-    board 30 x 20
-    mirrors 9999
-    source laser
-    lens focus
-    screen wall beside 15
-    beam laser -> focus
-    beam focus -> wall
-    """
-  with_tool(() => expect_no_way(oversized, "focus -> wall", line: 7))
-}
-
-test "two parts in one hole are a mistake, and so is light that ends at a lens" with scenarios {
-  stacked = "source laser at 2,2 heading east\nscreen wall at 2,2 heading east\nbeam laser -> wall"
-  spilled = "source laser\nlens focus\nbeam laser -> focus"
-  with_tool(() => {
-    expect run_command("", input: "board 6 x 3\nmirrors 0\n{stacked}")
-      == refusal(2, "line 4: 'laser' is already at 2,2")
-    expect run_command("", input: "board 6 x 3\nmirrors 0\n{spilled}")
-      == refusal(2, "the light from 'focus' needs somewhere to end")
-  })
-}
-
-test "--out doesn't make a missing folder" with scenarios {
-  row = "board 5 x 1\nmirrors 0\nsource laser at 1,1\nscreen wall at 5,1\nbeam laser -> wall"
-  with_tool(() => {
-    unwritten = run_command("--out missing/bench.svg", input: row)
-    expect unwritten.exit_code == 3 and unwritten.stdout == ""
-    expect unwritten.stderr.contains("couldn't write the picture")
-    expect run_command("missing") == refusal(2, "\"missing\": no such file or folder")
-  })
 }

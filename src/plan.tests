@@ -1,8 +1,12 @@
 import unicode
 import ./bench { Body }
 import ./bulk { bulky_exhibit }
+import ./drawing
 import ./exhibits { Fit, real_exhibit }
+import ./fit
 import ./spelling { face_word, line_breaks, spell, with_mixed_breaks }
+
+const michelson: [u8] = embed "../examples/michelson.txt"
 
 const heading_lines = "board 12 x 8\nmirrors 4\nsource laser\nscreen wall\n"
 
@@ -296,4 +300,21 @@ test "a path goes through a splitter from .in or .side to .through or .reflect, 
   is_across = (enters is :entry | :side) != (leaves is :entry | :side)
   expect complaint_about(lines)
     == if is_across { "nothing" } else { "5: light doesn't go that way through 'cube'" }
+}
+
+// Changes one byte of a plan that has every kind of line, or cuts it off there.
+test "a damaged plan is refused or laid out, and never crashes" (position: u16, new_byte: u8?) {
+  var input = concat([
+    michelson,
+    "blocked 1,1 to 2,1\nsource lamp at 3,1\nscreen s before 1 after 1 beside 1 clear 1\nclearance 0\nbeam lamp->s",
+  ])
+  index = Int(position) % input.size
+  if new_byte is some(byte) { input[index] = byte } else { input.truncate(index) }
+  bench = parse(input.utf8_lossy()) catch _ { return }
+  checked = fit.find_best_layout(bench, 0, 20_000_000) catch reason {
+    _ = fit.blame(bench, reason, 0, 20_000_000)
+    return
+  }
+
+  expect drawing.svg(checked).ends_with("</svg>\n")
 }
