@@ -1,7 +1,9 @@
-import ./bulk { bulky_exhibit }
-import ./exhibits { Fit, real_exhibit }
-import ./model
-import ./samples { bulky_near_miss, bulky_sample, near_miss_plan, sample_plan, walled_sample }
+import ./testing/bulk { bulky_exhibit }
+import ./testing/exhibits { Fit, real_exhibit }
+import ./testing/model
+import ./testing/samples {
+  bulky_near_miss, bulky_sample, near_miss_plan, sample_plan, walled_sample,
+}
 
 // Returns none if the bench fits as it is.
 fn advice_for(bench: Bench, seed: u64, work: Int) -> Advice? fails NoLayout {

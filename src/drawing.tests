@@ -1,14 +1,14 @@
 // These tests read the picture back, shine light through it, and compare it with the plan.
 import random
-import ./audit { expect_shows }
-import ./bulk { bulky_exhibit, with_bulk }
-import ./exhibits { Fit, exhibit, real_exhibit }
 import ./fit
-import ./font
-import ./picture { read_picture }
 import ./plan
-import ./samples { sample_plan }
-import ./spelling { spell }
+import ./testing/audit { expect_shows }
+import ./testing/bulk { bulky_exhibit, with_bulk }
+import ./testing/exhibits { Fit, exhibit, real_exhibit }
+import ./testing/font
+import ./testing/picture { read_picture }
+import ./testing/samples { sample_plan }
+import ./testing/spelling { spell }
 
 const mach_zehnder: [u8] = embed "../examples/mach-zehnder.txt"
 

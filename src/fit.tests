@@ -1,12 +1,14 @@
-import ./audit
 import ./bench { BeamPath, Spacing }
-import ./bulk { bulky_exhibit }
 import ./drawing
-import ./exhibits { Fit, real_exhibit }
-import ./model
 import ./plan
-import ./samples { bulky_near_miss, bulky_sample, near_miss_plan, sample_plan, walled_sample }
-import ./spelling { spell }
+import ./testing/audit
+import ./testing/bulk { bulky_exhibit }
+import ./testing/exhibits { Fit, real_exhibit }
+import ./testing/model
+import ./testing/samples {
+  bulky_near_miss, bulky_sample, near_miss_plan, sample_plan, walled_sample,
+}
+import ./testing/spelling { spell }
 
 const test_work = 100_000_000
 

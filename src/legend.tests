@@ -1,12 +1,12 @@
 import random
-import ./bulk { bulky_exhibit }
-import ./direction { as_seen, backward }
-import ./exhibits { Exhibit, Fit, real_exhibit }
 import ./fit
-import ./marks { read_marks }
 import ./plan
 import ./rules
-import ./spelling { spell }
+import ./testing/bulk { bulky_exhibit }
+import ./testing/direction { as_seen, backward }
+import ./testing/exhibits { Exhibit, Fit, real_exhibit }
+import ./testing/marks { read_marks }
+import ./testing/spelling { spell }
 
 // Returns the headings and the rows of all the lists, as they're written in the picture.
 fn written_rows(checked: Checked) -> List<Text> {

@@ -1,7 +1,7 @@
 // These tests run the real main on a simulated machine. Those on what --out may replace are in
 // overwrite.tests.
 import server/scenarios { CommandResult, read_file, run_command, start_command, write_file }
-import ./audit
+import ./testing/audit
 
 pub const telescope = """
   board 6 x 4

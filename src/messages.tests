@@ -1,8 +1,8 @@
 import ./drawing
-import ./exhibits { Fit, real_exhibit }
-import ./picture { read_picture }
 import ./plan
 import ./rules
+import ./testing/exhibits { Fit, real_exhibit }
+import ./testing/picture { read_picture }
 
 const pair = "board 6 x 4\nmirrors 1\nsource laser\nscreen card\nbeam laser -> card"
 

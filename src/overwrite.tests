@@ -1,9 +1,9 @@
 // These tests run the real main, to see which files --out replaces and which it leaves alone.
 import sim
 import server/scenarios { CommandResult, read_file, read_file_bytes, run_command, write_file }
-import ./exhibits { Fit, real_exhibit }
 import ./main { equal_arms, refusal, telescope, with_tool }
-import ./spelling { spell, with_mixed_breaks }
+import ./testing/exhibits { Fit, real_exhibit }
+import ./testing/spelling { spell, with_mixed_breaks }
 
 fn expect_not_overwritten(contents: [u8]) {
   write_file("kept", contents)

@@ -1,10 +1,10 @@
 import unicode
 import ./bench { Body }
-import ./bulk { bulky_exhibit }
 import ./drawing
-import ./exhibits { Fit, real_exhibit }
 import ./fit
-import ./spelling { face_word, line_breaks, spell, with_mixed_breaks }
+import ./testing/bulk { bulky_exhibit }
+import ./testing/exhibits { Fit, real_exhibit }
+import ./testing/spelling { face_word, line_breaks, spell, with_mixed_breaks }
 
 const michelson: [u8] = embed "../examples/michelson.txt"
 

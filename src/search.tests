@@ -1,7 +1,7 @@
-import ./bulk { bulky_exhibit }
-import ./exhibits { Exhibit, Fit, real_exhibit }
 import ./plan
 import ./rules
+import ./testing/bulk { bulky_exhibit }
+import ./testing/exhibits { Exhibit, Fit, real_exhibit }
 
 const line = "source laser\nscreen wall\nbeam laser -> wall\n"
 

@@ -1,8 +1,8 @@
 // These tests try every way that each symbol can be turned.
 import vectors { vec2 }
 import ./grid { Hand }
-import ./marks { read_marks }
-import ./optics { Look, Optic, Pair, is_near, pointing, read_optic, way_of }
+import ./testing/marks { read_marks }
+import ./testing/optics { Look, Optic, Pair, is_near, pointing, read_optic, way_of }
 
 const hole = Hole { column: 3, row: 2 }
 const scale = Scale { pitch: 60 }

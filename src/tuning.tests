@@ -2,9 +2,9 @@ import codec
 import sha256
 import ./advice
 import ./bench { Bench }
-import ./bulk { bulky_exhibit }
-import ./exhibits { Fit, real_exhibit }
 import ./fit
+import ./testing/bulk { bulky_exhibit }
+import ./testing/exhibits { Fit, real_exhibit }
 
 // Returns the layout that a run would draw, or else the blame and the advice.
 fn answer(bench: Bench, seed: u64, work: Int) -> Text {

@@ -1,6 +1,6 @@
-import ./model
 import ./plan
-import ./samples { walled_sample }
+import ./testing/model
+import ./testing/samples { walled_sample }
 
 test "parts are separated exactly when no walk from hole to hole joins them" {
   set_time_limit(120s)

@@ -1,9 +1,9 @@
 // A slow and obvious search to compare the real one with. It walks each beam a hole at a time, in
 // the plan's order, and calls none of the program's geometry, pruning or checks.
 import graph
-import ./bench { BeamPath, Bench, Body, Face }
-import ./grid { Heading }
-import ./layout { Layout }
+import ../bench { BeamPath, Bench, Body, Face }
+import ../grid { Heading }
+import ../layout { Layout }
 
 type Pair = (Int, Int)
 

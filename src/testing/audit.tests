@@ -1,7 +1,7 @@
 // Compares a picture with the plan that it was drawn for. It never sees the program's layout: it
 // finds each part from the picture's list of mounts, and follows each beam through the drawn
 // mirrors.
-import ./bench { BeamPath, Bench, End, Face, Kind }
+import ../bench { BeamPath, Bench, End, Face, Kind }
 import ./optics { Look, Pair, back }
 import ./picture { Picture, Ray, Stretch, read_picture }
 import ./spelling { face_word, kind_word }

@@ -2,10 +2,10 @@
 // wander over a board, and then asks for a bench that this layout satisfies. It never calls the
 // program's search or its reader of plans.
 import random
-import ./bench { Beam, BeamPath, Bench, End, Face, Kind, Match, Part, Spacing }
-import ./grid { Area, Hand, Heading, Hole, Leg }
-import ./layout { Layout, Pose, Route }
-import ./rules
+import ../bench { Beam, BeamPath, Bench, End, Face, Kind, Match, Part, Spacing }
+import ../grid { Area, Hand, Heading, Hole, Leg }
+import ../layout { Layout, Pose, Route }
+import ../rules
 
 pub data Exhibit { bench: Bench, layout: Layout }
 

@@ -1,8 +1,8 @@
 // Writes a bench as a plan, by README.md's description of the format. Wherever there's more than
 // one way to say something, it picks one at random. It shares no word or table with the reader.
 import random
-import ./bench { Beam, BeamPath, Bench, End, Face, Kind, Part, Spacing }
-import ./grid { Area, Heading }
+import ../bench { Beam, BeamPath, Bench, End, Face, Kind, Part, Spacing }
+import ../grid { Area, Heading }
 
 // `bench` is what the text means. It has the title, the beams' lines and the paths' words.
 pub data Spelled { text: Text, bench: Bench }

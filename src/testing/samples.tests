@@ -1,10 +1,10 @@
 // Makes small, varied plans for tests. Many of them have no layout.
 import random
-import ./bench { Bench, Body, Match, Reach }
+import ../bench { Bench, Body, Match, Reach }
+import ../grid { Area, Heading, Hole }
+import ../plan
 import ./bulk { enlarged, spread, with_bulk }
 import ./exhibits { Fit, exhibit }
-import ./grid { Area, Heading, Hole }
-import ./plan
 import ./spelling { spell }
 
 // `parts` has a kind and a name for each part. `paths` are those that a spacing or a match may

@@ -1,11 +1,11 @@
 // Makes benches with bodies and clear room that are known to fit. It spreads an exhibit out, and
 // then grows each body and clear room for as long as the model finds the layout sound.
 import random
-import ./bench { Bench, Part }
+import ../bench { Bench, Part }
+import ../grid { Area, Hole }
+import ../rules
 import ./exhibits { Exhibit, Fit, exhibit }
-import ./grid { Area, Hole }
 import ./model
-import ./rules
 
 // The exhibit has about a dozen parts, on a board of up to 44 x 29 holes.
 pub fn bulky_exhibit(seed: u64, fit: Fit) -> Exhibit {
