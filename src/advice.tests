@@ -1,9 +1,8 @@
-import ./testing/bulk { bulky_exhibit }
-import ./testing/exhibits { Fit, real_exhibit }
-import ./testing/model
-import ./testing/samples {
-  bulky_near_miss, bulky_sample, near_miss_plan, sample_plan, walled_sample,
+import ./testing/benches {
+  bulky_near_miss_bench, near_miss_bench, small_bench, small_bulky_bench, walled_bench,
 }
+import ./testing/exhibits { large_exhibit, large_or_bulky_exhibit }
+import ./testing/model
 
 // Returns none if the bench fits as it is.
 fn advice_for(bench: Bench, seed: u64, work: Int) -> Advice? fails NoLayout {
@@ -19,12 +18,12 @@ fn gets_picture(bench: Bench, mirrors_owned: Int, seed: u64, work: Int) -> Bool 
   true
 }
 
-fn small_bench(seed: u64) -> Bench {
+fn any_small_bench(seed: u64) -> Bench {
   match seed % 4 {
-    0 => plan.parse(sample_plan(seed, 4))
-    1 => plan.parse(near_miss_plan(seed))
-    2 => bulky_sample(seed, 5)
-    else => bulky_near_miss(seed)
+    0 => small_bench(seed, 4)
+    1 => near_miss_bench(seed)
+    2 => small_bulky_bench(seed, 5)
+    else => bulky_near_miss_bench(seed)
   }
 }
 
@@ -33,7 +32,7 @@ test "the advice agrees with trying everything" {
   var counts = [0; 5]  // These are for no way, and then for each number of extra mirrors.
   for seed in 0..1200 {
     owned = seed / 4 % 2
-    bench = Bench { ..small_bench(u64(seed)), mirrors_owned: owned }
+    bench = Bench { ..any_small_bench(u64(seed)), mirrors_owned: owned }
     stocked = bench.with_mirrors(owned + 4)
     given = advice_for(bench, u64(seed), tuning.standard_work) catch reason {
       if not model.is_quick(stocked, 50_000) { continue }
@@ -58,8 +57,8 @@ test "on a large plan, the advised number is the first that gets a picture" {
   work = 3_000_000
   var advised = 0, given_up = 0
   for index in 0..300 {
-    (seed, kind) = (u64(index), Fit.all[index % 3])
-    made = if index % 2 == 0 { real_exhibit(seed, kind) } else { bulky_exhibit(seed, kind) }
+    seed = u64(index)
+    made = large_or_bulky_exhibit(seed)
     enough = made.layout.mirrors().size + made.bench.reflector_count()
     bench = Bench { ..made.bench, mirrors_owned: max(enough - 4, 0) }
     given = advice_for(bench, seed, work) catch reason {
@@ -90,7 +89,7 @@ test "the advised number is never more than a plan may have" {
 
 test "one more mirror is advised even if the search with four more gets lost" {
   work = 16_000_000
-  bench = Bench { ..real_exhibit(105, :roomy).bench, mirrors_owned: 6 }
+  bench = Bench { ..large_exhibit(105, :roomy).bench, mirrors_owned: 6 }
   expect fit.find_any_layout(bench.with_mirrors(10), 0, work / 2) fails :gave_up
   expect advice_for(bench, 0, work)?.count == 7
 }
@@ -120,7 +119,7 @@ test "fixed parts that are walled off get no way twice, with any mirrors and har
   work = 100_000
   var walled_off = 0
   for seed in 0..1000 {
-    bench = Bench { ..walled_sample(u64(seed), 24), mirrors_owned: [0, 8, 9999][seed % 3] }
+    bench = Bench { ..walled_bench(u64(seed), 24), mirrors_owned: [0, 8, 9999][seed % 3] }
     if not model.is_walled_off(bench, bench.beams.size) { continue }
     _ = fit.find_best_layout(bench, u64(seed), work) catch reason {
       blamed = fit.blame(bench, reason, u64(seed), work)

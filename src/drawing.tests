@@ -3,11 +3,11 @@ import random
 import ./fit
 import ./plan
 import ./testing/audit { expect_shows }
-import ./testing/bulk { bulky_exhibit, with_bulk }
-import ./testing/exhibits { Fit, exhibit, real_exhibit }
+import ./testing/benches { small_bench }
+import ./testing/bulk { with_bulk }
+import ./testing/exhibits { bulky_exhibit, large_exhibit, sized_exhibit }
 import ./testing/font
 import ./testing/picture { read_picture }
-import ./testing/samples { sample_plan }
 import ./testing/spelling { spell }
 
 const mach_zehnder: [u8] = embed "../examples/mach-zehnder.txt"
@@ -16,7 +16,7 @@ test "the picture of a small plan shows what the plan asks for" {
   set_time_limit(240s)
   var drawn_count = 0
   for seed in 0..500 {
-    bench = plan.parse(sample_plan(u64(seed), 9))
+    bench = small_bench(u64(seed), 9)
     checked = fit.find_best_layout(bench, u64(seed), 1_000_000) catch _ { continue }
     expect_shows(svg(checked), bench)
     drawn_count += 1
@@ -27,7 +27,7 @@ test "the picture of a small plan shows what the plan asks for" {
 
 // An exhibit's own layout is far more crowded than one that the search would choose.
 fn expect_exhibit_shown(seed: Int) {
-  made = real_exhibit(u64(seed), Fit.all[seed % 3])
+  made = large_exhibit(u64(seed))
   bench = spell(made.bench, u64(seed)).bench
   expect_shows(svg(rules.check_layout(bench, made.layout)), bench)
 }
@@ -46,7 +46,7 @@ test "labels hide nothing, however long the names and however narrow or full the
   (columns, rows, most_parts) = each((12, 1, 4), (1, 12, 4), (2, 9, 8), (5, 4, 10), (12, 8, 24))
   for seed in 0..60 {
     var rng = random.new(u64(seed))
-    var made = exhibit(u64(seed), Fit.all[seed % 3], most_parts, columns, rows)
+    var made = sized_exhibit(u64(seed), most_parts, columns, rows)
     for edit part in made.bench.parts { part.name += "_plate".repeat(rng.below(1 + seed % 8)) }
     bench = spell(made.bench, u64(seed)).bench
     expect_shows(svg(rules.check_layout(bench, made.layout)), bench)
@@ -56,7 +56,7 @@ test "labels hide nothing, however long the names and however narrow or full the
 test "bodies are drawn over just their holes, and no label lies on a stranger's" {
   set_time_limit(240s)
   for seed in 0..300 {
-    made = bulky_exhibit(u64(seed), Fit.all[seed % 3])
+    made = bulky_exhibit(u64(seed))
     bench = spell(made.bench, u64(seed)).bench
     expect_shows(svg(rules.check_layout(bench, made.layout)), bench)
   }
@@ -67,8 +67,7 @@ test "long names find a place between bodies, however narrow or full the board" 
   (columns, rows, most_parts) = each((12, 1, 4), (1, 12, 4), (2, 9, 8), (5, 4, 10), (12, 8, 24))
   for seed in 0..40 {
     var rng = random.new(u64(seed))
-    var made =
-      with_bulk(exhibit(u64(seed), Fit.all[seed % 3], most_parts, columns, rows), u64(seed))
+    var made = with_bulk(sized_exhibit(u64(seed), most_parts, columns, rows), u64(seed))
     for edit part in made.bench.parts { part.name += "_plate".repeat(rng.below(1 + seed % 8)) }
     bench = spell(made.bench, u64(seed)).bench
     expect_shows(svg(rules.check_layout(bench, made.layout)), bench)
@@ -121,7 +120,7 @@ test "a title in capitals isn't cut off" {
 test "text stays on its label and on the page, whatever characters it has" {
   set_time_limit(120s)
   for index, character in font.measured_characters() {
-    var made = exhibit(u64(index), Fit.all[index % 3], 4, 6, 4)
+    var made = sized_exhibit(u64(index), 4, 6, 4)
     for edit part in made.bench.parts { part.name += "{character}".repeat(30) + "x" }
     var bench = spell(made.bench, u64(index)).bench
     bench.title = "A{"{character}".repeat(index % 2 * 300)}Z"

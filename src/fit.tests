@@ -2,12 +2,11 @@ import ./bench { BeamPath, Spacing }
 import ./drawing
 import ./plan
 import ./testing/audit
-import ./testing/bulk { bulky_exhibit }
-import ./testing/exhibits { Fit, real_exhibit }
-import ./testing/model
-import ./testing/samples {
-  bulky_near_miss, bulky_sample, near_miss_plan, sample_plan, walled_sample,
+import ./testing/benches {
+  bulky_near_miss_bench, near_miss_bench, small_bench, small_bulky_bench, walled_bench,
 }
+import ./testing/exhibits { bulky_exhibit, large_exhibit }
+import ./testing/model
 import ./testing/spelling { spell }
 
 const test_work = 100_000_000
@@ -92,7 +91,7 @@ test "the verdict, the mirror count and the blame agree with trying everything" 
   set_time_limit(480s)
   var fitted = 0
   for seed in 0..2000 {
-    if compare_with_model(plan.parse(sample_plan(u64(seed), 4 + seed % 2))) { fitted += 1 }
+    if compare_with_model(small_bench(u64(seed), 4 + seed % 2)) { fitted += 1 }
   }
 
   expect 500 <= fitted <= 1500  // Both verdicts are well tried.
@@ -102,7 +101,7 @@ test "they agree on plans of any shape too, with several matches and blocked are
   set_time_limit(480s)
   var fitted = 0, refused = 0
   for seed in 0..1000 {
-    bench = plan.parse(near_miss_plan(u64(seed)))
+    bench = near_miss_bench(u64(seed))
     if not model.is_quick(bench, 100_000) { continue }
     if compare_with_model(bench) { fitted += 1 } else { refused += 1 }
   }
@@ -114,7 +113,7 @@ test "they agree when parts have bodies and clear room" {
   set_time_limit(480s)
   var fitted = 0, refused = 0
   for seed in 0..1500 {
-    bench = bulky_sample(u64(seed), 5 + seed % 3)
+    bench = small_bulky_bench(u64(seed), 5 + seed % 3)
     if not model.is_quick(bench, 50_000) { continue }
     if compare_with_model(bench) { fitted += 1 } else { refused += 1 }
   }
@@ -126,7 +125,7 @@ test "they agree on benches of any shape whose bodies only just fit, or only jus
   set_time_limit(480s)
   var fitted = 0, refused = 0
   for seed in 0..1000 {
-    bench = bulky_near_miss(u64(seed))
+    bench = bulky_near_miss_bench(u64(seed))
     if not model.is_quick(bench, 50_000) { continue }
     if compare_with_model(bench) { fitted += 1 } else { refused += 1 }
   }
@@ -138,7 +137,7 @@ test "they agree on boards with walls, whether or not those cut a beam off" {
   set_time_limit(240s)
   var fitted = 0, walled_off = 0
   for seed in 0..1000 {
-    bench = walled_sample(u64(seed), 6)
+    bench = walled_bench(u64(seed), 6)
     if not model.is_quick(bench, 50_000) { continue }
     if compare_with_model(bench) { fitted += 1 }
     if model.is_walled_off(bench, bench.beams.size) { walled_off += 1 }
@@ -169,7 +168,7 @@ test "a plan with bodies that's known to fit is drawn, or else the search admits
   set_time_limit(240s)
   var drawn_count = 0
   for seed in 0..90 {
-    spelled = spell(bulky_exhibit(u64(seed), Fit.all[seed % 3]).bench, u64(seed))
+    spelled = spell(bulky_exhibit(u64(seed)).bench, u64(seed))
     bench = plan.parse(spelled.text)
     checked = lay_out_or_blame(bench, u64(seed), 20_000_000) catch blamed {
       expect blamed.reason == :gave_up
@@ -189,7 +188,7 @@ test "a large plan that's known to fit is drawn, or else the search admits that 
   set_time_limit(240s)
   var drawn_count = 0
   for seed in 0..150 {
-    spelled = spell(real_exhibit(u64(seed), Fit.all[seed % 3]).bench, u64(seed))
+    spelled = spell(large_exhibit(u64(seed)).bench, u64(seed))
     bench = plan.parse(spelled.text)
     checked = lay_out_or_blame(bench, u64(seed), 20_000_000) catch blamed {
       expect blamed.reason == :gave_up
@@ -206,7 +205,7 @@ test "a large plan that's known to fit is drawn, or else the search admits that 
 test "one impossible spacing in a large plan is blamed on its own beam" {
   set_time_limit(240s)
   for seed in 0..100 {
-    var bench = real_exhibit(u64(seed), Fit.all[seed % 3]).bench
+    var bench = large_exhibit(u64(seed)).bench
     beam = seed * 7 % bench.beams.size
     path = BeamPath { beams: [beam], text: "" }
     bench.spacings.push(Spacing { path, least: 9999, most: none })

@@ -2,9 +2,8 @@ import random
 import ./fit
 import ./plan
 import ./rules
-import ./testing/bulk { bulky_exhibit }
 import ./testing/direction { as_seen, backward }
-import ./testing/exhibits { Exhibit, Fit, real_exhibit }
+import ./testing/exhibits { Exhibit, large_or_bulky_exhibit }
 import ./testing/marks { read_marks }
 import ./testing/spelling { spell }
 
@@ -65,8 +64,7 @@ fn rows_with_names(made: Exhibit, names: [Text], seed: u64) -> List<Text> {
 // Names an exhibit's parts from the pieces. Returns its rows as they're written, and as they should
 // be seen: in the order that they have with Latin names, and with each name as it is on its label.
 fn rows_and_expected(seed: u64, pieces: [Text]) -> (List<Text>, List<Text>) {
-  kind = Fit.all[Int(seed % 3)]
-  made = if seed % 2 == 0 { real_exhibit(seed, kind) } else { bulky_exhibit(seed, kind) }
+  made = large_or_bulky_exhibit(seed)
   var rng = random.new(seed), names = List<Text>()
   while names.size < made.bench.parts.size {
     names.push_unique(rng.sample(pieces, rng.between(1, 3)).join(""))

@@ -1,7 +1,7 @@
 import ./drawing
 import ./plan
 import ./rules
-import ./testing/exhibits { Fit, real_exhibit }
+import ./testing/exhibits { large_exhibit }
 import ./testing/picture { read_picture }
 
 const pair = "board 6 x 4\nmirrors 1\nsource laser\nscreen card\nbeam laser -> card"
@@ -31,7 +31,7 @@ test "the advice says what its picture uses, exactly when that's fewer mirrors" 
   var with_spare = 0, with_none = 0
   for index in 0..300 {
     seed = u64(index)
-    made = real_exhibit(seed, Fit.all[index % 3])
+    made = large_exhibit(seed)
     owned = max(rules.mirrors_used(made.bench, made.layout) - index % 4, 0)
     bench = Bench { ..made.bench, mirrors_owned: owned }
     given = advice.advise(bench, 0, seed, work) catch _ { continue }

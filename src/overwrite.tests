@@ -2,7 +2,7 @@
 import sim
 import server/scenarios { CommandResult, read_file, read_file_bytes, run_command, write_file }
 import ./main { equal_arms, refusal, telescope, with_tool }
-import ./testing/exhibits { Fit, real_exhibit }
+import ./testing/exhibits { large_exhibit }
 import ./testing/spelling { spell, with_mixed_breaks }
 
 fn expect_not_overwritten(contents: [u8]) {
@@ -45,7 +45,7 @@ test "a plan that comes through a pipe isn't overwritten by its picture" with sc
 test "no plan or part of one is ever overwritten, wherever the input comes from" with scenarios {
   with_tool(() => {
     for seed in 0..20 {
-      whole = spell(real_exhibit(u64(seed), Fit.all[seed % 3]).bench, u64(seed)).text
+      whole = spell(large_exhibit(u64(seed)).bench, u64(seed)).text
       beams = whole.lines().filter(line => line.trim().starts_with("beam")).join("\n")
       for text in [whole, beams, "a mistake\n{whole}"] {
         write_file("kept", text)
@@ -72,7 +72,7 @@ test "a plan in UTF-16 isn't overwritten, though it's refused as input" with sce
 test "no plan or line of one is overwritten, whatever its encoding and line breaks" with scenarios {
   with_tool(() => {
     for seed in 0..40 {
-      whole = spell(real_exhibit(u64(seed), Fit.all[seed % 3]).bench, u64(seed)).text
+      whole = spell(large_exhibit(u64(seed)).bench, u64(seed)).text
       lines = whole.lines().filter(line => not line.cut('#').0.is_blank())
       line = lines[seed % lines.size]
       for source in [whole, line, "a mistake, 💡\n# לייזר\n{line}"] {

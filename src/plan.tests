@@ -2,8 +2,7 @@ import unicode
 import ./bench { Body }
 import ./drawing
 import ./fit
-import ./testing/bulk { bulky_exhibit }
-import ./testing/exhibits { Fit, real_exhibit }
+import ./testing/exhibits { bulky_exhibit, large_exhibit }
 import ./testing/spelling { face_word, line_breaks, spell, with_mixed_breaks }
 
 const michelson: [u8] = embed "../examples/michelson.txt"
@@ -250,7 +249,7 @@ test "a path only goes where the light does" {
 test "a bench reads back as it was, however its plan is spelled" {
   set_time_limit(120s)
   for seed in 0..600 {
-    spelled = spell(real_exhibit(u64(seed), Fit.all[seed % 3]).bench, u64(seed))
+    spelled = spell(large_exhibit(u64(seed)).bench, u64(seed))
     expect parse(spelled.text) == spelled.bench
   }
 }
@@ -258,7 +257,7 @@ test "a bench reads back as it was, however its plan is spelled" {
 test "so does a bench with bodies and clear room" {
   set_time_limit(120s)
   for seed in 0..300 {
-    spelled = spell(bulky_exhibit(u64(seed), Fit.all[seed % 3]).bench, u64(seed))
+    spelled = spell(bulky_exhibit(u64(seed)).bench, u64(seed))
     expect parse(spelled.text) == spelled.bench
   }
 }
@@ -266,7 +265,7 @@ test "so does a bench with bodies and clear room" {
 test "a bench reads back with every rule and line number, whichever line breaks its plan has" {
   set_time_limit(120s)
   for seed in 0..300 {
-    spelled = spell(real_exhibit(u64(seed), Fit.all[seed % 3]).bench, u64(seed))
+    spelled = spell(large_exhibit(u64(seed)).bench, u64(seed))
     expect parse(with_mixed_breaks(spelled.text, u64(seed))) == spelled.bench
   }
 }

@@ -1,6 +1,10 @@
+import random
 import ./bench { Body, Reach }
 import ./grid { Heading }
 import ./plan
+import ./testing/bulk { enlarged }
+import ./testing/exhibits { bulky_exhibit }
+import ./testing/model
 
 // The layout below is a Mach-Zehnder interferometer, with m for a mirror:
 //
@@ -185,4 +189,25 @@ test "clear room is kept from bodies and mirrors, and the larger number applies"
   var bench = plan.parse("{interferometer}\n{roomy}")
   bench.parts[each(2, 3)].clear = 1
   expect check_layout(bench, good_layout()) fails :too_close
+}
+
+test "the check agrees with the model, on layouts that only just have room or only just lack it" {
+  set_time_limit(240s)
+  var refused = 0
+  for seed in 0..150 {
+    made = bulky_exhibit(u64(seed))
+    expect check_layout(made.bench, made.layout) succeeds
+    var rng = random.new(u64(seed))
+    for _ in 0..10 {
+      larger = enlarged(made.bench, edit rng)
+      if model.has_room(larger, made.layout) {
+        expect check_layout(larger, made.layout) succeeds
+      } else {
+        expect check_layout(larger, made.layout) fails _
+        refused += 1
+      }
+    }
+  }
+
+  expect 300 <= refused <= 1200  // Both verdicts are well tried.
 }

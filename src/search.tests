@@ -1,7 +1,6 @@
 import ./plan
 import ./rules
-import ./testing/bulk { bulky_exhibit }
-import ./testing/exhibits { Exhibit, Fit, real_exhibit }
+import ./testing/exhibits { Exhibit, Leeway, bulky_exhibit, large_exhibit }
 
 const line = "source laser\nscreen wall\nbeam laser -> wall\n"
 
@@ -93,10 +92,10 @@ fn attempt_known_fit(made: Exhibit, seed: u64) -> Bool {
 
 test "an exhaustive attempt never rules out a large bench that's known to fit" {
   set_time_limit(240s)
-  fit = each(Fit.all)
+  leeway = each(Leeway.all)
   var found = 0
   for seed in 0..400 {
-    if attempt_known_fit(real_exhibit(u64(seed), fit), u64(seed)) { found += 1 }
+    if attempt_known_fit(large_exhibit(u64(seed), leeway), u64(seed)) { found += 1 }
   }
 
   expect found >= 240  // Most attempts get all the way to a layout.
@@ -104,10 +103,10 @@ test "an exhaustive attempt never rules out a large bench that's known to fit" {
 
 test "nor does it rule out one with bodies and clear room" {
   set_time_limit(240s)
-  fit = each(Fit.all)
+  leeway = each(Leeway.all)
   var found = 0
   for seed in 0..300 {
-    if attempt_known_fit(bulky_exhibit(u64(seed), fit), u64(seed)) { found += 1 }
+    if attempt_known_fit(bulky_exhibit(u64(seed), leeway), u64(seed)) { found += 1 }
   }
 
   expect found >= 180

@@ -3,8 +3,7 @@ import sha256
 import ./advice
 import ./bench { Bench }
 import ./fit
-import ./testing/bulk { bulky_exhibit }
-import ./testing/exhibits { Fit, real_exhibit }
+import ./testing/exhibits { large_or_bulky_exhibit }
 
 // Returns the layout that a run would draw, or else the blame and the advice.
 fn answer(bench: Bench, seed: u64, work: Int) -> Text {
@@ -24,8 +23,8 @@ test "the search gives the same answers as when it was last tuned" {
   set_time_limit(240s)
   var answers = ""
   for index in 0..120 {
-    (seed, kind) = (u64(index), Fit.all[index % 3])
-    made = if index % 2 == 0 { real_exhibit(seed, kind) } else { bulky_exhibit(seed, kind) }
+    seed = u64(index)
+    made = large_or_bulky_exhibit(seed)
     owned = max(made.bench.mirrors_owned - index % 5 / 2, 0)
     answers += "{answer(Bench { ..made.bench, mirrors_owned: owned }, seed, 8_000_000)}\n"
   }

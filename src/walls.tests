@@ -1,12 +1,12 @@
 import ./plan
+import ./testing/benches { walled_bench }
 import ./testing/model
-import ./testing/samples { walled_sample }
 
 test "parts are separated exactly when no walk from hole to hole joins them" {
   set_time_limit(120s)
   var separated = 0
   for seed in 0..5000 {
-    bench = walled_sample(u64(seed), [5, 12, 24][seed % 3])
+    bench = walled_bench(u64(seed), [5, 12, 24][seed % 3])
     is_separated = is_walled_off(bench)
     expect is_separated == model.is_walled_off(bench, bench.beams.size)
     if is_separated { separated += 1 }

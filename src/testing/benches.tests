@@ -1,10 +1,11 @@
-// Makes small, varied plans for tests. Many of them have no layout.
+// Makes small, varied benches. Unlike an exhibit, one of these may well have no layout.
 import random
 import ../bench { Bench, Body, Match, Reach }
 import ../grid { Area, Heading, Hole }
 import ../plan
 import ./bulk { enlarged, spread, with_bulk }
-import ./exhibits { Fit, exhibit }
+import ./exhibits { Leeway }
+import ./grower { grow_exhibit }
 import ./spelling { spell }
 
 // `parts` has a kind and a name for each part. `paths` are those that a spacing or a match may
@@ -48,7 +49,7 @@ const shapes: List<Shape> = [
 ]
 
 // The board has from 2 to `max_side` holes each way.
-pub fn sample_plan(seed: u64, max_side: Int) -> Text {
+pub fn small_bench(seed: u64, max_side: Int) -> Bench {
   var rng = random.new(seed)
   shape = shapes[rng.below(shapes.size)]
   columns = max(rng.between(2, max_side), rng.between(2, max_side))
@@ -73,12 +74,12 @@ pub fn sample_plan(seed: u64, max_side: Int) -> Text {
   }
 
   if paths.size >= 2 and rng.chance(0.5) { text += "match {rng.sample(paths, 2).join(" = ")}\n" }
-  text
+  plan.parse(text)
 }
 
-// Gives some of a sample plan's parts bodies and clear room. Its fixed parts may clash.
-pub fn bulky_sample(seed: u64, max_side: Int) -> Bench {
-  var rng = random.stream(seed, 3), bench = plan.parse(sample_plan(seed, max_side))
+// Gives some of a small bench's parts bodies and clear room. Its fixed parts may clash.
+pub fn small_bulky_bench(seed: u64, max_side: Int) -> Bench {
+  var rng = random.stream(seed, 3), bench = small_bench(seed, max_side)
   if rng.chance(0.25) { bench.clearance = 1 }
   if rng.chance(0.5) { (bench.spacings, bench.matches) = ([], []) }
   for edit part in bench.parts {
@@ -98,8 +99,8 @@ pub fn bulky_sample(seed: u64, max_side: Int) -> Bench {
 fn any_reach(edit rng: random.Rng) -> Reach { [0, 0, 0, 0, 1, 1, 1, 2][rng.below(8)] }
 
 // Puts up walls and blocks at random, and then fixes each part whose random hole is still free.
-pub fn walled_sample(seed: u64, max_side: Int) -> Bench {
-  var rng = random.stream(seed, 8), bench = plan.parse(sample_plan(seed, max_side))
+pub fn walled_bench(seed: u64, max_side: Int) -> Bench {
+  var rng = random.stream(seed, 8), bench = small_bench(seed, max_side)
   (bench.spacings, bench.matches) = ([], [])
   for _ in 0..rng.between(1, max_side / 2) {
     corner = any_hole(edit rng, bench.board)
@@ -129,23 +130,24 @@ fn any_hole(edit rng: random.Rng, board: Area) -> Hole {
 }
 
 // Takes a small exhibit of any shape, and makes a change or two that may or may not spoil it.
-pub fn near_miss_plan(seed: u64) -> Text {
+pub fn near_miss_bench(seed: u64) -> Bench {
   var rng = random.stream(seed, 2)
   (columns, rows) = [(8, 3), (3, 8), (7, 4), (6, 6), (5, 5)][rng.below(5)]
   loop {
-    var bench = exhibit(rng.next(), Fit.all[rng.below(3)], rng.between(4, 7), columns, rows).bench
+    var bench =
+      grow_exhibit(rng.next(), Leeway.all[rng.below(3)], rng.between(4, 7), columns, rows).bench
     if bench.mirrors_owned > 4 { continue }  // The model could seldom finish.
     for _ in 0..rng.between(1, 2) { tamper(edit bench, edit rng) }
-    return spell(bench, seed).text
+    return plan.parse(spell(bench, seed).text)
   }
 }
 
 // Takes a small exhibit with bodies and clear room, and asks for a little more.
-pub fn bulky_near_miss(seed: u64) -> Bench {
+pub fn bulky_near_miss_bench(seed: u64) -> Bench {
   var rng = random.stream(seed, 6)
   (columns, rows) = [(8, 3), (3, 8), (7, 4), (6, 6), (5, 5)][rng.below(5)]
   loop {
-    made = exhibit(rng.next(), Fit.all[rng.below(3)], rng.between(3, 6), columns, rows)
+    made = grow_exhibit(rng.next(), Leeway.all[rng.below(3)], rng.between(3, 6), columns, rows)
     if made.bench.mirrors_owned > 4 { continue }
     return enlarged(with_bulk(spread(made, 1, rng.below(2)), seed).bench, edit rng)
   }
