@@ -5,7 +5,7 @@ import ./plan
 import ./testing/audit { expect_shows }
 import ./testing/benches { small_bench }
 import ./testing/bulk { with_bulk }
-import ./testing/exhibits { bulky_exhibit, large_exhibit, sized_exhibit }
+import ./testing/exhibits { Exhibit, bulky_exhibit, large_exhibit, sized_exhibit }
 import ./testing/font
 import ./testing/picture { read_picture }
 import ./testing/spelling { spell }
@@ -26,52 +26,46 @@ test "the picture of a small plan shows what the plan asks for" {
 }
 
 // An exhibit's own layout is far more crowded than one that the search would choose.
-fn expect_exhibit_shown(seed: Int) {
-  made = large_exhibit(u64(seed))
-  bench = spell(made.bench, u64(seed)).bench
+fn expect_exhibit_shown(made: Exhibit, seed: u64) {
+  bench = spell(made.bench, seed).bench
   expect_shows(svg(rules.check_layout(bench, made.layout)), bench)
 }
 
 test "the picture of a large and crowded layout shows what the plan asks for" {
   set_time_limit(240s)
-  for seed in 0..1000 { expect_exhibit_shown(seed) }
-}
-
-test "a long name that has little room near its mount is still shown" {
-  expect_exhibit_shown(each(14029, 14814, 19019))
-}
-
-test "labels hide nothing, however long the names and however narrow or full the board" {
-  set_time_limit(240s)
-  (columns, rows, most_parts) = each((12, 1, 4), (1, 12, 4), (2, 9, 8), (5, 4, 10), (12, 8, 24))
-  for seed in 0..60 {
-    var rng = random.new(u64(seed))
-    var made = sized_exhibit(u64(seed), most_parts, columns, rows)
-    for edit part in made.bench.parts { part.name += "_plate".repeat(rng.below(1 + seed % 8)) }
-    bench = spell(made.bench, u64(seed)).bench
-    expect_shows(svg(rules.check_layout(bench, made.layout)), bench)
-  }
+  for seed in 0..u64(1000) { expect_exhibit_shown(large_exhibit(seed), seed) }
 }
 
 test "bodies are drawn over just their holes, and no label lies on a stranger's" {
   set_time_limit(240s)
-  for seed in 0..300 {
-    made = bulky_exhibit(u64(seed))
-    bench = spell(made.bench, u64(seed)).bench
-    expect_shows(svg(rules.check_layout(bench, made.layout)), bench)
+  for seed in 0..u64(300) { expect_exhibit_shown(bulky_exhibit(seed), seed) }
+}
+
+test "a long name that has little room near its mount is still shown" {
+  seed: u64 = each(14029, 14814, 19019)
+  expect_exhibit_shown(large_exhibit(seed), seed)
+}
+
+// This tries each of a few narrow or full boards.
+fn expect_long_names_shown(seeds: Int, has_bodies: Bool) {
+  (columns, rows, most_parts) = each((12, 1, 4), (1, 12, 4), (2, 9, 8), (5, 4, 10), (12, 8, 24))
+  for index in 0..seeds {
+    seed = u64(index)
+    var rng = random.new(seed), made = sized_exhibit(seed, most_parts, columns, rows)
+    if has_bodies { made = with_bulk(made, seed) }
+    for edit part in made.bench.parts { part.name += "_plate".repeat(rng.below(1 + index % 8)) }
+    expect_exhibit_shown(made, seed)
   }
+}
+
+test "labels hide nothing, however long the names and however narrow or full the board" {
+  set_time_limit(240s)
+  expect_long_names_shown(60, has_bodies: false)
 }
 
 test "long names find a place between bodies, however narrow or full the board" {
   set_time_limit(240s)
-  (columns, rows, most_parts) = each((12, 1, 4), (1, 12, 4), (2, 9, 8), (5, 4, 10), (12, 8, 24))
-  for seed in 0..40 {
-    var rng = random.new(u64(seed))
-    var made = with_bulk(sized_exhibit(u64(seed), most_parts, columns, rows), u64(seed))
-    for edit part in made.bench.parts { part.name += "_plate".repeat(rng.below(1 + seed % 8)) }
-    bench = spell(made.bench, u64(seed)).bench
-    expect_shows(svg(rules.check_layout(bench, made.layout)), bench)
-  }
+  expect_long_names_shown(40, has_bodies: true)
 }
 
 // "join" once stood beside the wedge's mount, with nothing to say that it wasn't the wedge's name.

@@ -5,7 +5,7 @@ import ./testing/audit
 import ./testing/benches {
   bulky_near_miss_bench, near_miss_bench, small_bench, small_bulky_bench, walled_bench,
 }
-import ./testing/exhibits { bulky_exhibit, large_exhibit }
+import ./testing/exhibits { Exhibit, bulky_exhibit, large_exhibit }
 import ./testing/model
 import ./testing/spelling { spell }
 
@@ -73,77 +73,63 @@ test "a search that gives up says so" {
   expect lay_out_or_blame(bench, 0, 10_000_000) fails Blame { beam: 2, reason: :gave_up }
 }
 
-// Returns true if the plan has a layout.
-fn compare_with_model(bench: Bench) -> Bool {
-  fewest = model.fewest_mirrors(bench, bench.beams.size)
-  checked = lay_out_or_blame(bench, 0, tuning.standard_work) catch blamed {
-    expect blamed.reason == :ruled_out and fewest is none
-    expect model.fewest_mirrors(bench, blamed.beam) is not none
-    expect model.fewest_mirrors(bench, blamed.beam + 1) is none
-    return false
+type Verdicts { fitted: List<Bench> = [], refused: List<Bench> = [] }
+
+// Makes a bench from each seed, and expects the verdict, the mirror count and the blame that the
+// model gets by trying everything. It leaves out any that would take the model over `max_steps`.
+fn compare_with_model(seeds: Int, max_steps: Int?, make: fn(u64) -> Bench) -> Verdicts {
+  var verdicts = Verdicts {}
+  for seed in 0..seeds {
+    bench = make(u64(seed))
+    if max_steps is some(steps) and not model.is_quick(bench, steps) { continue }
+    fewest = model.fewest_mirrors(bench, bench.beams.size)
+    checked = lay_out_or_blame(bench, 0, tuning.standard_work) catch blamed {
+      expect blamed.reason == :ruled_out and fewest is none
+      expect model.fewest_mirrors(bench, blamed.beam) is not none
+      expect model.fewest_mirrors(bench, blamed.beam + 1) is none
+      verdicts.refused.push(bench)
+      continue
+    }
+
+    expect fewest == rules.mirrors_used(bench, checked.layout)
+    verdicts.fitted.push(bench)
   }
 
-  expect fewest == rules.mirrors_used(bench, checked.layout)
-  true
+  verdicts
 }
 
-test "the verdict, the mirror count and the blame agree with trying everything" {
+// Both verdicts have to be well tried.
+fn Verdicts.have_each(self, least: Int) -> Bool { @fitted.size >= least and @refused.size >= least }
+
+test "the search agrees with trying everything, on small benches" {
   set_time_limit(480s)
-  var fitted = 0
-  for seed in 0..2000 {
-    if compare_with_model(small_bench(u64(seed), 4 + seed % 2)) { fitted += 1 }
-  }
-
-  expect 500 <= fitted <= 1500  // Both verdicts are well tried.
+  verdicts = compare_with_model(2000, none, seed => small_bench(seed, 4 + Int(seed % 2)))
+  expect verdicts.have_each(500)
 }
 
-test "they agree on plans of any shape too, with several matches and blocked areas" {
+test "the search agrees with trying everything, with any shape, matches and blocked areas" {
   set_time_limit(480s)
-  var fitted = 0, refused = 0
-  for seed in 0..1000 {
-    bench = near_miss_bench(u64(seed))
-    if not model.is_quick(bench, 100_000) { continue }
-    if compare_with_model(bench) { fitted += 1 } else { refused += 1 }
-  }
-
-  expect fitted >= 400 and refused >= 400  // Both verdicts are well tried, and few are left out.
+  verdicts = compare_with_model(1000, 100_000, seed => near_miss_bench(seed))
+  expect verdicts.have_each(400)
 }
 
-test "they agree when parts have bodies and clear room" {
+test "the search agrees with trying everything, when parts have bodies and clear room" {
   set_time_limit(480s)
-  var fitted = 0, refused = 0
-  for seed in 0..1500 {
-    bench = small_bulky_bench(u64(seed), 5 + seed % 3)
-    if not model.is_quick(bench, 50_000) { continue }
-    if compare_with_model(bench) { fitted += 1 } else { refused += 1 }
-  }
-
-  expect fitted >= 300 and refused >= 300  // Both verdicts are well tried.
+  verdicts = compare_with_model(1500, 50_000, seed => small_bulky_bench(seed, 5 + Int(seed % 3)))
+  expect verdicts.have_each(300)
 }
 
-test "they agree on benches of any shape whose bodies only just fit, or only just don't" {
+test "the search agrees with trying everything, when bodies only just fit or only just don't" {
   set_time_limit(480s)
-  var fitted = 0, refused = 0
-  for seed in 0..1000 {
-    bench = bulky_near_miss_bench(u64(seed))
-    if not model.is_quick(bench, 50_000) { continue }
-    if compare_with_model(bench) { fitted += 1 } else { refused += 1 }
-  }
-
-  expect fitted >= 300 and refused >= 300
+  verdicts = compare_with_model(1000, 50_000, seed => bulky_near_miss_bench(seed))
+  expect verdicts.have_each(300)
 }
 
-test "they agree on boards with walls, whether or not those cut a beam off" {
+test "the search agrees with trying everything, whether or not walls cut a beam off" {
   set_time_limit(240s)
-  var fitted = 0, walled_off = 0
-  for seed in 0..1000 {
-    bench = walled_bench(u64(seed), 6)
-    if not model.is_quick(bench, 50_000) { continue }
-    if compare_with_model(bench) { fitted += 1 }
-    if model.is_walled_off(bench, bench.beams.size) { walled_off += 1 }
-  }
-
-  expect fitted >= 100 and walled_off >= 50
+  verdicts = compare_with_model(1000, 50_000, seed => walled_bench(seed, 6))
+  expect verdicts.fitted.size >= 100
+  expect verdicts.refused.count(bench => model.is_walled_off(bench, bench.beams.size)) >= 50
 }
 
 test "a screen that faces off the board is certain not to fit" {
@@ -164,42 +150,35 @@ test "a part that can't have its room is certain not to fit, and counts from its
   }
 }
 
-test "a plan with bodies that's known to fit is drawn, or else the search admits that it gave up" {
-  set_time_limit(240s)
-  var drawn_count = 0
-  for seed in 0..90 {
-    spelled = spell(bulky_exhibit(u64(seed)).bench, u64(seed))
+// Returns how many of the exhibits are drawn with a two-hundredth of the standard work. The search
+// has to admit that it gave up on the others. Each picture is compared with the bench that its plan
+// was written from, and not with the one that was read from it.
+fn count_drawn(seeds: Int, make: fn(u64) -> Exhibit) -> Int {
+  var drawn = 0
+  for index in 0..seeds {
+    seed = u64(index)
+    spelled = spell(make(seed).bench, seed)
     bench = plan.parse(spelled.text)
-    checked = lay_out_or_blame(bench, u64(seed), 20_000_000) catch blamed {
+    checked = lay_out_or_blame(bench, seed, 20_000_000) catch blamed {
       expect blamed.reason == :gave_up
       continue
     }
 
     audit.expect_shows(drawing.svg(checked), spelled.bench)
-    drawn_count += 1
+    drawn += 1
   }
 
-  expect drawn_count >= 80  // That takes only a two-hundredth of the standard work.
+  drawn
 }
 
-// The picture is compared with the bench that the plan was written from, and not with the one that
-// was read from it.
 test "a large plan that's known to fit is drawn, or else the search admits that it gave up" {
   set_time_limit(240s)
-  var drawn_count = 0
-  for seed in 0..150 {
-    spelled = spell(large_exhibit(u64(seed)).bench, u64(seed))
-    bench = plan.parse(spelled.text)
-    checked = lay_out_or_blame(bench, u64(seed), 20_000_000) catch blamed {
-      expect blamed.reason == :gave_up
-      continue
-    }
+  expect count_drawn(150, seed => large_exhibit(seed)) >= 105
+}
 
-    audit.expect_shows(drawing.svg(checked), spelled.bench)
-    drawn_count += 1
-  }
-
-  expect drawn_count >= 105  // That takes only a two-hundredth of the standard work.
+test "a plan with bodies that's known to fit is drawn, or else the search admits that it gave up" {
+  set_time_limit(240s)
+  expect count_drawn(90, seed => bulky_exhibit(seed)) >= 80
 }
 
 test "one impossible spacing in a large plan is blamed on its own beam" {

@@ -275,7 +275,7 @@ test "a beam can't come back across its own laser" with scenarios {
   )
 }
 
-test "added mirrors need the clearance too" with scenarios {
+test "an added mirror needs the clearance, as a part does" with scenarios {
   with_tool(
     () => expect_no_way(
       """
@@ -410,7 +410,7 @@ test "a plan that's a mirror short is told so, counting its reflectors" with sce
   })
 }
 
-test "a ring that's two mirrors short is told so, with a seed too" with scenarios {
+test "a ring that's two mirrors short is told so, when it has a --seed" with scenarios {
   with_tool(() => {
     write_file("plan", ring.replace("mirrors 3", "mirrors 1"))
     refused = run_command("plan --seed 1")

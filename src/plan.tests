@@ -2,7 +2,7 @@ import unicode
 import ./bench { Body }
 import ./drawing
 import ./fit
-import ./testing/exhibits { bulky_exhibit, large_exhibit }
+import ./testing/exhibits { Exhibit, bulky_exhibit, large_exhibit }
 import ./testing/spelling { face_word, line_breaks, spell, with_mixed_breaks }
 
 const michelson: [u8] = embed "../examples/michelson.txt"
@@ -246,20 +246,21 @@ test "a path only goes where the light does" {
     == "8: light doesn't go that way through 'a'"
 }
 
-test "a bench reads back as it was, however its plan is spelled" {
-  set_time_limit(120s)
-  for seed in 0..600 {
-    spelled = spell(large_exhibit(u64(seed)).bench, u64(seed))
+fn expect_reads_back(seeds: Int, make: fn(u64) -> Exhibit) {
+  for seed in 0..seeds {
+    spelled = spell(make(u64(seed)).bench, u64(seed))
     expect parse(spelled.text) == spelled.bench
   }
 }
 
-test "so does a bench with bodies and clear room" {
+test "a large bench reads back as it was, however its plan is spelled" {
   set_time_limit(120s)
-  for seed in 0..300 {
-    spelled = spell(bulky_exhibit(u64(seed)).bench, u64(seed))
-    expect parse(spelled.text) == spelled.bench
-  }
+  expect_reads_back(600, seed => large_exhibit(seed))
+}
+
+test "a bench with bodies and clear room reads back as it was, however its plan is spelled" {
+  set_time_limit(120s)
+  expect_reads_back(300, seed => bulky_exhibit(seed))
 }
 
 test "a bench reads back with every rule and line number, whichever line breaks its plan has" {

@@ -77,37 +77,34 @@ test "an attempt that's cut short doesn't call the plan impossible" {
   expect attempt(bench, Tactics { mirrors: 3, work: 10 }) fails :gave_up
 }
 
-// The solver's other attempts could hide a slip by finding another layout, so this makes just one,
-// with no mirror to spare. Returns true if it finds a layout, and false if it runs out of work.
-fn attempt_known_fit(made: Exhibit, seed: u64) -> Bool {
-  tactics = Tactics { mirrors: made.layout.mirrors().size, work: 3_000_000, seed }
-  layout = attempt(made.bench, tactics) catch reason {
-    if reason is :ruled_out { panic("the exhibit from seed {seed} was ruled out") }
-    return false
+// The solver's other attempts could hide a slip by finding another layout, so this makes just one
+// on each exhibit, with no mirror to spare. Returns how many find a layout before their work ends.
+fn count_found(seeds: Int, make: fn(u64) -> Exhibit) -> Int {
+  var found = 0
+  for index in 0..seeds {
+    seed = u64(index)
+    made = make(seed)
+    tactics = Tactics { mirrors: made.layout.mirrors().size, work: 3_000_000, seed }
+    layout = attempt(made.bench, tactics) catch reason {
+      if reason is :ruled_out { panic("the exhibit from seed {seed} was ruled out") }
+      continue
+    }
+
+    expect rules.check_layout(made.bench, layout) succeeds
+    found += 1
   }
 
-  expect rules.check_layout(made.bench, layout) succeeds
-  true
+  found
 }
 
 test "an exhaustive attempt never rules out a large bench that's known to fit" {
   set_time_limit(240s)
   leeway = each(Leeway.all)
-  var found = 0
-  for seed in 0..400 {
-    if attempt_known_fit(large_exhibit(u64(seed), leeway), u64(seed)) { found += 1 }
-  }
-
-  expect found >= 240  // Most attempts get all the way to a layout.
+  expect count_found(400, seed => large_exhibit(seed, leeway)) >= 240
 }
 
-test "nor does it rule out one with bodies and clear room" {
+test "an exhaustive attempt never rules out a bench with bodies that's known to fit" {
   set_time_limit(240s)
   leeway = each(Leeway.all)
-  var found = 0
-  for seed in 0..300 {
-    if attempt_known_fit(bulky_exhibit(u64(seed), leeway), u64(seed)) { found += 1 }
-  }
-
-  expect found >= 180
+  expect count_found(300, seed => bulky_exhibit(seed, leeway)) >= 180
 }
