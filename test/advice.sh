@@ -1,6 +1,7 @@
 #!/bin/sh
 # Follows the advice of the built program, $PROGRAM, on a plan that takes the whole search.
 set -eu
+. "$(dirname "$0")/helpers.sh"
 
 cat > plan <<PLAN
 board 16 x 10
@@ -27,13 +28,6 @@ match f1 -> a = c -> l3
 match a -> b = l3 -> b
 PLAN
 
-code=0
-"$PROGRAM" plan 2> err || code=$?
 advice='it would fit with 10 mirrors, 1 more than you own, but that picture uses only 9'
-[ "$code" = 1 ] && [ "$(sed 1d err)" = "beambench: $advice" ] || {
-  echo "expected '$advice', but got exit code $code and: $(cat err)"
-  exit 1
-}
-
-sed 's/^mirrors 9$/mirrors 10/' plan | "$PROGRAM" > picture.svg
-grep -qF 'uses 9 of 10 mirrors' picture.svg || { echo "expected 9 mirrors in the picture"; exit 1; }
+expect_advice "$advice" plan
+sed 's/^mirrors 9$/mirrors 10/' plan | expect_picture 'uses 9 of 10 mirrors'

@@ -1,22 +1,7 @@
 #!/bin/sh
 # Runs the built program, $PROGRAM, on the largest boards and on long plans.
 set -eu
-
-# Lays out the plan on standard input, and checks the picture for some text.
-expect_picture() {
-  "$PROGRAM" > picture.svg
-  grep -qF -- "$1" picture.svg || { echo "expected '$1' in the picture"; exit 1; }
-}
-
-# Checks that the plan on standard input doesn't fit, and what the second line says.
-expect_advice() {
-  code=0
-  "$PROGRAM" > picture.svg 2> err || code=$?
-  [ "$code" = 1 ] && [ "$(sed 1d err)" = "beambench: $1" ] || {
-    echo "expected '$1', but got exit code $code and: $(cat err)"
-    exit 1
-  }
-}
+. "$(dirname "$0")/helpers.sh"
 
 expect_picture 'uses 2 of 9,999 mirrors' <<PLAN
 board 9999 x 9999
@@ -114,7 +99,7 @@ diagonal() {
 
 diagonal 9998 | expect_picture 'uses 1 of 9,999 mirrors'
 diagonal 9999 | expect_advice "there's no way with up to 4 more mirrors either"
-grep -qF 'no way to fit the beam a -> b' err
+expect_text err 'no way to fit the beam a -> b'
 
 # Prints a plan for a thousand reflectors, with this many mirrors.
 reflectors() {
@@ -137,4 +122,4 @@ chain 3900 | sed 's/^lens .*/& after 1/' | expect_picture ', covers '
 
 # This is deeper than the search goes, so it has to give up and not overflow its stack.
 chain 4100 | expect_advice 'gave up trying with up to 4 more mirrors. A higher --effort may find a way'
-grep -qF 'gave up trying to fit the beam' err
+expect_text err 'gave up trying to fit the beam'

@@ -1,22 +1,7 @@
 #!/bin/sh
-# Tests the output and exit codes of the built program, $PROGRAM. It runs in an empty folder.
+# Tests the output and exit codes of the built program, $PROGRAM.
 set -eu
-
-# Runs a command, saves what it prints in the files out and err, and checks its exit code.
-expect_exit() {
-  expected_code=$1
-  shift
-  code=0
-  "$@" > out 2> err || code=$?
-  if [ "$code" != "$expected_code" ]; then
-    echo "$*: expected exit code $expected_code, but got $code: $(cat err)"
-    exit 1
-  fi
-}
-
-expect_text() {
-  grep -qF -- "$2" "$1" || { echo "expected '$2' in $1, but got: $(cat "$1")"; exit 1; }
-}
+. "$(dirname "$0")/helpers.sh"
 
 printf 'board 6 x 4\nmirrors 1\nsource a\nscreen b\nbeam a -> b\nspacing a -> b 7\n' > plan
 expect_exit 0 "$PROGRAM" plan -o saved.svg
@@ -47,9 +32,8 @@ expect_exit 0 "$PROGRAM" plan -o /dev/stdout
 cmp saved.svg out
 
 sed 's/mirrors 1/mirrors 0/' plan > short
-expect_exit 1 "$PROGRAM" short
+expect_advice 'it would fit with 1 mirror, 1 more than you own' short
 expect_text err 'no way to fit the beam a -> b'
-expect_text err 'it would fit with 1 mirror, 1 more than you own'
 
 expect_exit 2 "$PROGRAM" missing
 expect_text err 'no such file or folder'
