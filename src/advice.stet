@@ -62,7 +62,8 @@ fn scout(bench: Bench, blamed_beam: Int, most: Int, seed: u64, work: Int) fails 
   glance = tuning.work_to_glance(work)
   stocked = bench.with_mirrors(most)
 
-  // The beams up to the blamed one can be far easier to rule out than the whole plan.
+  // The beams up to the blamed one can be far easier to rule out than the whole plan. If either of
+  // these searches is ruled out, that failure is the answer.
   _ = fit.find_any_layout(fit.first_beams(stocked, blamed_beam + 1), seed, glance) catch :gave_up {}
 
   _ = fit.find_any_layout(stocked, seed, tuning.work_to_scout(work)) catch :gave_up {
